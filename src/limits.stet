@@ -1,0 +1,101 @@
+// Limits on a category's share, and the exact arithmetic that turns a share into a count of items.
+
+// A fraction from 0 to 1. It needn't be in lowest terms.
+pub data Share { numerator: Int, denominator: Int }
+  where 0 <= numerator <= denominator and denominator >= 1
+
+// For a share that's written in the code, as in `Share(3, 10)`.
+pub fn Share.new(numerator: Int, denominator: Int) -> Share {
+  require 0 <= numerator <= denominator and denominator >= 1
+
+  Share { numerator, denominator }
+}
+
+// For numbers from outside. Returns none unless they make a fraction from 0 to 1.
+pub fn Share.checked(numerator: Int, denominator: Int) -> Share? {
+  if 0 <= numerator <= denominator and denominator >= 1 {
+    Share(numerator, denominator)
+  } else {
+    none
+  }
+}
+
+Share is Shown {
+  fn text(self) -> Text { "{@numerator}/{@denominator}" }
+}
+
+pub type Bound = minimum | maximum
+
+// What to do when a share of a depth isn't a whole number of items.
+pub type Rounding = down | up
+
+pub data Limit<Category: Owned> {
+  category: Category,
+  bound: Bound,
+  share: Share,
+  rounding: Rounding,
+}
+
+// The category has to fill at least this share of every prefix.
+pub fn at_least<Category: Owned>(
+  take category: Category,
+  share: Share,
+  rounding: Rounding = :down,
+) -> Limit<Category> {
+  Limit { category, bound: :minimum, share, rounding }
+}
+
+// The category may fill at most this share of every prefix.
+pub fn at_most<Category: Owned>(
+  take category: Category,
+  share: Share,
+  rounding: Rounding = :up,
+) -> Limit<Category> {
+  Limit { category, bound: :maximum, share, rounding }
+}
+
+// How many of the first `depth` items the limit asks for, or allows.
+pub fn Limit.quota(self, depth: Size) -> Size {
+  claim result == @exact_quota(depth)
+
+  scaled = i128(depth) * i128(@share.numerator)
+  denominator = i128(@share.denominator)
+  match @rounding {
+    :down => Size(scaled / denominator)
+    :up => Size((scaled + denominator - 1) / denominator)
+  }
+}
+
+// The first depth at which the quota is `count` or more, or none if that's deeper than `through`.
+pub fn first_depth_with_quota<Category: Owned>(
+  limit: Limit<Category>,
+  count: Int,
+  through: Size,
+) -> Size? {
+  require count >= 1
+  claim (result is none) == (limit.exact_quota(through) < count)
+  claim if result is some(depth) {
+    1 <= depth <= through and limit.exact_quota(depth - 1) < count <= limit.exact_quota(depth)
+  }
+
+  if limit.quota(through) < count { return none }
+  numerator = i128(limit.share.numerator)
+  denominator = i128(limit.share.denominator)
+  match limit.rounding {
+    :down => Size((i128(count) * denominator + numerator - 1) / numerator)
+    :up => Size(i128(count - 1) * denominator / numerator + 1)
+  }
+}
+
+pub spec fn Limit.exact_quota(self, depth: Int) -> Int {
+  match @rounding {
+    :down => (depth * @share.numerator).floor_div(@share.denominator)
+    :up => (depth * @share.numerator).ceil_div(@share.denominator)
+  }
+}
+
+// Rounding never costs a category a whole item, or gives it one.
+pub proof fn quota_is_within_one_item(limit: Limit<Int>, depth: Size) {
+  claim (limit.quota(depth) * limit.share.denominator - depth * limit.share.numerator).abs()
+    < limit.share.denominator
+}
