@@ -20,7 +20,7 @@ pub fn Share.checked(numerator: Int, denominator: Int) -> Share? {
   }
 }
 
-Share is Shown {
+pub Share is Shown {
   fn text(self) -> Text { "{@numerator}/{@denominator}" }
 }
 
@@ -34,6 +34,17 @@ pub data Limit<Category: Owned> {
   bound: Bound,
   share: Share,
   rounding: Rounding,
+}
+
+pub Limit<Category: Owned + Shown> is Shown {
+  fn text(self) -> Text {
+    words = match @bound {
+      :minimum => "at least"
+      :maximum => "at most"
+    }
+
+    "{words} {@share} {@category} (rounded {@rounding.name})"
+  }
 }
 
 // The category has to fill at least this share of every prefix.

@@ -62,3 +62,18 @@ fn Window.hold_until(edit self, place: Int, limit: Size) {
     @held_by = limit
   }
 }
+
+// Hands out each item once, when its window opens. The next to open is last in the list.
+pub type Openings { windows: [Window], unopened: List<Size> }
+
+pub fn Openings.new(windows: [Window]) -> Openings {
+  var unopened = List.filled_by(windows.size, item => Size(item))
+  unopened.sort_by_int(item => -windows[item].earliest)
+  Openings { windows, unopened }
+}
+
+// Returns another item whose window has opened by this place, if there is one.
+pub fn Openings.next_by(edit self, place: Int) -> Size? {
+  item = try @unopened.last()
+  if @windows[item].earliest <= place { @unopened.pop() } else { none }
+}
