@@ -1,4 +1,4 @@
-import ./limits { Share, at_least, at_most }
+import ./limits { Share }
 import ./windows { windows_for }
 
 const half = Share(1, 2)
@@ -14,48 +14,52 @@ fn message(letters: Str, limits: [Limit<Char>]) -> Text? {
 }
 
 test "limits that leave no slack can still be met" {
-  expect unmet("aabbcc", [at_least('a', third), at_least('b', third), at_least('c', third)]) is none
+  expect unmet("aabbcc", [
+    Limit.at_least('a', third),
+    Limit.at_least('b', third),
+    Limit.at_least('c', third),
+  ]) is none
 }
 
 test "a category that runs short is named, with the depth" {
-  expect message("aaaaabb", [at_least('b', half)])
+  expect message("aaaaabb", [Limit.at_least('b', half)])
     == "b runs short at depth 6: at least 1/2 b (rounded down) needs 3, and the list has 2"
 }
 
 test "the first category to run short is named, even if it has no items" {
-  limit = at_least('z', third)
-  expect unmet("aaaaab", [at_least('b', third), limit, at_least('y', third)])
+  limit = Limit.at_least('z', third)
+  expect unmet("aaaaab", [Limit.at_least('b', third), limit, Limit.at_least('y', third)])
     == Unmet { depth: 3, cause: :runs_short(Shortage { limit, needed: 1, available: 0 }) }
 }
 
 test "minimums that add up to more than the whole fail only once rounding stops hiding it" {
-  (a, b) = (at_least('a', Share(3, 5)), at_least('b', half))
-  expect unmet("aaaaaabbbbbbc", [at_most('c', half), a, b])
+  (a, b) = (Limit.at_least('a', Share(3, 5)), Limit.at_least('b', half))
+  expect unmet("aaaaaabbbbbbc", [Limit.at_most('c', half), a, b])
     == Unmet { depth: 10, cause: :conflict([a, b]) }
 }
 
 test "a minimum can conflict with its own category's maximum" {
-  expect message("abab", [at_least('a', half, :up), at_most('a', half, :down)])
+  expect message("abab", [Limit.at_least('a', half, :up), Limit.at_most('a', half, :down)])
     == "the limits conflict at depth 1: at least 1/2 a (rounded up), at most 1/2 a (rounded down)"
 }
 
 test "limits can conflict although each depth could be met by itself" {
   // Neither a nor b may come before the third place, and both are due there.
   limits: List<Limit<Char>> = [
-    at_least('a', third),
-    at_most('a', third, :down),
-    at_least('b', third),
-    at_most('b', third, :down),
+    Limit.at_least('a', third),
+    Limit.at_most('a', third, :down),
+    Limit.at_least('b', third),
+    Limit.at_most('b', third, :down),
   ]
   expect unmet("abccc", limits) == Unmet { depth: 3, cause: :conflict(limits) }
 }
 
 test "maximums fail where nothing else is left" {
-  expect message("aaaab", [at_most('b', half), at_most('a', half)])
+  expect message("aaaab", [Limit.at_most('b', half), Limit.at_most('a', half)])
     == "every item that's left is over a limit at depth 4: at most 1/2 a (rounded up)"
 }
 
 test "a shortage is reported ahead of a maximum that fails at the same depth" {
-  expect unmet("aaaab", [at_most('a', half), at_least('b', half)])
+  expect unmet("aaaab", [Limit.at_most('a', half), Limit.at_least('b', half)])
     is some(Unmet { depth: 4, cause: :runs_short(_) })
 }

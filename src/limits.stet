@@ -48,7 +48,7 @@ pub Limit<Category: Owned + Shown> is Shown {
 }
 
 // The category has to fill at least this share of every prefix.
-pub fn at_least<Category: Owned>(
+pub fn Limit.at_least(
   take category: Category,
   share: Share,
   rounding: Rounding = :down,
@@ -57,7 +57,7 @@ pub fn at_least<Category: Owned>(
 }
 
 // The category may fill at most this share of every prefix.
-pub fn at_most<Category: Owned>(
+pub fn Limit.at_most(
   take category: Category,
   share: Share,
   rounding: Rounding = :up,

@@ -7,25 +7,25 @@ test "a share is a fraction from 0 to 1" {
 fn first_quotas(limit: Limit<Int>) -> List<Size> { List.filled_by(7, depth => limit.quota(depth)) }
 
 test "a minimum rounds down and a maximum rounds up, unless the limit says otherwise" {
-  expect first_quotas(at_least(0, Share(1, 3))) == [0, 0, 0, 1, 1, 1, 2]
-  expect first_quotas(at_most(0, Share(1, 3))) == [0, 1, 1, 1, 2, 2, 2]
-  expect first_quotas(at_least(0, Share(1, 3), :up)) == [0, 1, 1, 1, 2, 2, 2]
-  expect first_quotas(at_most(0, Share(1, 3), :down)) == [0, 0, 0, 1, 1, 1, 2]
+  expect first_quotas(Limit.at_least(0, Share(1, 3))) == [0, 0, 0, 1, 1, 1, 2]
+  expect first_quotas(Limit.at_most(0, Share(1, 3))) == [0, 1, 1, 1, 2, 2, 2]
+  expect first_quotas(Limit.at_least(0, Share(1, 3), :up)) == [0, 1, 1, 1, 2, 2, 2]
+  expect first_quotas(Limit.at_most(0, Share(1, 3), :down)) == [0, 0, 0, 1, 1, 1, 2]
 }
 
 test "quotas are exact where floats aren't" {
-  expect at_least(0, Share(29, 100)).quota(100) == 29
-  expect at_most(0, Share(7, 100)).quota(100) == 7
+  expect Limit.at_least(0, Share(29, 100)).quota(100) == 29
+  expect Limit.at_most(0, Share(7, 100)).quota(100) == 7
 
   nearly_all = Share(Int.max_value() - 1, Int.max_value())
-  expect at_least(0, nearly_all).quota(1 << 56) == (1 << 56) - 1
-  expect at_most(0, nearly_all).quota(1 << 56) == 1 << 56
+  expect Limit.at_least(0, nearly_all).quota(1 << 56) == (1 << 56) - 1
+  expect Limit.at_most(0, nearly_all).quota(1 << 56) == 1 << 56
 }
 
 test "a quota is reached at its first depth, or not at all" {
-  expect first_depth_with_quota(at_least(0, Share(3, 10)), 2, 7) == 7
-  expect first_depth_with_quota(at_least(0, Share(3, 10)), 2, 6) is none
-  expect first_depth_with_quota(at_most(0, Share(3, 10)), 2, 7) == 4
-  expect first_depth_with_quota(at_most(0, Share(0, 1)), 1, 1000) is none
-  expect first_depth_with_quota(at_most(0, Share(1, Int.max_value())), 3, 1000) is none
+  expect first_depth_with_quota(Limit.at_least(0, Share(3, 10)), 2, 7) == 7
+  expect first_depth_with_quota(Limit.at_least(0, Share(3, 10)), 2, 6) is none
+  expect first_depth_with_quota(Limit.at_most(0, Share(3, 10)), 2, 7) == 4
+  expect first_depth_with_quota(Limit.at_most(0, Share(0, 1)), 1, 1000) is none
+  expect first_depth_with_quota(Limit.at_most(0, Share(1, Int.max_value())), 3, 1000) is none
 }

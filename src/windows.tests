@@ -1,4 +1,4 @@
-import ./limits { Share, at_least, at_most }
+import ./limits { Share }
 
 fn spans(categories: Str, limits: [Limit<Char>], through: Size) -> List<(Int, Int)> {
   windows_for(categories.char_list(), limits, through)
@@ -6,21 +6,21 @@ fn spans(categories: Str, limits: [Limit<Char>], through: Size) -> List<(Int, In
 }
 
 test "a minimum sets latest places, and a maximum sets earliest ones" {
-  expect spans("aabb", [at_least('b', Share(1, 2))], 4) == [(1, 4), (1, 4), (1, 2), (1, 4)]
-  expect spans("aabb", [at_most('a', Share(1, 2))], 4) == [(1, 4), (3, 4), (1, 4), (1, 4)]
+  expect spans("aabb", [Limit.at_least('b', Share(1, 2))], 4) == [(1, 4), (1, 4), (1, 2), (1, 4)]
+  expect spans("aabb", [Limit.at_most('a', Share(1, 2))], 4) == [(1, 4), (3, 4), (1, 4), (1, 4)]
 }
 
 test "a limit has no force below the depth that it holds through" {
-  expect spans("aabb", [at_least('b', Share(1, 1))], 1) == [(1, 4), (1, 4), (1, 1), (1, 4)]
-  expect spans("aabb", [at_most('a', Share(0, 1))], 1) == [(2, 4), (2, 4), (1, 4), (1, 4)]
+  expect spans("aabb", [Limit.at_least('b', Share(1, 1))], 1) == [(1, 4), (1, 4), (1, 1), (1, 4)]
+  expect spans("aabb", [Limit.at_most('a', Share(0, 1))], 1) == [(2, 4), (2, 4), (1, 4), (1, 4)]
 }
 
 test "the strictest of a category's limits sets each end of a window" {
   limits: List<Limit<Char>> = [
-    at_least('a', Share(1, 4)),
-    at_least('a', Share(1, 3)),
-    at_most('a', Share(1, 2), :down),
-    at_most('a', Share(1, 2)),
+    Limit.at_least('a', Share(1, 4)),
+    Limit.at_least('a', Share(1, 3)),
+    Limit.at_most('a', Share(1, 2), :down),
+    Limit.at_most('a', Share(1, 2)),
   ]
   expect windows_for("abbb".char_list(), limits, 4)[0]
     == Window { earliest: 2, latest: 3, held_by: 2, due_by: 1 }
