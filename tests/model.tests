@@ -1,0 +1,204 @@
+// Compares the package with a search that's written from the spec's words. The search knows nothing
+// of windows, and calls none of the package's functions.
+import random
+import variety { Limit, Placement, Share, Unmet, rerank }
+
+// An item is its index in merit order, and a category is a number below this.
+const category_count = 5
+
+data Problem { categories: List<Int>, limits: List<Limit<Int>>, through: Size }
+
+fn allows(limit: Limit<Int>, count: Int, depth: Int) -> Bool {
+  exact = depth * limit.share.numerator
+  whole = limit.share.denominator
+  match (limit.bound, limit.rounding) {
+    (:minimum, :up) => count * whole >= exact
+    (:minimum, :down) => (count + 1) * whole > exact
+    (:maximum, :down) => count * whole <= exact
+    (:maximum, :up) => (count - 1) * whole < exact
+  }
+}
+
+fn Problem.count(self, prefix: [Int], category: Int) -> Int {
+  prefix.count(item => @categories[item] == category)
+}
+
+type Search {
+  prefix: List<Int> = [],
+  // The size of the longest prefix that has met the limits.
+  deepest: Int = 0,
+  // What can follow a prefix depends only on how many of each category it has.
+  tried: Set<List<Int>> = Set(),
+}
+
+// Tries every item in the next place, best first, and backs up when a limit breaks.
+fn Search.complete(edit self, problem: Problem) -> Bool {
+  depth = @prefix.size
+  counts = List.filled_by(category_count, category => problem.count(@prefix, category))
+  if @tried.has(counts) { return false }
+  @tried.add(counts)
+  if depth <= problem.through
+      and not problem.limits.all(limit => allows(limit, counts[limit.category], depth)) {
+    return false
+  }
+
+  @deepest = max(@deepest, depth)
+  for item in 0..problem.categories.size {
+    if @prefix.has(item) { continue }
+    @prefix.push(item)
+    if @complete(problem) { return true }
+    _ = @prefix.pop()
+  }
+
+  depth == problem.categories.size
+}
+
+type Answer = order(List<Int>) | fails_at(Int)
+
+fn Problem.answer(self) -> Answer {
+  var search = Search {}
+  if search.complete(self) { :order(search.prefix) } else { :fails_at(search.deepest + 1) }
+}
+
+type Outcome = unchanged | reordered | runs_short | conflict | all_capped
+
+fn check(problem: Problem) -> Outcome {
+  items = List.filled_by(problem.categories.size, item => Int(item))
+  placements = rerank(
+    items,
+    item => problem.categories[item],
+    problem.limits,
+    problem.through,
+  ) catch unmet {
+    return check_failure(problem, unmet)
+  }
+
+  order = placements.map(placement => placement.item)
+  expect problem.answer() == :order(order)
+  for index, placement in placements { check_placement(problem, order, index, placement) }
+  if order == items { :unchanged } else { :reordered }
+}
+
+fn check_placement(problem: Problem, order: [Int], index: Int, placement: Placement<Int, Int>) {
+  expect index + placement.displacement == placement.item
+  best_left = order[index..].min() else panic("the item itself is left")
+  expect (placement.promotion is none) == (placement.item == best_left)
+  promotion = placement.promotion else return
+  limit = promotion.limit
+  expect problem.limits.has(limit) and index < promotion.depth <= problem.through
+
+  before = problem.count(order[..index], limit.category)
+  match limit.bound {
+    // Without this item, the minimum would first break at the given depth.
+    :minimum => {
+      expect limit.category == problem.categories[placement.item]
+      expect allows(limit, before, promotion.depth - 1)
+        and not allows(limit, before, promotion.depth)
+    }
+    // The best item that was left would have broken the maximum here.
+    :maximum => {
+      expect limit.category == problem.categories[best_left] and promotion.depth == index + 1
+      expect not allows(limit, before + 1, promotion.depth)
+    }
+  }
+
+  // A maximum is named exactly when maximums alone explain the promotion.
+  passed = order[index..].filter(item => item < placement.item)
+  expect (limit.bound == :maximum) == passed.all(item => problem.is_capped(order[..index], item))
+}
+
+fn Problem.is_capped(self, prefix: [Int], item: Int) -> Bool {
+  category = @categories[item]
+  caps = @limits.filter(limit => limit.bound == :maximum and limit.category == category)
+  caps.any(limit => not allows(limit, @count(prefix, category) + 1, prefix.size + 1))
+}
+
+fn check_failure(problem: Problem, unmet: Unmet<Int>) -> Outcome {
+  expect problem.answer() == :fails_at(unmet.depth)
+  match unmet.cause {
+    :runs_short(shortage) => {
+      limit = shortage.limit
+      check_blame(problem, [limit], unmet.depth)
+      expect shortage.available == problem.categories.count(category => category == limit.category)
+      expect shortage.available < shortage.needed
+      expect allows(limit, shortage.needed, unmet.depth)
+        and not allows(limit, shortage.needed - 1, unmet.depth)
+      :runs_short
+    }
+    :conflict(limits) => {
+      check_blame(problem, limits, unmet.depth)
+
+      // More items wouldn't have helped.
+      plenty = List.filled_by(unmet.depth * category_count, item => Int(item % category_count))
+      expect Problem { categories: plenty, limits, through: unmet.depth }.answer()
+        == :fails_at(unmet.depth)
+      :conflict
+    }
+    :all_capped(limits) => {
+      check_blame(problem, limits, unmet.depth)
+      expect limits.all(limit => limit.bound == :maximum)
+      :all_capped
+    }
+  }
+}
+
+// The limits that are blamed are the caller's, and fail at the same depth without the others.
+fn check_blame(problem: Problem, blamed: [Limit<Int>], depth: Int) {
+  expect blamed.all(limit => problem.limits.has(limit))
+  expect Problem { ..problem, limits: blamed }.answer() == :fails_at(depth)
+}
+
+// Unrelated shares nearly always fail at once, so these are close to what the list really has.
+fn tight_problem(edit rng: random.Rng, max_size: Int) -> Problem {
+  size = 1 + rng.below(max_size)
+  used = 2 + rng.below(category_count - 1)
+  var categories = List.filled_by(size, _ => Int(rng.below(used)))
+  if rng.below(3) == 0 { categories.sort() }
+
+  var limits = List<Limit<Int>>()
+  for _ in 0..rng.below(3 * used) {
+    category = rng.below(used)
+    near = categories.count(other => other == category) + [-1, 0, 0, 0, 0, 0, 1][rng.below(7)]
+    share = Share(near.clamp(0, size), size)
+    is_strict = rng.below(5) == 0
+    limits.push(
+      if rng.below(2) == 0 {
+        Limit.at_least(category, share, if is_strict { :up } else { :down })
+      } else {
+        Limit.at_most(category, share, if is_strict { :down } else { :up })
+      }
+    )
+  }
+
+  Problem { categories, limits, through: if rng.below(2) == 0 { size } else { rng.below(size) } }
+}
+
+test "tight limits give the search's answer, and every outcome comes up often" {
+  set_time_limit(120s)
+  (max_size, rounds) = each((8, 10_000), (24, 3_000))
+  var rng = random.new(1), outcomes = Map<Outcome, Int>()
+  for _ in 0..rounds { outcomes.increment(check(tight_problem(edit rng, max_size))) }
+  expect Outcome.all.all(outcome => (outcomes.get(outcome) else 0) >= rounds / 50)
+}
+
+type Category = Int where 0 <= it < 3
+type Twelfths = Int where 0 <= it <= 12
+
+test "any limits give the search's answer" (
+  ranked: [Category],
+  rules: [(Category, Twelfths, Bool, Bool)],
+  through: u8,
+) {
+  limits = rules.map(((category, twelfths, is_minimum, rounds_up)) => Limit<Int> {
+    category,
+    bound: if is_minimum { :minimum } else { :maximum },
+    share: Share(twelfths, 12),
+    rounding: if rounds_up { :up } else { :down },
+  })
+
+  _ = check(Problem {
+    categories: ranked.map(category => Int(category)),
+    limits,
+    through: min(Int(through), ranked.size),
+  })
+}
