@@ -77,6 +77,16 @@ pub fn Limit.quota(self, depth: Size) -> Size {
   }
 }
 
+// Whether the category may have `count` of the first `depth` items.
+pub fn Limit.allows(self, count: Int, depth: Size) -> Bool {
+  claim result == @is_met(count, depth)
+
+  match @bound {
+    :minimum => count >= @quota(depth)
+    :maximum => count <= @quota(depth)
+  }
+}
+
 // The first depth at which the quota is `count` or more, or none if that's deeper than `through`.
 pub fn first_depth_with_quota<Category: Owned>(
   limit: Limit<Category>,
@@ -103,6 +113,14 @@ pub spec fn Limit.exact_quota(self, depth: Int) -> Int {
     :down => (depth * @share.numerator).floor_div(@share.denominator)
     :up => (depth * @share.numerator).ceil_div(@share.denominator)
   }
+}
+
+pub spec fn Limit.is_met(self, count: Int, depth: Int) -> Bool {
+  if @bound is :minimum { count >= @exact_quota(depth) } else { count <= @exact_quota(depth) }
+}
+
+pub proof fn quota_never_falls<Category: Owned>(limit: Limit<Category>, depth: Int) {
+  claim limit.exact_quota(depth) <= limit.exact_quota(depth + 1)
 }
 
 // Rounding never costs a category a whole item, or gives it one.

@@ -15,7 +15,7 @@ pub data Window {
 }
 
 // Where each category's items are in a list, in ascending order.
-pub fn indexes_by_category<Category: Key + Copy + Owned>(
+fn indexes_by_category<Category: Key + Copy + Owned>(
   categories: [Category],
 ) -> Map<Category, List<Size>> {
   var indexes = Map<Category, List<Size>>()

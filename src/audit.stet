@@ -1,0 +1,102 @@
+// Checks an order against the rules themselves, without trusting how it was made.
+
+import ./limits { Limit, quota_never_falls }
+
+// Whether every prefix of up to `through` items meets every limit.
+//
+// Between two of a category's items its count stands still and its quotas only grow, so it's enough
+// to test a limit just before and after each of them, and at the end.
+pub fn meets_limits<Category: Key + Copy + Owned>(
+  categories: [Category],
+  limits: [Limit<Category>],
+  through: Size,
+) -> Bool {
+  require through <= categories.size
+  claim result == complies(categories, limits, through)
+
+  limits_on = limits.group_by(limit => limit.category)
+  var counts = Map<Category, Int>()
+  for depth in 0..through {
+    invariant every other: Category {
+      (counts.get(other) else 0) == count_in(categories, other, depth)
+    }
+
+    invariant every limit in limits { holds_so_far(categories, limit, depth) }
+
+    category = categories[depth]
+    count = counts.get(category) else 0
+    if limits_on.get(category) is some(own)
+        and not own.all(
+          limit => limit.allows(count, depth) and limit.allows(count + 1, depth + 1)
+        ) {
+      return false
+    }
+
+    prove every limit in limits { holds_so_far(categories, limit, depth + 1) } by {
+      one_item_deeper(categories, limit, depth)
+    }
+
+    counts[category] = count + 1
+  }
+
+  limits.all(limit => limit.allows(counts.get(limit.category) else 0, through))
+}
+
+pub spec fn complies<Category: Key + Owned>(
+  categories: [Category],
+  limits: [Limit<Category>],
+  through: Int,
+) -> Bool {
+  every limit in limits { holds(categories, limit, through) }
+}
+
+spec fn holds<Category: Key + Owned>(
+  categories: [Category],
+  limit: Limit<Category>,
+  through: Int,
+) -> Bool {
+  every depth in 0..through + 1 { holds_at(categories, limit, depth) }
+}
+
+spec fn holds_at<Category: Key + Owned>(
+  categories: [Category],
+  limit: Limit<Category>,
+  depth: Int,
+) -> Bool {
+  limit.is_met(count_in(categories, limit.category, depth), depth)
+}
+
+// How many of the first `depth` items are in the category.
+spec fn count_in<Category: Key + Owned>(
+  categories: [Category],
+  category: Category,
+  depth: Int,
+) -> Int {
+  categories[..depth.clamp(0, categories.size)].count(other => other == category)
+}
+
+// A minimum that broke since its category's last item hasn't been noticed yet, but is still broken.
+spec fn holds_so_far<Category: Key + Owned>(
+  categories: [Category],
+  limit: Limit<Category>,
+  depth: Int,
+) -> Bool {
+  if limit.bound is :maximum or holds_at(categories, limit, depth) {
+    holds(categories, limit, depth)
+  }
+}
+
+proof fn one_item_deeper<Category: Key + Owned>(
+  categories: [Category],
+  limit: Limit<Category>,
+  depth: Int,
+) {
+  require 0 <= depth < categories.size, holds_so_far(categories, limit, depth)
+  require if limit.category == categories[depth] {
+    holds_at(categories, limit, depth) and holds_at(categories, limit, depth + 1)
+  }
+
+  claim holds_so_far(categories, limit, depth + 1)
+
+  quota_never_falls(limit, depth)
+}
