@@ -3,9 +3,10 @@
 
 pub module
 
+import ./src/audit { complies }
 import ./src/feasibility
 import ./src/limits as shares
-import ./src/placing
+import ./src/placing { Pick }
 import ./src/windows { windows_for }
 
 pub type Share = shares.Share
@@ -45,16 +46,94 @@ pub fn rerank<Item: Copy + Owned, Category: Key + Copy + Owned>(
   limits: [Limit<Category>],
   through: Size? = none,
 ) -> List<Placement<Item, Category>> fails Unmet<Category> {
-  categories = items.map(item => category_of(item))
-  depth = min(through else items.size, items.size)
-  windows = windows_for(categories, limits, depth)
-  if feasibility.first_unmet(categories, limits, depth, windows) is some(unmet) { fail unmet }
+  spec deepest = min(through else items.size, items.size)
 
-  picks = placing.place_all(windows)
+  // Every prefix meets every limit.
+  claim if succeeds {
+    complies(result.map(placed => category_of(placed.item)), limits, deepest)
+  }
+
+  // Each item came from where its displacement says.
+  claim if succeeds {
+    every i, placed in result {
+      0 <= origin(result, i) < items.size and identical(placed.item, items[origin(result, i)])
+    }
+  }
+
+  // No item is lost or repeated.
+  claim if succeeds {
+    result.size == items.size and every j in 0..result.size {
+      every i in 0..j { origin(result, i) != origin(result, j) }
+    }
+  }
+
+  // The items of a category keep their order.
+  claim if succeeds {
+    every j in 0..result.size {
+      every i in 0..j {
+        if category_of(result[i].item) == category_of(result[j].item) {
+          origin(result, i) < origin(result, j)
+        }
+      }
+    }
+  }
+
+  // A list that already complies comes back unchanged.
+  claim if complies(items.map(item => category_of(item)), limits, deepest) {
+    succeeds and every placed in result { placed.displacement == 0 and placed.promotion is none }
+  }
+
+  categories = items.map(item => category_of(item))
+  picks = arrange(categories, limits, min(through else items.size, items.size))
   List.filled_by(picks.size, index => {
     pick = picks[index]
     promotion =
       pick.reason.map(reason => Promotion { limit: limits[reason.limit], depth: reason.depth })
     Placement { item: items[pick.item], displacement: pick.item - index, promotion }
   })
+}
+
+fn arrange<Category: Key + Copy + Owned>(
+  categories: [Category],
+  limits: [Limit<Category>],
+  through: Size,
+) -> List<Pick> fails Unmet<Category> {
+  require through <= categories.size
+  claim if succeeds {
+    result.size == categories.size
+      and audit.is_stable(categories, result.map(pick => Int(pick.item)))
+      and complies(result.map(pick => categories[pick.item]), limits, through)
+  }
+
+  claim if complies(categories, limits, through) {
+    succeeds and every index, pick in result { pick.item == index and pick.reason is none }
+  }
+
+  if audit.meets_limits(categories, limits, through) {
+    return List.filled_by(categories.size, item => Pick { item, reason: none })
+  }
+
+  windows = windows_for(categories, limits, through)
+  if feasibility.first_unmet(categories, limits, through, windows) is some(unmet) { fail unmet }
+  picks = placing.place_all(windows)
+
+  // Nothing is proved about the placing, so the claims rest on this check.
+  is_right = picks.size == categories.size
+    and audit.keeps_category_order(categories, picks.map(pick => Int(pick.item)))
+    and audit.meets_limits(picks.map(pick => categories[pick.item]), limits, through)
+  if not is_right {
+    panic("the new order breaks a rule, which is a bug in variety")
+  }
+
+  picks
+}
+
+// The index in merit order of the item that's now at `index`.
+spec fn origin<Item: Owned, Category: Owned>(
+  placements: [Placement<Item, Category>],
+  index: Int,
+) -> Int {
+  require 0 <= index < placements.size
+
+  index + placements[index].displacement
 }

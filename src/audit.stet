@@ -32,6 +32,13 @@ pub fn meets_limits<Category: Key + Copy + Owned>(
       return false
     }
 
+    // The limits that were just tested are all of this category's.
+    prove every limit in limits {
+      if limit.category == category {
+        limit.is_met(count, depth) and limit.is_met(count + 1, depth + 1)
+      }
+    }
+
     prove every limit in limits { holds_so_far(categories, limit, depth + 1) } by {
       one_item_deeper(categories, limit, depth)
     }
@@ -40,6 +47,40 @@ pub fn meets_limits<Category: Key + Copy + Owned>(
   }
 
   limits.all(limit => limit.allows(counts.get(limit.category) else 0, through))
+}
+
+// Whether `order` holds only indexes of `categories`, and those of each category ascend.
+pub fn keeps_category_order<Category: Key + Copy + Owned>(
+  categories: [Category],
+  order: [Int],
+) -> Bool {
+  claim result == is_stable(categories, order)
+
+  var last_seen = Map<Category, Int>()
+  for index, item in order {
+    invariant is_stable(categories, order[..index])
+    invariant every i in 0..index {
+      last_seen.get(categories[order[i]]) is some(last) and order[i] <= last
+    }
+
+    invariant every other, last in last_seen {
+      any i in 0..index { order[i] == last and categories[last] == other }
+    }
+
+    category = categories.get(item) else return false
+    if last_seen.get(category) is some(last) and last >= item { return false }
+    last_seen[category] = item
+  }
+
+  true
+}
+
+pub spec fn is_stable<Category: Key + Owned>(categories: [Category], order: [Int]) -> Bool {
+  (every item in order { 0 <= item < categories.size }) and every j in 0..order.size {
+    every i in 0..j {
+      if categories[order[i]] == categories[order[j]] { order[i] < order[j] }
+    }
+  }
 }
 
 pub spec fn complies<Category: Key + Owned>(

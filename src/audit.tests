@@ -15,3 +15,9 @@ test "a maximum can break at the top of a list that meets it overall" {
   expect passes("abab", limit, 4) and passes("aabb", limit, 1)
   expect not passes("aabb", limit, 4)
 }
+
+test "an order can't swap, repeat or invent a category's items" {
+  categories = "aab".char_list()
+  expect keeps_category_order(categories, [0, 2, 1])
+  expect not keeps_category_order(categories, each([1, 0, 2], [0, 2, 2], [0, 1, 3], [-1, 0, 1]))
+}

@@ -1,0 +1,21 @@
+// A generic function is proved for the types and closures that it's given, so these calls are here
+// to have `rerank` proved for the two commonest kinds of category. Users can't import this file.
+import ./variety { Limit, Placement, rerank }
+
+pub data Record { number: Int, name: Text }
+
+pub fn by_number(
+  items: [Record],
+  limits: [Limit<Int>],
+  through: Size?,
+) -> List<Placement<Record, Int>> {
+  rerank(items, item => item.number, limits, through)
+}
+
+pub fn by_name(
+  items: [Record],
+  limits: [Limit<Text>],
+  through: Size?,
+) -> List<Placement<Record, Text>> {
+  rerank(items, item => item.name, limits, through)
+}
