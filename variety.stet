@@ -18,7 +18,7 @@ pub type Cause<Category: Owned> = feasibility.Cause<Category>
 pub type Shortage<Category: Owned> = feasibility.Shortage<Category>
 
 // One item of the new order.
-pub data Placement<Item: Owned, Category: Owned> {
+pub data Placement<Item: Any, Category: Owned> {
   item: Item,
   // How many places it rose. This is negative if it fell.
   displacement: Int,
@@ -40,7 +40,7 @@ pub Promotion<Category: Owned + Shown> is Shown {
 //
 // With `through`, the limits hold for prefixes of up to that many items, and the rest follow in
 // merit order. `category_of` is called once for each item.
-pub fn rerank<Item: Copy + Owned, Category: Key + Copy + Owned>(
+pub fn rerank<Item: Copy, Category: Key + Copy + Owned>(
   items: [Item],
   category_of: fn(Item) -> Category,
   limits: [Limit<Category>],
@@ -129,7 +129,7 @@ fn arrange<Category: Key + Copy + Owned>(
 }
 
 // The index in merit order of the item that's now at `index`.
-spec fn origin<Item: Owned, Category: Owned>(
+spec fn origin<Item: Any, Category: Owned>(
   placements: [Placement<Item, Category>],
   index: Int,
 ) -> Int {

@@ -65,3 +65,11 @@ test "limits that fail further down can still hold at the top" {
 test "a share of zero keeps a category out of the top, and loses none of it" {
   expect order("a1 b1 a2 b2 b3", [Limit.at_most('a', Share(0, 1))], through: 2) == "b1 b2 a1 a2 b3"
 }
+
+type Initial { byte: u8 }
+
+test "items may be borrowed, and a category needn't be printable" {
+  limits = [Limit.at_least(Initial { byte: 'b' }, half)]
+  result = rerank("a1 a2 b1".words().list(), word => Initial { byte: word[0] }, limits)
+  expect result[1].item == "b1"
+}
