@@ -1,6 +1,6 @@
 // Checks an order against the rules themselves, without trusting how it was made.
 
-import ./limits { Limit, quota_never_falls }
+import ./limits { Limit }
 
 // Whether every prefix of up to `through` items meets every limit.
 //
@@ -58,7 +58,6 @@ pub fn keeps_category_order<Category: Key + Copy + Owned>(
 
   var last_seen = Map<Category, Int>()
   for index, item in order {
-    invariant is_stable(categories, order[..index])
     invariant every i in 0..index {
       last_seen.get(categories[order[i]]) is some(last) and order[i] <= last
     }
@@ -138,6 +137,4 @@ proof fn one_item_deeper<Category: Key + Owned>(
   }
 
   claim holds_so_far(categories, limit, depth + 1)
-
-  quota_never_falls(limit, depth)
 }

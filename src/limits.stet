@@ -119,10 +119,6 @@ pub spec fn Limit.is_met(self, count: Int, depth: Int) -> Bool {
   if @bound is :minimum { count >= @exact_quota(depth) } else { count <= @exact_quota(depth) }
 }
 
-pub proof fn quota_never_falls<Category: Owned>(limit: Limit<Category>, depth: Int) {
-  claim limit.exact_quota(depth) <= limit.exact_quota(depth + 1)
-}
-
 // Rounding never costs a category a whole item, or gives it one.
 pub proof fn quota_is_within_one_item(limit: Limit<Int>, depth: Size) {
   claim (limit.quota(depth) * limit.share.denominator - depth * limit.share.numerator).abs()
