@@ -52,6 +52,20 @@ test "limits can conflict although each depth could be met by itself" {
     Limit.at_most('b', third, :down),
   ]
   expect unmet("abccc", limits) == Unmet { depth: 3, cause: :conflict(limits) }
+  expect unmet("abccc", limits + [Limit.at_most('c', Share(1, 1))])
+    == Unmet { depth: 3, cause: :conflict(limits) }
+}
+
+test "minimums that conflict by themselves are named without their categories' maximums" {
+  (a, b) = (Limit.at_least('a', Share(3, 5)), Limit.at_least('b', half))
+  limits = [a, b, Limit.at_most('a', Share(9, 10)), Limit.at_most('b', Share(1, 1))]
+  expect unmet("aaaaaabbbbbb", limits) == Unmet { depth: 10, cause: :conflict([a, b]) }
+}
+
+test "a minimum isn't named if the others conflict without it" {
+  (a, b) = (Limit.at_least('a', Share(2, 3)), Limit.at_least('b', Share(2, 3)))
+  expect unmet("caabb", [Limit.at_least('c', third), a, b])
+    == Unmet { depth: 3, cause: :conflict([a, b]) }
 }
 
 test "maximums fail where nothing else is left" {
