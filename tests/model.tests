@@ -4,7 +4,10 @@ import random
 import variety { Limit, Placement, Share, Unmet, rerank }
 
 // An item is its index in merit order, and a category is a number below this.
-const category_count = 5
+const category_count = 6
+
+// No problem puts a limit on the last category.
+const unlimited = category_count - 1
 
 data Problem { categories: List<Int>, limits: List<Limit<Int>>, through: Size }
 
@@ -127,11 +130,7 @@ fn check_failure(problem: Problem, unmet: Unmet<Int>) -> Outcome {
     }
     :conflict(limits) => {
       check_blame(problem, limits, unmet.depth)
-
-      // More items wouldn't have helped.
-      plenty = List.filled_by(unmet.depth * category_count, item => Int(item % category_count))
-      expect Problem { categories: plenty, limits, through: unmet.depth }.answer()
-        == :fails_at(unmet.depth)
+      check_conflict(limits, unmet.depth)
       :conflict
     }
     :all_capped(limits) => {
@@ -142,16 +141,40 @@ fn check_failure(problem: Problem, unmet: Unmet<Int>) -> Outcome {
   }
 }
 
-// The limits that are blamed are the caller's, and fail at the same depth without the others.
+// The limits that are blamed are the caller's, in the caller's order, and fail at the same depth
+// without the others.
 fn check_blame(problem: Problem, blamed: [Limit<Int>], depth: Int) {
-  expect blamed.all(limit => problem.limits.has(limit))
+  var matched = 0
+  for limit in problem.limits {
+    if blamed.get(matched) == limit { matched += 1 }
+  }
+
+  expect matched == blamed.size
   expect Problem { ..problem, limits: blamed }.answer() == :fails_at(depth)
+}
+
+// More items wouldn't have helped, but leaving out any one of the limits would.
+fn check_conflict(blamed: [Limit<Int>], depth: Size) {
+  expect with_plenty(blamed, depth).answer() == :fails_at(depth)
+  for index in 0..blamed.size {
+    expect with_plenty(without(blamed, index), depth).answer() is :order(_)
+  }
+}
+
+// Any category could fill every place. `unlimited` stands in for all those that have no limit.
+fn with_plenty(limits: [Limit<Int>], through: Size) -> Problem {
+  kinds = Set.of(limits.map(limit => limit.category) + [unlimited]).keys()
+  Problem { categories: kinds.flat_map(kind => List.filled(through, kind)), limits, through }
+}
+
+fn without(limits: [Limit<Int>], index: Size) -> List<Limit<Int>> {
+  limits[..index] + limits[index + 1..]
 }
 
 // Unrelated shares nearly always fail at once, so these are close to what the list really has.
 fn tight_problem(edit rng: random.Rng, max_size: Int) -> Problem {
   size = 1 + rng.below(max_size)
-  used = 2 + rng.below(category_count - 1)
+  used = 2 + rng.below(unlimited - 1)
   var categories = List.filled_by(size, _ => Int(rng.below(used)))
   if rng.below(3) == 0 { categories.sort() }
 
@@ -179,6 +202,52 @@ test "tight limits give the search's answer, and every outcome comes up often" {
   var rng = random.new(1), outcomes = Map<Outcome, Int>()
   for _ in 0..rounds { outcomes.increment(check(tight_problem(edit rng, max_size))) }
   expect Outcome.all.all(outcome => (outcomes.get(outcome) else 0) >= rounds / 50)
+}
+
+// Each category is held to a narrow band by a few limits that nearly agree, so a conflict often
+// takes several categories, and limits of both kinds.
+fn banded_problem(edit rng: random.Rng) -> Problem {
+  used = 2 + rng.below(unlimited - 1)
+  var limits = List<Limit<Int>>()
+  for category in 0..used {
+    middle = 8 + rng.below(60 / used)
+    for _ in 0..1 + rng.below(3) {
+      limits.push(Limit.at_least(category, Share(middle - rng.below(4), 60)))
+      limits.push(Limit.at_most(category, Share(middle + rng.below(6), 60), :down))
+    }
+  }
+
+  rng.shuffle(edit limits)
+  with_plenty(limits, 12)
+}
+
+test "narrow bands give the search's answer, and often conflict" {
+  set_time_limit(120s)
+  var rng = random.new(1), conflicts = 0
+  for _ in 0..1_000 {
+    if check(banded_problem(edit rng)) == :conflict { conflicts += 1 }
+  }
+
+  expect conflicts >= 250
+}
+
+test "a conflict isn't named if there's a smaller one inside it, over more places" {
+  // It takes all five categories to overbook places 4 to 7, but only four to overbook 3 to 7.
+  bands = [
+    (Share(1, 5), Share(2, 7)),
+    (Share(1, 7), Share(1, 4)),
+    (Share(1, 6), Share(1, 5)),
+    (Share(2, 7), Share(2, 5)),
+    (Share(3, 10), Share(5, 12)),
+  ]
+
+  var limits = List<Limit<Int>>()
+  for category, (low, high) in bands {
+    limits.push(Limit.at_least(category, low))
+    limits.push(Limit.at_most(category, high, :down))
+  }
+
+  expect check(with_plenty(limits, 7)) == :conflict
 }
 
 type Category = Int where 0 <= it < 3
