@@ -60,6 +60,14 @@ pub fn Agenda.open(edit self, item: Size) {
 
 pub fn Agenda.remove(edit self, item: Size) { @set(@leaf_of[item], Stretch {}) }
 
+// Has an item that was removed wait again. It isn't open.
+pub fn Agenda.restore(edit self, item: Size, window: Window) {
+  @set(@leaf_of[item], Stretch { waiting: 1, start_by: window.latest })
+}
+
+// Whether the waiting items, open or not, can follow one another from this place with none late.
+pub fn Agenda.has_time_from(self, place: Int) -> Bool { place <= @nodes[1].start_by }
+
 // The best open item, whether or not placing it would make another late.
 pub fn Agenda.best_open(self) -> Size? { as_item(@nodes[1].best_open) }
 

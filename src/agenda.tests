@@ -24,3 +24,12 @@ test "an item that isn't open can't be chosen, but room is kept for it" {
   expect agenda_of([2, 2], []).best_for(1) is none
   expect agenda_of([], []).best_open() is none
 }
+
+test "there's time for the items only while few enough are waiting" {
+  var agenda = agenda_of([4, 2, 2, 2], [])
+  expect not agenda.has_time_from(1)
+  agenda.remove(1)
+  expect agenda.has_time_from(1) and not agenda.has_time_from(2)
+  agenda.restore(1, Window { earliest: 1, latest: 2 })
+  expect not agenda.has_time_from(1)
+}

@@ -1,5 +1,6 @@
 // Decides whether any order meets the limits, and if none does, finds where they fail and why.
 
+import ./blame
 import ./limits { Limit, first_depth_with_quota }
 import ./windows { Openings, Window }
 
@@ -10,7 +11,8 @@ pub data Unmet<Category: Owned> { depth: Size, cause: Cause<Category> }
 pub type Cause<Category: Owned> =
   // A category has fewer items than its minimum asks for.
   | runs_short(Shortage<Category>)
-  // These limits can't all hold at once, even with an endless supply of items.
+  // These limits can't all hold at once, even with an endless supply of items. Without any one of
+  // them, the others can hold through this depth.
   | conflict(List<Limit<Category>>)
   // Every item that's left would break one of these maximums.
   | all_capped(List<Limit<Category>>)
@@ -41,7 +43,7 @@ pub fn first_unmet<Category: Key + Copy + Owned>(
 ) -> Unmet<Category>? {
   shortage = first_shortage(categories, limits, through)
   supplied = if shortage is some(unmet) { unmet.depth - 1 } else { through }
-  first_dead_end(limits, supplied, windows) else shortage
+  first_dead_end(categories, limits, supplied, windows) else shortage
 }
 
 fn first_shortage<Category: Key + Copy + Owned>(
@@ -67,7 +69,8 @@ fn first_shortage<Category: Key + Copy + Owned>(
 
 // Gives each place to the open item that's due soonest. No order gets further than that one does,
 // so the depth where it gets stuck is where the limits fail.
-fn first_dead_end<Category: Copy + Owned>(
+fn first_dead_end<Category: Key + Copy + Owned>(
+  categories: [Category],
   limits: [Limit<Category>],
   through: Size,
   windows: [Window],
@@ -89,7 +92,8 @@ fn first_dead_end<Category: Copy + Owned>(
     }
 
     if due_at[depth] > 0 {
-      return Unmet { depth, cause: :conflict(chosen(limits, crowding_limits(windows, depth))) }
+      blamed = blame.conflicting_limits(categories, limits, depth, windows)
+      return Unmet { depth, cause: :conflict(chosen(limits, blamed)) }
     }
 
     if placed is none {
@@ -100,23 +104,6 @@ fn first_dead_end<Category: Copy + Owned>(
   }
 
   none
-}
-
-// An item can only be late at `depth` if some run of places that ends there has more windows inside
-// it than places. This finds the shortest such run, and returns the limits that set those windows.
-fn crowding_limits(windows: [Window], depth: Size) -> List<Size> {
-  var due = windows.filter(window => window.due_by is not none and window.latest <= depth)
-  due.sort_by_int(window => -window.earliest)
-
-  var blamed = List<Size>()
-  for index, window in due {
-    if window.due_by is some(limit) { blamed.push(limit) }
-    if window.held_by is some(limit) { blamed.push(limit) }
-    places = depth - window.earliest + 1
-    if index + 1 > places { return blamed }
-  }
-
-  panic("an item is late, so some places must be overbooked")
 }
 
 // The limits that have these indexes, once each, in the caller's order.

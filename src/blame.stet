@@ -1,0 +1,102 @@
+// Chooses the limits that a refusal names, by their indexes. They're enough to cause it, and each
+// of them is needed.
+
+import ./agenda { Agenda }
+import ./limits { Limit, first_depth_with_quota }
+import ./windows { Window }
+
+// A category's part in a conflict. The minimum calls for its items, and the maximum, if it takes
+// one, keeps them out of the earlier places.
+data Demand { minimum: Size, maximum: Size? }
+
+// The limits behind a conflict. `depth` has to be the first at which an item must be late.
+//
+// It leaves out each category's demand in turn, and puts it back only if the rest would then fit.
+// One pass is enough, since leaving out more never stops them fitting. The rest may overbook some
+// other run of places than the one that was found, so an agenda keeps track of every run at once.
+pub fn conflicting_limits<Category: Key + Copy + Owned>(
+  categories: [Category],
+  limits: [Limit<Category>],
+  depth: Size,
+  windows: [Window],
+) -> List<Size> {
+  demands = crowding_demands(categories, depth, windows)
+  backward = demands.flat_map(demand => backward_windows(demand, limits, depth))
+
+  var agenda = Agenda(backward), blamed = List<Size>(), first: Size = 0
+  for demand in demands {
+    end = first + limits[demand.minimum].quota(depth)
+    for item in first..end { agenda.remove(item) }
+    if agenda.has_time_from(1) {
+      for item in first..end { agenda.restore(item, backward[item]) }
+      blamed.push(demand.minimum)
+      if demand.maximum is some(maximum) { blamed.push(maximum) }
+    }
+
+    first = end
+  }
+
+  blamed
+}
+
+// One demand for each category that has items in the longest overbooked run.
+//
+// If that run starts at the top, the minimums conflict by themselves, and no maximum is needed.
+// Otherwise they don't, so a category has no part in any conflict without both of its limits.
+fn crowding_demands<Category: Key + Copy + Owned>(
+  categories: [Category],
+  depth: Size,
+  windows: [Window],
+) -> List<Demand> {
+  start = overbooked_from(windows, depth)
+  var demands = Map<Category, Demand>()
+  for item, window in windows {
+    minimum = window.due_by else continue
+    if window.earliest < start or window.latest > depth { continue }
+
+    // The maximum that holds back the category's first item in the run holds back the others, and
+    // the minimum that calls for its last calls for the others.
+    maximum = if start == 1 { none } else { window.held_by }
+    edit demand = demands.get_or_insert(categories[item], Demand { minimum, maximum })
+    demand.minimum = minimum
+  }
+
+  demands.values()
+}
+
+// An item can only be late at `depth` if some run of places that ends there has more windows inside
+// it than places. Returns where the longest such run starts, which is `depth + 1` if it's empty.
+fn overbooked_from(windows: [Window], depth: Size) -> Int {
+  var opening_at = List.filled(depth + 1, 0), inside = 0
+  for window in windows {
+    if window.due_by is none or window.latest > depth { continue }
+    inside += 1
+    if window.earliest <= depth { opening_at[window.earliest] += 1 }
+  }
+
+  for start in 1..=depth {
+    if inside > depth - start + 1 { return start }
+    inside -= opening_at[start]
+  }
+
+  if inside == 0 { panic("an item is late, so some places must be overbooked") }
+  depth + 1
+}
+
+// The windows of the items that a demand calls for, with places counted back from `depth`. That
+// turns an earliest place into a latest one, which is the kind that an agenda looks after.
+fn backward_windows<Category: Owned>(
+  demand: Demand,
+  limits: [Limit<Category>],
+  depth: Size,
+) -> List<Window> {
+  List.filled_by(limits[demand.minimum].quota(depth), better_count => {
+    earliest = if demand.maximum is some(maximum) {
+      first_depth_with_quota(limits[maximum], better_count + 1, depth) else (depth + 1)
+    } else {
+      1
+    }
+
+    Window { earliest: 1, latest: depth + 1 - earliest }
+  })
+}
