@@ -73,6 +73,17 @@ test "maximums fail where nothing else is left" {
     == "every item that's left is over a limit at depth 4: at most 1/2 a (rounded up)"
 }
 
+test "a maximum isn't named if it allows the category's next item" {
+  ban = Limit.at_most('a', Share(0, 1))
+  expect unmet("aa", [Limit.at_most('a', half), ban])
+    == Unmet { depth: 1, cause: :all_capped([ban]) }
+}
+
+test "a maximum isn't named if its category has no items left" {
+  limits = ['a', 'b', 'c'].map(category => Limit.at_most(category, Share(1, 4)))
+  expect unmet("aabbc", limits) == Unmet { depth: 4, cause: :all_capped(limits[..2]) }
+}
+
 test "a shortage is reported ahead of a maximum that fails at the same depth" {
   expect unmet("aaaab", [Limit.at_most('a', half), Limit.at_least('b', half)])
     is some(Unmet { depth: 4, cause: :runs_short(_) })
