@@ -135,7 +135,7 @@ fn check_failure(problem: Problem, unmet: Unmet<Int>) -> Outcome {
     }
     :all_capped(limits) => {
       check_blame(problem, limits, unmet.depth)
-      expect limits.all(limit => limit.bound == :maximum)
+      check_caps(problem, limits, unmet.depth)
       :all_capped
     }
   }
@@ -158,6 +158,20 @@ fn check_conflict(blamed: [Limit<Int>], depth: Size) {
   expect with_plenty(blamed, depth).answer() == :fails_at(depth)
   for index in 0..blamed.size {
     expect with_plenty(without(blamed, index), depth).answer() is :order(_)
+  }
+}
+
+// Each category with items left has one maximum named, which its next item would break. Without any
+// one of them, the others could be met.
+fn check_caps(problem: Problem, blamed: [Limit<Int>], depth: Size) {
+  :order(order) = Problem { ..problem, through: depth - 1 }.answer() else panic("it fails sooner")
+  left = Set.of(order[depth - 1..].map(item => problem.categories[item]))
+  expect blamed.map(limit => limit.category).sorted() == left.keys().sorted()
+  for index, limit in blamed {
+    expect limit.bound == :maximum
+    expect not allows(limit, problem.count(order[..depth - 1], limit.category) + 1, depth)
+    expect Problem { ..problem, limits: without(blamed, index), through: depth }.answer()
+      is :order(_)
   }
 }
 
