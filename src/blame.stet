@@ -5,6 +5,22 @@ import ./agenda { Agenda }
 import ./limits { Limit, first_depth_with_quota }
 import ./windows { Window }
 
+// The maximum that bars each category's next item from `depth`. Every item whose window has opened
+// by then has to have been placed, so that the rest are the ones that are left.
+pub fn capping_limits<Category: Key + Copy + Owned>(
+  categories: [Category],
+  depth: Size,
+  windows: [Window],
+) -> List<Size> {
+  var caps = Map<Category, Size>()
+  for item, window in windows {
+    if window.earliest <= depth or caps.has(categories[item]) { continue }
+    caps[categories[item]] = window.held_by else panic("only a maximum keeps a window shut")
+  }
+
+  caps.values()
+}
+
 // A category's part in a conflict. The minimum calls for its items, and the maximum, if it takes
 // one, keeps them out of the earlier places.
 data Demand { minimum: Size, maximum: Size? }

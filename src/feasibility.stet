@@ -14,7 +14,7 @@ pub type Cause<Category: Owned> =
   // These limits can't all hold at once, even with an endless supply of items. Without any one of
   // them, the others can hold through this depth.
   | conflict(List<Limit<Category>>)
-  // Every item that's left would break one of these maximums.
+  // For each category that has items left, one maximum that its next item would break.
   | all_capped(List<Limit<Category>>)
 
 pub data Shortage<Category: Owned> { limit: Limit<Category>, needed: Size, available: Size }
@@ -97,8 +97,7 @@ fn first_dead_end<Category: Key + Copy + Owned>(
     }
 
     if placed is none {
-      caps =
-        windows.filter_map(window => if window.earliest > depth { window.held_by } else { none })
+      caps = blame.capping_limits(categories, depth, windows)
       return Unmet { depth, cause: :all_capped(chosen(limits, caps)) }
     }
   }
@@ -106,10 +105,10 @@ fn first_dead_end<Category: Key + Copy + Owned>(
   none
 }
 
-// The limits that have these indexes, once each, in the caller's order.
+// The limits that have these indexes, in the caller's order.
 fn chosen<Category: Copy + Owned>(
   limits: [Limit<Category>],
   indexes: [Size],
 ) -> List<Limit<Category>> {
-  Set.of(indexes).keys().sorted().map(index => limits[index])
+  indexes.sorted().map(index => limits[index])
 }
