@@ -63,14 +63,16 @@ Each place goes to the best item that leaves the limits achievable. `rerank` ret
 | Cause | Meaning |
 |-|-|
 | `:runs_short(shortage)` | `shortage.limit.category` has `available` items, and `needed` are called for. If several run short together, it's the one whose limit is listed first. |
-| `:conflict(limits)` | These limits can't all hold, however many items there are. |
-| `:all_capped(limits)` | Every item that's left would break one of these maximums. |
+| `:conflict(limits)` | These limits can't all hold through `depth`, however many items there are, and each of them is needed. Leave out any one, and the others can hold that far, given plenty of items of every category, including one that has no limit. |
+| `:all_capped(limits)` | There's one maximum for each category that has items left, and that category's next item would break it at `depth`. |
+
+Limits are named in the order that you gave them. **Another conflict may remain once you've mended the named one,** at the same depth or further down. Where there are several, only one is named, and the same input always gives the same one. Likewise, a capped category may have a second maximum that bars the same item.
 
 Limits are judged by the counts that they round to, so minimums that add up to more than 1 only fail at the depth where they stop fitting.
 
 ## Speed
 
-It takes O(n log n) time for n items, with a few limits on each category. A million items took 0.4 s with 4 categories and 0.7 s with 100,000, in about 160 MB.
+It takes O(n log n) time for n items, with a few limits on each category. A million items took 0.4 s with 4 categories and 0.7 s with 100,000, in about 160 MB. Refusing a million took 0.1 to 0.4 s, in up to 190 MB.
 
 ## What's proved, checked and tested
 
@@ -82,8 +84,9 @@ It takes O(n log n) time for n items, with a few limits on each category. A mill
 - Every prefix, as far as `through`, meets every limit.
 - No item is lost or repeated, the items of a category keep their order, and each displacement leads back to where its item was.
 
-**Only tested,** against a search over every order, on 13,000 lists of up to 24 items and on generated ones:
+**Only tested,** against a search over every order, on 13,000 lists of up to 24 items, on the first 12 places of 1,000 longer ones, and on generated ones:
 - Each place has the best item that it can.
 - A call fails only if no order would work, and gives the first such depth and a true cause.
+- The limits that a refusal names are enough to cause it, and each of them is needed.
 - Each promotion names the right limit and depth.
 - `rerank` finishes, and doesn't panic.
