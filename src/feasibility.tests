@@ -68,6 +68,18 @@ test "a minimum isn't named if the others conflict without it" {
     == Unmet { depth: 3, cause: :conflict([a, b]) }
 }
 
+test "of two maximums that agree on a later item, the one that bars the first place is named" {
+  // The minimums need all five places, and neither category may have the first.
+  needed: List<Limit<Char>> = [
+    Limit.at_least('a', Share(2, 5)),
+    Limit.at_most('a', Share(2, 3), :down),
+    Limit.at_least('b', Share(3, 5)),
+    Limit.at_most('b', Share(2, 3), :down),
+  ]
+  expect unmet("aabbbc", [Limit.at_most('a', half)] + needed)
+    == Unmet { depth: 5, cause: :conflict(needed) }
+}
+
 test "maximums fail where nothing else is left" {
   expect message("aaaab", [Limit.at_most('b', half), Limit.at_most('a', half)])
     == "every item that's left is over a limit at depth 4: at most 1/2 a (rounded up)"
