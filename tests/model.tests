@@ -116,11 +116,21 @@ fn Problem.is_capped(self, prefix: [Int], item: Int) -> Bool {
   caps.any(limit => not allows(limit, @count(prefix, category) + 1, prefix.size + 1))
 }
 
+fn Problem.runs_short(self, limit: Limit<Int>, depth: Int) -> Bool {
+  limit.bound == :minimum
+    and not allows(limit, @categories.count(category => category == limit.category), depth)
+}
+
 fn check_failure(problem: Problem, unmet: Unmet<Int>) -> Outcome {
   expect problem.answer() == :fails_at(unmet.depth)
+
+  // A shortage comes ahead of a conflict, and a conflict ahead of a list that's all capped.
+  short = problem.limits.first_where(limit => problem.runs_short(limit, unmet.depth))
+  expect (unmet.cause is :runs_short(_)) == (short is not none)
   match unmet.cause {
     :runs_short(shortage) => {
       limit = shortage.limit
+      expect short == limit
       check_blame(problem, [limit], unmet.depth)
       expect shortage.available == problem.categories.count(category => category == limit.category)
       expect shortage.available < shortage.needed
@@ -136,6 +146,7 @@ fn check_failure(problem: Problem, unmet: Unmet<Int>) -> Outcome {
     :all_capped(limits) => {
       check_blame(problem, limits, unmet.depth)
       check_caps(problem, limits, unmet.depth)
+      expect with_plenty(problem.limits, unmet.depth).answer() is :order(_)
       :all_capped
     }
   }
