@@ -15,3 +15,4 @@ None.
 
 ## Other rules
 - "As close to merit order" means the best possible first item, then the best possible second, and so on. Total displacement isn't what's minimized.
+- If several of a category's limits could be behind a promotion, it names the minimum that calls for the item soonest, or the maximum that bars the better item longest, looking no deeper than `through`. A tie goes to the one that's listed first.

@@ -41,6 +41,20 @@ test "an item that passes a better one has a reason, even if it ends up no highe
   expect result[1].promotion == Promotion { limit: Limit.at_least('b', half), depth: 2 }
 }
 
+test "of two minimums that call for an item at the same depth, the first is named" {
+  (loose, strict) = (Limit.at_least('a', half), Limit.at_least('a', Share(2, 3)))
+  (first, second) = each((loose, strict), (strict, loose))
+  expect placed("b1 b2 a1", [first, second], through: 2)[1].promotion
+    == Promotion { limit: first, depth: 2 }
+}
+
+test "of two maximums that bar an item for as long, the first is named" {
+  (loose, strict) = (Limit.at_most('a', half), Limit.at_most('a', third))
+  (first, second) = each((loose, strict), (strict, loose))
+  expect placed("a1 a2 b1", [first, second], through: 2)[1].promotion
+    == Promotion { limit: first, depth: 2 }
+}
+
 test "stricter rounding acts from the first place" {
   expect order("a1 a2 b1", [Limit.at_least('b', third, :up)]) == "b1 a1 a2"
   expect order("a1 b1 b2", [Limit.at_most('a', third, :down)]) == "b1 b2 a1"

@@ -105,9 +105,23 @@ fn check_placement(problem: Problem, order: [Int], index: Int, placement: Placem
     }
   }
 
+  expect limit == problem.strictest_like(limit, before)
+
   // A maximum is named exactly when maximums alone explain the promotion.
   passed = order[index..].filter(item => item < placement.item)
   expect (limit.bound == :maximum) == passed.all(item => problem.is_capped(order[..index], item))
+}
+
+// Of the limits with this one's category and bound, the minimum that calls for another item
+// soonest, or the maximum that bars it longest, when the category has `count`. A tie goes to the
+// first.
+fn Problem.strictest_like(self, named: Limit<Int>, count: Int) -> Limit<Int>? {
+  tried = if named.bound == :minimum { count } else { count + 1 }
+  depths = List.filled_by(@through, index => index + 1)
+  @limits
+    .filter(limit => limit.category == named.category and limit.bound == named.bound)
+    .sorted_by(limit => depths.count(depth => allows(limit, tried, depth)))
+    .first()
 }
 
 fn Problem.is_capped(self, prefix: [Int], item: Int) -> Bool {
