@@ -3,10 +3,11 @@
 
 pub module
 
-import ./src/audit { complies }
+import ./src/audit
 import ./src/feasibility
 import ./src/limits as shares
 import ./src/placing { Pick }
+import ./src/rules { complies, is_stable }
 import ./src/windows { windows_for }
 
 pub type Share = shares.Share
@@ -101,7 +102,7 @@ fn arrange<Category: Key + Copy + Owned>(
   require through <= categories.size
   claim if succeeds {
     result.size == categories.size
-      and audit.is_stable(categories, result.map(pick => Int(pick.item)))
+      and is_stable(categories, result.map(pick => Int(pick.item)))
       and complies(result.map(pick => categories[pick.item]), limits, through)
   }
 

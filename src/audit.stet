@@ -1,6 +1,7 @@
 // Checks an order against the rules themselves, without trusting how it was made.
 
 import ./limits { Limit }
+import ./rules { complies, count_in, holds, holds_at, is_stable }
 
 // Whether every prefix of up to `through` items meets every limit.
 //
@@ -29,6 +30,10 @@ pub fn meets_limits<Category: Key + Copy + Owned>(
         and not own.all(
           limit => limit.allows(count, depth) and limit.allows(count + 1, depth + 1)
         ) {
+      prove any limit in limits {
+        not holds_at(categories, limit, depth) or not holds_at(categories, limit, depth + 1)
+      }
+
       return false
     }
 
@@ -44,6 +49,10 @@ pub fn meets_limits<Category: Key + Copy + Owned>(
     }
 
     counts[category] = count + 1
+  }
+
+  prove every limit in limits {
+    holds_at(categories, limit, through) == limit.is_met(counts.get(limit.category) else 0, through)
   }
 
   limits.all(limit => limit.allows(counts.get(limit.category) else 0, through))
@@ -72,47 +81,6 @@ pub fn keeps_category_order<Category: Key + Copy + Owned>(
   }
 
   true
-}
-
-pub spec fn is_stable<Category: Key + Owned>(categories: [Category], order: [Int]) -> Bool {
-  (every item in order { 0 <= item < categories.size }) and every j in 0..order.size {
-    every i in 0..j {
-      if categories[order[i]] == categories[order[j]] { order[i] < order[j] }
-    }
-  }
-}
-
-pub spec fn complies<Category: Key + Owned>(
-  categories: [Category],
-  limits: [Limit<Category>],
-  through: Int,
-) -> Bool {
-  every limit in limits { holds(categories, limit, through) }
-}
-
-spec fn holds<Category: Key + Owned>(
-  categories: [Category],
-  limit: Limit<Category>,
-  through: Int,
-) -> Bool {
-  every depth in 0..through + 1 { holds_at(categories, limit, depth) }
-}
-
-spec fn holds_at<Category: Key + Owned>(
-  categories: [Category],
-  limit: Limit<Category>,
-  depth: Int,
-) -> Bool {
-  limit.is_met(count_in(categories, limit.category, depth), depth)
-}
-
-// How many of the first `depth` items are in the category.
-spec fn count_in<Category: Key + Owned>(
-  categories: [Category],
-  category: Category,
-  depth: Int,
-) -> Int {
-  categories[..depth.clamp(0, categories.size)].count(other => other == category)
 }
 
 // A minimum that broke since its category's last item hasn't been noticed yet, but is still broken.

@@ -109,6 +109,10 @@ pub fn first_depth_with_quota<Category: Owned>(
 }
 
 pub spec fn Limit.exact_quota(self, depth: Int) -> Int {
+  opaque
+
+  claim if depth >= 0 { 0 <= result <= depth }
+
   match @rounding {
     :down => (depth * @share.numerator).floor_div(@share.denominator)
     :up => (depth * @share.numerator).ceil_div(@share.denominator)
@@ -117,6 +121,21 @@ pub spec fn Limit.exact_quota(self, depth: Int) -> Int {
 
 pub spec fn Limit.is_met(self, count: Int, depth: Int) -> Bool {
   if @bound is :minimum { count >= @exact_quota(depth) } else { count <= @exact_quota(depth) }
+}
+
+// Whether this is a minimum that needs more than `count` of the category in the first `depth`.
+pub spec fn Limit.calls_for(self, category: Category, count: Int, depth: Int) -> Bool {
+  @category == category and @bound is :minimum and count < @exact_quota(depth)
+}
+
+// Whether this is a maximum that allows no more than `count` of the category in the first `depth`.
+pub spec fn Limit.bars(self, category: Category, count: Int, depth: Int) -> Bool {
+  @category == category and @bound is :maximum and count >= @exact_quota(depth)
+}
+
+pub proof fn quota_never_falls<Category: Owned>(limit: Limit<Category>, depth: Int, deeper: Int) {
+  about limit.exact_quota(depth), limit.exact_quota(deeper)
+  claim if depth <= deeper { limit.exact_quota(depth) <= limit.exact_quota(deeper) }
 }
 
 // Rounding never costs a category a whole item, or gives it one.

@@ -5,6 +5,7 @@
 // one. An order meets the limits exactly when every item is inside its window.
 
 import ./limits { Limit, first_depth_with_quota }
+import ./rules { count_in, rank_of }
 
 pub data Window {
   earliest: Int,
@@ -14,12 +15,95 @@ pub data Window {
   due_by: Size? = none,
 }
 
+pub spec fn Window.is_due(self, depth: Int) -> Bool { @due_by is not none and @latest <= depth }
+
+// Whether each item has just the window that the limits give it.
+pub spec fn are_windows_for<Category: Key + Owned>(
+  categories: [Category],
+  limits: [Limit<Category>],
+  through: Int,
+  windows: [Window],
+) -> Bool {
+  0 <= through <= windows.size
+    and windows.size == categories.size
+    and every item, window in windows {
+      window.is_within(through, windows.size)
+        and opens_right(window, limits, categories[item], rank_of(categories, item), through)
+        and closes_right(window, limits, categories[item], rank_of(categories, item), through)
+    }
+}
+
+// An end that no limit set is the list's own.
+pub spec fn Window.is_within(self, through: Int, size: Int) -> Bool {
+  (if @held_by is none { @earliest == 1 } else { 1 < @earliest <= through + 1 })
+    and if @due_by is none { @latest == size } else { 1 <= @latest <= through }
+}
+
+// The maximum that's named bars the item just before the window opens, and none bars it then.
+pub spec fn opens_right<Category: Key + Owned>(
+  window: Window,
+  limits: [Limit<Category>],
+  category: Category,
+  rank: Int,
+  through: Int,
+) -> Bool {
+  (if window.held_by is some(index) {
+    index < limits.size and limits[index].bars(category, rank, window.earliest - 1)
+  })
+    and if window.earliest <= through {
+      every limit in limits { not limit.bars(category, rank, window.earliest) }
+    }
+}
+
+// The minimum that's named calls for the item where the window closes, and none does any sooner.
+pub spec fn closes_right<Category: Key + Owned>(
+  window: Window,
+  limits: [Limit<Category>],
+  category: Category,
+  rank: Int,
+  through: Int,
+) -> Bool {
+  spared = if window.due_by is none { through } else { window.latest - 1 }
+  (if window.due_by is some(index) {
+    index < limits.size and limits[index].calls_for(category, rank, window.latest)
+  }) and every limit in limits { not limit.calls_for(category, rank, spared) }
+}
+
+// Whether `indexes` lists each of the first `size` items under its category, at its rank.
+spec fn lists_items<Category: Key + Owned>(
+  indexes: Map<Category, List<Size>>,
+  categories: [Category],
+  size: Int,
+) -> Bool {
+  require size <= categories.size
+
+  (every item in 0..size {
+    indexes.get(categories[item]) is some(items) and items.get(rank_of(categories, item)) == item
+  })
+    and every category: Category {
+      if indexes.get(category) is some(items) {
+        items.size == count_in(categories, category, size) and every rank, item in items {
+          item < size and categories[item] == category and rank_of(categories, item) == rank
+        }
+      } else {
+        count_in(categories, category, size) == 0
+      }
+    }
+}
+
 // Where each category's items are in a list, in ascending order.
 fn indexes_by_category<Category: Key + Copy + Owned>(
   categories: [Category],
 ) -> Map<Category, List<Size>> {
+  claim lists_items(result, categories, categories.size)
+
   var indexes = Map<Category, List<Size>>()
-  for index, category in categories { indexes.get_or_insert(category, []).push(index) }
+  for index, category in categories {
+    invariant lists_items(indexes, categories, index)
+
+    indexes.get_or_insert(category, []).push(index)
+  }
+
   indexes
 }
 
@@ -31,12 +115,25 @@ pub fn windows_for<Category: Key + Copy + Owned>(
   through: Size,
 ) -> List<Window> {
   require through <= categories.size
+  claim are_windows_for(categories, limits, through, result)
 
   members = indexes_by_category(categories)
   var windows = List.filled(categories.size, Window { earliest: 1, latest: categories.size })
   for index, limit in limits {
+    invariant are_windows_for(categories, limits[..index], through, windows)
+
     items = members.get(limit.category) else continue
     for better_count, item in items {
+      invariant windows.size == categories.size
+      invariant every other, its in windows {
+        rank = rank_of(categories, other)
+        is_left = categories[other] == limit.category and rank >= better_count
+        applied = limits[..if is_left { index } else { index + 1 }]
+        its.is_within(through, windows.size)
+          and opens_right(its, applied, categories[other], rank, through)
+          and closes_right(its, applied, categories[other], rank, through)
+      }
+
       edit window = windows[item]
       depth = first_depth_with_quota(limit, better_count + 1, through)
       match limit.bound {
