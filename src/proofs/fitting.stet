@@ -1,0 +1,200 @@
+// Why windows can stand in for limits. An order that keeps to the windows meets the limits, and if
+// any order meets the limits, no run of places has too many windows or too few.
+
+import ../limits { Limit }
+import ../rules {
+  Order, can_meet, categories_in, complies, count_in, holds_at, is_selection, meets, rank_of,
+  runs_short,
+}
+import ../windows { Window, are_windows_for }
+import ./counting {
+  count_against_best, count_at_most, each_place_is_one_turn, has_turn, has_turn_between, is_counted,
+  is_ranked, never_more_than_supply,
+}
+
+// Whether `order` fills the first `depth` places, with no item early and none late.
+pub spec fn keeps_windows(windows: [Window], order: [Int], depth: Int) -> Bool {
+  is_selection(order, windows.size)
+    and 0 <= depth <= order.size
+    and (every index in 0..depth { windows[order[index]].earliest <= index + 1 })
+    and every item, window in windows {
+      if window.is_due(depth) {
+        any index in 0..window.latest { order[index] == item }
+      }
+    }
+}
+
+pub spec fn has_opened(windows: [Window], item: Int, place: Int) -> Bool {
+  0 <= item < windows.size and windows[item].earliest <= place
+}
+
+// Whether the limits confine the item to the places from `start` through `depth`.
+pub spec fn is_inside(windows: [Window], item: Int, start: Int, depth: Int) -> Bool {
+  0 <= item < windows.size and windows[item].earliest >= start and windows[item].is_due(depth)
+}
+
+pub spec fn count_inside(windows: [Window], start: Int, depth: Int) -> Int {
+  range_list(0, windows.size).count(item => is_inside(windows, item, start, depth))
+}
+
+// Whether more items are confined to a run of places than it has room for. The run may be empty.
+pub spec fn is_overbooked(windows: [Window], start: Int, depth: Int) -> Bool {
+  1 <= start <= depth + 1 and count_inside(windows, start, depth) > depth - start + 1
+}
+
+// Whether too few windows have opened to fill the first `depth` places.
+pub spec fn is_underbooked(windows: [Window], depth: Int) -> Bool {
+  range_list(0, windows.size).count(item => has_opened(windows, item, depth)) < depth
+}
+
+// What a window says about one depth.
+pub proof fn window_at<Category: Key + Owned>(
+  categories: [Category],
+  limits: [Limit<Category>],
+  through: Int,
+  windows: [Window],
+  item: Int,
+  depth: Int,
+) {
+  spec rank = rank_of(categories, item)
+
+  require are_windows_for(categories, limits, through, windows)
+  require 0 <= item < windows.size, 0 <= depth <= through
+
+  claim windows[item].is_due(depth)
+    == any limit in limits { limit.calls_for(categories[item], rank, depth) }
+  claim if depth >= 1 {
+    (windows[item].earliest > depth)
+      == any limit in limits { limit.bars(categories[item], rank, depth) }
+  }
+}
+
+pub proof fn windows_are_enough<Category: Key + Owned>(
+  categories: [Category],
+  limits: [Limit<Category>],
+  through: Int,
+  windows: [Window],
+  order: [Int],
+  depth: Int,
+) {
+  require are_windows_for(categories, limits, through, windows), depth <= through
+  require keeps_windows(windows, order, depth)
+  require every limit in limits { not runs_short(categories, limit, depth) }
+  claim meets(categories, limits, order, depth)
+
+  prove every limit in limits {
+    every place in 0..depth + 1 { holds_at(categories_in(categories, order), limit, place) }
+  } by {
+    limit_is_kept(categories, limits, through, windows, order, limit, place)
+  }
+}
+
+proof fn limit_is_kept<Category: Key + Owned>(
+  categories: [Category],
+  limits: [Limit<Category>],
+  through: Int,
+  windows: [Window],
+  order: [Int],
+  limit: Limit<Category>,
+  depth: Int,
+) {
+  require are_windows_for(categories, limits, through, windows), depth <= through
+  require keeps_windows(windows, order, depth)
+  require limits.has(limit), not runs_short(categories, limit, depth)
+  claim holds_at(categories_in(categories, order), limit, depth)
+
+  quota = limit.exact_quota(depth)
+  prove every item in 0..categories.size {
+    is_there = is_counted(categories, item, limit.category, order, depth)
+    is_in_quota = is_ranked(categories, item, limit.category, 0, quota)
+    if limit.bound is :minimum { is_there or not is_in_quota } else { is_in_quota or not is_there }
+  } by {
+    window_at(categories, limits, through, windows, item, depth)
+  }
+
+  count_against_best(categories, limit.category, order, depth, quota)
+}
+
+pub proof fn turn_is_in_window<Category: Key + Owned>(
+  categories: [Category],
+  limits: [Limit<Category>],
+  through: Int,
+  windows: [Window],
+  shown: [Category],
+  depth: Int,
+) {
+  require are_windows_for(categories, limits, through, windows), 0 <= depth <= through
+  require every limit in limits { holds_at(shown, limit, depth) }
+  claim every item, window in windows {
+    if has_turn(categories, shown, item, depth) {
+      window.earliest <= depth
+    } else {
+      not window.is_due(depth)
+    }
+  } by {
+    window_at(categories, limits, through, windows, item, depth)
+  }
+}
+
+pub proof fn overbooked_is_unmet<Category: Key + Owned>(
+  categories: [Category],
+  limits: [Limit<Category>],
+  through: Int,
+  windows: [Window],
+  start: Int,
+  depth: Int,
+) {
+  require are_windows_for(categories, limits, through, windows), 0 <= depth <= through
+  require is_overbooked(windows, start, depth)
+  claim not can_meet(categories, limits, depth)
+
+  prove every order: Order { not meets(categories, limits, order.items, depth) } by {
+    shown = categories_in(categories, order.items)
+    turn_is_in_window(categories, limits, through, windows, shown, start - 1)
+    turn_is_in_window(categories, limits, through, windows, shown, depth)
+    each_place_is_one_turn(categories, order.items, start - 1, depth)
+    count_at_most(
+      windows.size,
+      item => is_inside(windows, item, start, depth),
+      item => has_turn_between(categories, shown, item, start - 1, depth),
+    )
+  }
+}
+
+pub proof fn underbooked_is_unmet<Category: Key + Owned>(
+  categories: [Category],
+  limits: [Limit<Category>],
+  through: Int,
+  windows: [Window],
+  depth: Int,
+) {
+  require are_windows_for(categories, limits, through, windows), 0 <= depth <= through
+  require is_underbooked(windows, depth)
+  claim not can_meet(categories, limits, depth)
+
+  prove every order: Order { not meets(categories, limits, order.items, depth) } by {
+    shown = categories_in(categories, order.items)
+    turn_is_in_window(categories, limits, through, windows, shown, depth)
+    each_place_is_one_turn(categories, order.items, 0, depth)
+    count_at_most(
+      windows.size,
+      item => has_turn_between(categories, shown, item, 0, depth),
+      item => has_opened(windows, item, depth),
+    )
+  }
+}
+
+pub proof fn shortage_is_unmet<Category: Key + Owned>(
+  categories: [Category],
+  limits: [Limit<Category>],
+  limit: Limit<Category>,
+  depth: Int,
+) {
+  require limits.has(limit), runs_short(categories, limit, depth)
+  claim not can_meet(categories, limits, depth)
+
+  prove every order: Order { not meets(categories, limits, order.items, depth) } by {
+    never_more_than_supply(categories, limit.category, order.items, depth)
+    prove holds_at(categories_in(categories, order.items), limit, depth)
+  }
+}
