@@ -7,7 +7,7 @@ import ./src/audit
 import ./src/feasibility
 import ./src/limits as shares
 import ./src/placing { Pick }
-import ./src/rules { complies, is_stable }
+import ./src/rules { Order, can_meet, complies, is_stable, meets }
 import ./src/windows { windows_for }
 
 pub type Share = shares.Share
@@ -47,6 +47,7 @@ pub fn rerank<Item: Copy, Category: Key + Copy + Owned>(
   limits: [Limit<Category>],
   through: Size? = none,
 ) -> List<Placement<Item, Category>> fails Unmet<Category> {
+  spec ranked = items.map(item => category_of(item))
   spec deepest = min(through else items.size, items.size)
 
   // Every prefix meets every limit.
@@ -80,8 +81,16 @@ pub fn rerank<Item: Copy, Category: Key + Copy + Owned>(
   }
 
   // A list that already complies comes back unchanged.
-  claim if complies(items.map(item => category_of(item)), limits, deepest) {
+  claim if complies(ranked, limits, deepest) {
     succeeds and every placed in result { placed.displacement == 0 and placed.promotion is none }
+  }
+
+  // It fails only if no order would work, and gives the first depth that none can reach.
+  claim succeeds == can_meet(ranked, limits, deepest)
+  claim if fails unmet {
+    1 <= unmet.depth <= deepest
+      and can_meet(ranked, limits, unmet.depth - 1)
+      and not can_meet(ranked, limits, unmet.depth)
   }
 
   categories = items.map(item => category_of(item))
@@ -110,7 +119,17 @@ fn arrange<Category: Key + Copy + Owned>(
     succeeds and every index, pick in result { pick.item == index and pick.reason is none }
   }
 
+  claim succeeds == can_meet(categories, limits, through)
+  claim if fails unmet {
+    1 <= unmet.depth <= through
+      and can_meet(categories, limits, unmet.depth - 1)
+      and not can_meet(categories, limits, unmet.depth)
+  }
+
   if audit.meets_limits(categories, limits, through) {
+    spec merit = Order { items: range_list(0, categories.size) }
+    prove rules.categories_in(categories, merit.items) == categories
+    prove meets(categories, limits, merit.items, through)
     return List.filled_by(categories.size, item => Pick { item, reason: none })
   }
 

@@ -1,8 +1,11 @@
 // Decides whether any order meets the limits, and if none does, finds where they fail and why.
 
 import ./blame
+import ./jam { Jam, first_jam }
 import ./limits { Limit, first_depth_with_quota }
-import ./windows { Openings, Window }
+import ./proofs/fitting { is_overbooked, keeps_windows }
+import ./rules { Order, can_meet, count_in, meets, runs_short }
+import ./windows { Window, are_windows_for }
 
 // No order meets the limits through `depth`, though some order does through the depth before it.
 pub data Unmet<Category: Owned> { depth: Size, cause: Cause<Category> }
@@ -34,16 +37,53 @@ fn listed<Category: Owned + Shown>(limits: [Limit<Category>]) -> Text {
   limits.map(limit => "{limit}").join(", ")
 }
 
-// Returns none if the limits can be met. `windows` has to be `windows_for` the other arguments.
+// Returns none if the limits can be met.
 pub fn first_unmet<Category: Key + Copy + Owned>(
   categories: [Category],
   limits: [Limit<Category>],
   through: Size,
   windows: [Window],
 ) -> Unmet<Category>? {
+  proved require are_windows_for(categories, limits, through, windows)
+  claim if result is some(unmet) {
+    1 <= unmet.depth <= through
+      and can_meet(categories, limits, unmet.depth - 1)
+      and not can_meet(categories, limits, unmet.depth)
+  } else {
+    can_meet(categories, limits, through)
+  }
+
   shortage = first_shortage(categories, limits, through)
+  proof if shortage is some(Unmet { depth, cause: :runs_short(short) }) {
+    fitting.shortage_is_unmet(categories, limits, short.limit, depth)
+  }
+
   supplied = if shortage is some(unmet) { unmet.depth - 1 } else { through }
-  first_dead_end(categories, limits, supplied, windows) else shortage
+  prove every order: Order {
+    every depth in 0..supplied + 1 {
+      if keeps_windows(windows, order.items, depth) {
+        meets(categories, limits, order.items, depth)
+      }
+    }
+  } by {
+    fitting.windows_are_enough(categories, limits, through, windows, order.items, depth)
+  }
+
+  Jam { depth, is_late } = first_jam(windows, supplied) else return shortage
+  if is_late {
+    prove every start in 1..depth + 2 {
+      if is_overbooked(windows, start, depth) { not can_meet(categories, limits, depth) }
+    } by {
+      fitting.overbooked_is_unmet(categories, limits, through, windows, start, depth)
+    }
+
+    blamed = blame.conflicting_limits(categories, limits, depth, windows)
+    Unmet { depth, cause: :conflict(chosen(limits, blamed)) }
+  } else {
+    proof fitting.underbooked_is_unmet(categories, limits, through, windows, depth)
+    caps = blame.capping_limits(categories, depth, windows)
+    Unmet { depth, cause: :all_capped(chosen(limits, caps)) }
+  }
 }
 
 fn first_shortage<Category: Key + Copy + Owned>(
@@ -51,11 +91,21 @@ fn first_shortage<Category: Key + Copy + Owned>(
   limits: [Limit<Category>],
   through: Size,
 ) -> Unmet<Category>? {
+  claim is_first_shortage(categories, limits, through, result)
+
   var supply = Map<Category, Int>()
-  for category in categories { supply.increment(category) }
+  for index, category in categories {
+    invariant every other: Category {
+      (supply.get(other) else 0) == count_in(categories, other, index)
+    }
+
+    supply.increment(category)
+  }
 
   var first: Unmet<Category>? = none
-  for limit in limits {
+  for index, limit in limits {
+    invariant is_first_shortage(categories, limits[..index], through, first)
+
     if limit.bound is not :minimum { continue }
     available = supply.get(limit.category) else 0
     needed = available + 1
@@ -67,42 +117,29 @@ fn first_shortage<Category: Key + Copy + Owned>(
   first
 }
 
-// Gives each place to the open item that's due soonest. No order gets further than that one does,
-// so the depth where it gets stuck is where the limits fail.
-fn first_dead_end<Category: Key + Copy + Owned>(
+spec fn is_first_shortage<Category: Key + Owned>(
   categories: [Category],
   limits: [Limit<Category>],
-  through: Size,
-  windows: [Window],
-) -> Unmet<Category>? {
-  var due_at = List.filled(windows.size + 1, 0)
-  for window in windows {
-    if window.due_by is not none { due_at[window.latest] += 1 }
-  }
+  through: Int,
+  first: Unmet<Category>?,
+) -> Bool {
+  unmet = first else return every limit in limits { not runs_short(categories, limit, through) }
+  1 <= unmet.depth <= through
+    and (every limit in limits { not runs_short(categories, limit, unmet.depth - 1) })
+    and unmet.cause is :runs_short(shortage)
+    and is_shortage(categories, limits, unmet.depth, shortage)
+}
 
-  var openings = Openings(windows), open = Heap<Size>()
-  for depth in 1..=through {
-    while openings.next_by(depth) is some(item) {
-      open.push(item, (a, b) => windows[a].latest < windows[b].latest)
-    }
-
-    placed = open.pop((a, b) => windows[a].latest < windows[b].latest)
-    if placed is some(item) and windows[item].due_by is not none {
-      due_at[windows[item].latest] -= 1
-    }
-
-    if due_at[depth] > 0 {
-      blamed = blame.conflicting_limits(categories, limits, depth, windows)
-      return Unmet { depth, cause: :conflict(chosen(limits, blamed)) }
-    }
-
-    if placed is none {
-      caps = blame.capping_limits(categories, depth, windows)
-      return Unmet { depth, cause: :all_capped(chosen(limits, caps)) }
-    }
-  }
-
-  none
+// Whether this names the first of the limits that run short at `depth`, with the right numbers.
+pub spec fn is_shortage<Category: Key + Owned>(
+  categories: [Category],
+  limits: [Limit<Category>],
+  depth: Int,
+  shortage: Shortage<Category>,
+) -> Bool {
+  limits.first_where(limit => runs_short(categories, limit, depth)) == shortage.limit
+    and shortage.available == count_in(categories, shortage.limit.category, categories.size)
+    and shortage.needed == shortage.limit.exact_quota(depth)
 }
 
 // The limits that have these indexes, in the caller's order.

@@ -96,7 +96,9 @@ pub fn first_depth_with_quota<Category: Owned>(
   require count >= 1
   claim (result is none) == (limit.exact_quota(through) < count)
   claim if result is some(depth) {
-    1 <= depth <= through and limit.exact_quota(depth - 1) < count <= limit.exact_quota(depth)
+    1 <= depth <= through
+      and limit.exact_quota(depth - 1) < count
+      and count == limit.exact_quota(depth)
   }
 
   if limit.quota(through) < count { return none }

@@ -8,7 +8,7 @@ import ./limits { Limit, first_depth_with_quota }
 import ./rules { count_in, rank_of }
 
 pub data Window {
-  earliest: Int,
+  earliest: Size,
   latest: Int,
   // The indexes of the limits that set `earliest` and `latest`, if any did.
   held_by: Size? = none,
@@ -153,7 +153,7 @@ fn Window.make_due(edit self, place: Int, limit: Size) {
   }
 }
 
-fn Window.hold_until(edit self, place: Int, limit: Size) {
+fn Window.hold_until(edit self, place: Size, limit: Size) {
   if place > @earliest {
     @earliest = place
     @held_by = limit
@@ -161,9 +161,22 @@ fn Window.hold_until(edit self, place: Int, limit: Size) {
 }
 
 // Hands out each item once, when its window opens. The next to open is last in the list.
-pub type Openings { windows: [Window], unopened: List<Size> }
+pub type Openings { pub readonly windows: [Window], unopened: List<Size> }
+  claim every item in @unopened { item < @windows.size }
+  claim every j in 0..@unopened.size {
+    every i in 0..j {
+      @unopened[i] != @unopened[j]
+        and @windows[@unopened[i]].earliest >= @windows[@unopened[j]].earliest
+    }
+  }
+
+pub spec fn Openings.has_given(self, item: Int) -> Bool {
+  every other in @unopened { other != item }
+}
 
 pub fn Openings.new(windows: [Window]) -> Openings {
+  claim result.windows == windows and every item in 0..windows.size { not result.has_given(item) }
+
   var unopened = List.filled_by(windows.size, item => Size(item))
   unopened.sort_by_int(item => -windows[item].earliest)
   Openings { windows, unopened }
@@ -171,6 +184,17 @@ pub fn Openings.new(windows: [Window]) -> Openings {
 
 // Returns another item whose window has opened by this place, if there is one.
 pub fn Openings.next_by(edit self, place: Int) -> Size? {
+  claim @windows == old @windows
+  claim every item in 0..@windows.size {
+    @has_given(item) == ((old self).has_given(item) or result == item)
+  }
+
+  claim if result is some(item) {
+    item < @windows.size and @windows[item].earliest <= place and not (old self).has_given(item)
+  } else {
+    every item, window in @windows { @has_given(item) or window.earliest > place }
+  }
+
   item = try @unopened.last()
   if @windows[item].earliest <= place { @unopened.pop() } else { none }
 }

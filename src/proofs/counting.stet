@@ -176,10 +176,13 @@ pub proof fn each_place_is_one_turn<Category: Key + Owned>(
     category = shown[depth - 1]
     each_place_is_one_turn(categories, order, above, depth - 1)
     never_more_than_supply(categories, category, order, depth)
+    prove count_in(shown, category, depth) == count_in(shown, category, depth - 1) + 1
     next =
       item_with_rank(categories, category, count_in(shown, category, depth - 1), categories.size)
     prove every item in 0..categories.size {
       has_turn_between(categories, shown, item, depth - 1, depth) == (item == next)
+    } by {
+      cases item < next, item > next
     }
 
     count_differs_at(

@@ -1,0 +1,89 @@
+// Finds the first depth that no order can reach with every item inside its window.
+
+part proofs/jam
+
+import ./proofs/counting { count_at_most, count_selected }
+import ./proofs/fitting { has_opened, is_inside, is_overbooked, is_underbooked, keeps_windows }
+import ./rules { Order, is_selection }
+import ./windows { Openings, Window }
+
+// At `depth`, either an item is late, or else no item may have the place.
+pub data Jam { depth: Size, is_late: Bool }
+
+// Gives each place to the open item that's due soonest. No order gets further than that one does,
+// so the depth where it gets stuck is where the windows fail.
+pub fn first_jam(windows: [Window], through: Size) -> Jam? {
+  proved require through <= windows.size and are_in_list(windows)
+  claim any order: Order {
+    keeps_windows(windows, order.items, if result is some(jam) { jam.depth - 1 } else { through })
+  }
+
+  claim if result is some(jam) {
+    1 <= jam.depth <= through
+      and if jam.is_late {
+        any start in 1..jam.depth + 2 { is_overbooked(windows, start, jam.depth) }
+      } else {
+        is_underbooked(windows, jam.depth)
+      }
+  }
+
+  var due_at = List.filled(windows.size + 1, 0)
+  for index, window in windows {
+    invariant due_at.size == windows.size + 1
+    invariant every place, count in due_at { count == count_due_at(windows, [], place, index) }
+
+    if window.due_by is not none { due_at[window.latest] += 1 }
+  }
+
+  var openings = Openings(windows), open = Heap<Size>()
+  spec var order: List<Int> = []
+  for depth in 1..through + 1 {
+    invariant order.size == depth - 1 and keeps_windows(windows, order, depth - 1)
+    invariant is_soonest_first(windows, order)
+    invariant due_at.size == windows.size + 1
+    invariant every place, count in due_at {
+      count == count_due_at(windows, order, place, windows.size)
+    }
+
+    invariant openings.windows == windows and is_queue(open.items(), openings, order, depth)
+    invariant is_heap(open.items(), (a, b) => is_sooner(windows, a, b))
+
+    while openings.next_by(depth) is some(item) {
+      invariant openings.windows == windows and is_queue(open.items(), openings, order, depth)
+      invariant is_heap(open.items(), (a, b) => is_sooner(windows, a, b))
+
+      open.push(item, (a, b) => windows[a].latest < windows[b].latest)
+    }
+
+    prove every item in 0..windows.size {
+      open.items().has(item) == (has_opened(windows, item, depth) and not order.has(item))
+    }
+
+    placed = open.pop((a, b) => windows[a].latest < windows[b].latest)
+    if placed is some(item) {
+      proof place_soonest(windows, order, item)
+      spec order = order + [item]
+      if windows[item].due_by is not none { due_at[windows[item].latest] -= 1 }
+    }
+
+    prove keeps_windows(windows, Order { items: order }.items, depth - 1)
+    if due_at[depth] > 0 {
+      proof late_is_overbooked(windows, order, depth)
+      return Jam { depth, is_late: true }
+    }
+
+    if placed is none {
+      proof stuck_is_underbooked(windows, order)
+      return Jam { depth, is_late: false }
+    }
+
+    proof none_is_late(windows, order)
+  }
+
+  prove keeps_windows(windows, Order { items: order }.items, through)
+  none
+}
+
+pub spec fn are_in_list(windows: [Window]) -> Bool {
+  every window in windows { window.is_within(windows.size, windows.size) }
+}
