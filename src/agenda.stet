@@ -3,6 +3,8 @@
 //
 // An item is its index in merit order, so a smaller one is better.
 
+part proofs/tree
+
 import ./windows { Window }
 
 // These lose every `min`, so an empty stretch needs no special case.
@@ -29,11 +31,17 @@ fn Stretch.followed_by(self, next: Stretch) -> Stretch {
 // A segment tree. Node 1 is the root, node n has the children 2n and 2n + 1, and the second half
 // of the nodes are leaves.
 pub type Agenda { nodes: List<Stretch>, leaf_of: List<Size> }
+  claim is_tree(@nodes)
+  claim every leaf in @leaf_of { @nodes.size / 2 <= leaf < @nodes.size }
 
 // At first every item is waiting, and none is open.
 pub fn Agenda.new(windows: [Window]) -> Agenda {
   var leaf_count = 1
-  while leaf_count < windows.size { leaf_count *= 2 }
+  while leaf_count < windows.size {
+    invariant is_power_of_two(leaf_count)
+
+    leaf_count *= 2
+  }
 
   var by_latest = List.filled_by(windows.size, item => item)
   by_latest.sort_by_int(item => windows[item].latest)
@@ -46,6 +54,8 @@ pub fn Agenda.new(windows: [Window]) -> Agenda {
   }
 
   for node in reverse 1..leaf_count {
+    invariant every done in node..leaf_count { is_joined(nodes, done) }
+
     nodes[node] = nodes[2 * node].followed_by(nodes[2 * node + 1])
   }
 
@@ -77,7 +87,11 @@ pub fn Agenda.best_open(self) -> Size? { as_item(@nodes[1].best_open) }
 // them. So this finds the shortest such run, and returns its best.
 pub fn Agenda.best_for(self, place: Int) -> Size? {
   var node = 1, start = place, best = no_item
+  proof rows_span_the_leaves(1, @nodes.size / 2)
   while 2 * node < @nodes.size {
+    invariant leads_on(@nodes, node, place, start, best)
+
+    proof one_level_down(@nodes, node, place, start, best)
     left = @nodes[2 * node]
     if left.start_by <= start {
       node = 2 * node
@@ -92,9 +106,13 @@ pub fn Agenda.best_for(self, place: Int) -> Size? {
 }
 
 fn Agenda.set(edit self, leaf: Size, stretch: Stretch) {
+  proved require @nodes.size / 2 <= leaf < @nodes.size
+
   @nodes[leaf] = stretch
   var node = leaf / 2
   while node >= 1 {
+    invariant every other in 1..@nodes.size / 2 { other == node or is_joined(@nodes, other) }
+
     @nodes[node] = @nodes[2 * node].followed_by(@nodes[2 * node + 1])
     node /= 2
   }

@@ -9,7 +9,7 @@ import ./rules { count_in, rank_of }
 
 pub data Window {
   earliest: Size,
-  latest: Int,
+  latest: Size,
   // The indexes of the limits that set `earliest` and `latest`, if any did.
   held_by: Size? = none,
   due_by: Size? = none,
@@ -146,7 +146,7 @@ pub fn windows_for<Category: Key + Copy + Owned>(
   windows
 }
 
-fn Window.make_due(edit self, place: Int, limit: Size) {
+fn Window.make_due(edit self, place: Size, limit: Size) {
   if @due_by is none or place < @latest {
     @latest = place
     @due_by = limit
