@@ -16,8 +16,15 @@ pub data Reason { limit: Size, depth: Size }
 pub fn place_all(windows: [Window]) -> List<Pick> {
   var agenda = Agenda(windows), openings = Openings(windows)
   var picks = List<Pick>(), is_placed = List.filled(windows.size, false), best_waiting: Size = 0
-  for place in 1..=windows.size {
-    while openings.next_by(place) is some(opened) { agenda.open(opened) }
+  for place in 1..windows.size + 1 {
+    invariant is_in_step(windows, agenda, openings, is_placed, place)
+
+    while openings.next_by(place) is some(opened) {
+      invariant is_in_step(windows, agenda, openings, is_placed, place)
+
+      agenda.open(opened)
+    }
+
     while is_placed[best_waiting] { best_waiting += 1 }
 
     item = agenda.best_for(place) else panic("the windows can be met, so some item fits")
@@ -37,4 +44,22 @@ pub fn place_all(windows: [Window]) -> List<Pick> {
   }
 
   picks
+}
+
+// Whether the agenda's open items are those that have been handed out and not yet placed.
+spec fn is_in_step(
+  windows: [Window],
+  agenda: Agenda,
+  openings: Openings,
+  is_placed: [Bool],
+  place: Int,
+) -> Bool {
+  agenda.windows == windows
+    and openings.windows == windows
+    and is_placed.size == windows.size
+    and agenda.removed() == is_placed
+    and every item, window in windows {
+      agenda.is_open(item) == (openings.has_given(item) and not is_placed[item])
+        and if openings.has_given(item) { window.earliest <= place } else { not is_placed[item] }
+    }
 }
