@@ -7,6 +7,7 @@ import ./src/audit
 import ./src/feasibility
 import ./src/limits as shares
 import ./src/placing { Pick }
+import ./src/proofs/fitting
 import ./src/rules { Order, can_meet, complies, is_stable, meets }
 import ./src/windows { windows_for }
 
@@ -135,6 +136,7 @@ fn arrange<Category: Key + Copy + Owned>(
 
   windows = windows_for(categories, limits, through)
   if feasibility.first_unmet(categories, limits, through, windows) is some(unmet) { fail unmet }
+  proof fitting.windows_can_fit(categories, limits, through, windows)
   picks = placing.place_all(windows)
 
   // Nothing is proved about the placing, so the claims rest on this check.

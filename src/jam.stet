@@ -3,7 +3,10 @@
 part proofs/jam
 
 import ./proofs/counting { count_at_most, count_selected }
-import ./proofs/fitting { has_opened, is_inside, is_overbooked, is_underbooked, keeps_windows }
+import ./proofs/fitting {
+  are_in_list, is_stuck, stuck_is_underbooked, has_opened, is_inside, is_overbooked, is_underbooked,
+  keeps_windows,
+}
 import ./rules { Order, is_selection }
 import ./windows { Openings, Window }
 
@@ -82,8 +85,4 @@ pub fn first_jam(windows: [Window], through: Size) -> Jam? {
 
   prove keeps_windows(windows, Order { items: order }.items, through)
   none
-}
-
-pub spec fn are_in_list(windows: [Window]) -> Bool {
-  every window in windows { window.is_within(windows.size, windows.size) }
 }

@@ -1,6 +1,12 @@
 // Fills the places from the top, each with the best item that keeps every window within reach.
 
-import ./agenda { Agenda }
+part proofs/placing
+
+import ./agenda { Agenda, has_room, has_time, is_needed, leaves_time }
+import ./proofs/counting { count_at_most }
+import ./proofs/fitting {
+  can_fit, has_opened, is_inside, is_overbooked, keeps_windows, stuck_is_underbooked,
+}
 import ./windows { Openings, Window }
 
 // An item, by its index in merit order. It has a reason if it went ahead of a better item.
@@ -9,14 +15,20 @@ pub data Pick { item: Size, reason: Reason? }
 // A limit, by its index, and the depth at which it applied.
 pub data Reason { limit: Size, depth: Size }
 
-// There has to be an order that puts every item inside its window.
-//
 // Only latest places need any looking ahead. Whichever open item gets a place, as many are left
 // open for each later one, so no choice can leave a later place with nothing to fill it.
 pub fn place_all(windows: [Window]) -> List<Pick> {
+  proved require can_fit(windows)
+  claim result.size == windows.size and keeps_windows(windows, order_of(result), windows.size)
+  claim is_best_first(windows, order_of(result))
+
   var agenda = Agenda(windows), openings = Openings(windows)
   var picks = List<Pick>(), is_placed = List.filled(windows.size, false), best_waiting: Size = 0
+  spec var order: List<Int> = []
+  proof start_is_on_course(windows)
   for place in 1..windows.size + 1 {
+    invariant order.size == place - 1 and order == order_of(picks) and is_on_course(windows, order)
+    invariant is_placed == placed_in(order, windows.size)
     invariant is_in_step(windows, agenda, openings, is_placed, place)
 
     while openings.next_by(place) is some(opened) {
@@ -27,7 +39,13 @@ pub fn place_all(windows: [Window]) -> List<Pick> {
 
     while is_placed[best_waiting] { best_waiting += 1 }
 
+    prove every other in 0..windows.size {
+      agenda.is_open(other) == is_ready(windows, order, other)
+    }
+
+    proof some_item_can_go(windows, order)
     item = agenda.best_for(place) else panic("the windows can be met, so some item fits")
+    proof best_stays_on_course(windows, order, item)
     reason: Reason? = if item == best_waiting {
       none
     } else if agenda.best_open() == item {
@@ -41,25 +59,34 @@ pub fn place_all(windows: [Window]) -> List<Pick> {
     picks.push(Pick { item, reason })
     agenda.remove(item)
     is_placed[item] = true
+    spec order = order + [item]
   }
 
   picks
 }
 
-// Whether the agenda's open items are those that have been handed out and not yet placed.
-spec fn is_in_step(
-  windows: [Window],
-  agenda: Agenda,
-  openings: Openings,
-  is_placed: [Bool],
-  place: Int,
-) -> Bool {
-  agenda.windows == windows
-    and openings.windows == windows
-    and is_placed.size == windows.size
-    and agenda.removed() == is_placed
-    and every item, window in windows {
-      agenda.is_open(item) == (openings.has_given(item) and not is_placed[item])
-        and if openings.has_given(item) { window.earliest <= place } else { not is_placed[item] }
-    }
+pub spec fn order_of(picks: [Pick]) -> [Int] { picks.map(pick => Int(pick.item)) }
+
+// For each item, whether it's in the order.
+pub spec fn placed_in(order: [Int], size: Int) -> [Bool] {
+  range_list(0, size).map(item => order.has(item))
+}
+
+// Whether the item is still waiting after `order`, and its window has opened.
+pub spec fn is_ready(windows: [Window], order: [Int], item: Int) -> Bool {
+  has_opened(windows, item, order.size + 1) and not order.has(item)
+}
+
+pub spec fn can_go_next(windows: [Window], order: [Int], item: Int) -> Bool {
+  is_ready(windows, order, item)
+    and leaves_time(windows, placed_in(order, windows.size), item, order.size + 1)
+}
+
+pub spec fn is_best_next(windows: [Window], order: [Int], item: Int) -> Bool {
+  can_go_next(windows, order, item)
+    and every better in 0..item { not can_go_next(windows, order, better) }
+}
+
+pub spec fn is_best_first(windows: [Window], order: [Int]) -> Bool {
+  every index, item in order { is_best_next(windows, order[..index], item) }
 }

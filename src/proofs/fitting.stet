@@ -8,8 +8,8 @@ import ../rules {
 }
 import ../windows { Window, are_windows_for }
 import ./counting {
-  count_against_best, count_at_most, each_place_is_one_turn, has_turn, has_turn_between, is_counted,
-  is_ranked, never_more_than_supply,
+  count_against_best, count_at_most, count_selected, each_place_is_one_turn, has_turn,
+  has_turn_between, is_counted, is_ranked, never_more_than_supply,
 }
 
 // Whether `order` fills the first `depth` places, with no item early and none late.
@@ -45,6 +45,38 @@ pub spec fn is_overbooked(windows: [Window], start: Int, depth: Int) -> Bool {
 // Whether too few windows have opened to fill the first `depth` places.
 pub spec fn is_underbooked(windows: [Window], depth: Int) -> Bool {
   range_list(0, windows.size).count(item => has_opened(windows, item, depth)) < depth
+}
+
+pub spec fn are_in_list(windows: [Window]) -> Bool {
+  every window in windows { window.is_within(windows.size, windows.size) }
+}
+
+// Whether no run of places has too many windows or too few.
+pub spec fn can_fit(windows: [Window]) -> Bool {
+  are_in_list(windows)
+    and (every depth in 0..windows.size + 1 { not is_underbooked(windows, depth) })
+    and every depth in 0..windows.size + 1 {
+      every start in 1..depth + 2 { not is_overbooked(windows, start, depth) }
+    }
+}
+
+// Whether every item that's open for the next place has been placed already.
+pub spec fn is_stuck(windows: [Window], order: [Int]) -> Bool {
+  every item in 0..windows.size {
+    if has_opened(windows, item, order.size + 1) { order.has(item) }
+  }
+}
+
+pub proof fn stuck_is_underbooked(windows: [Window], order: [Int]) {
+  require is_selection(order, windows.size), is_stuck(windows, order)
+  claim is_underbooked(windows, order.size + 1)
+
+  count_selected(order, windows.size)
+  count_at_most(
+    windows.size,
+    item => has_opened(windows, item, order.size + 1),
+    item => order.has(item),
+  )
 }
 
 // What a window says about one depth.
@@ -196,5 +228,38 @@ pub proof fn shortage_is_unmet<Category: Key + Owned>(
   prove every order: Order { not meets(categories, limits, order.items, depth) } by {
     never_more_than_supply(categories, limit.category, order.items, depth)
     prove holds_at(categories_in(categories, order.items), limit, depth)
+  }
+}
+
+pub proof fn windows_can_fit<Category: Key + Owned>(
+  categories: [Category],
+  limits: [Limit<Category>],
+  through: Int,
+  windows: [Window],
+) {
+  require are_windows_for(categories, limits, through, windows),
+    can_meet(categories, limits, through)
+  claim can_fit(windows)
+  claim every limit in limits { not runs_short(categories, limit, through) } by {
+    shortage_is_unmet(categories, limits, limit, through)
+  }
+
+  prove every depth in 0..through + 1 { can_meet(categories, limits, depth) }
+  prove every depth in 0..windows.size + 1 { not is_underbooked(windows, depth) } by {
+    if depth <= through {
+      underbooked_is_unmet(categories, limits, through, windows, depth)
+    }
+  }
+
+  prove every depth in 0..windows.size + 1 {
+    every start in 1..depth + 2 { not is_overbooked(windows, start, depth) }
+  } by {
+    (first, last) = (min(start, through + 1), min(depth, through))
+    count_at_most(
+      windows.size,
+      item => is_inside(windows, item, start, depth),
+      item => is_inside(windows, item, first, last),
+    )
+    overbooked_is_unmet(categories, limits, through, windows, first, last)
   }
 }

@@ -40,13 +40,6 @@ spec fn is_soonest_first(windows: [Window], order: [Int]) -> Bool {
   }
 }
 
-// Whether every item that's open for the next place has been placed already.
-spec fn is_stuck(windows: [Window], order: [Int]) -> Bool {
-  every item in 0..windows.size {
-    if has_opened(windows, item, order.size + 1) { order.has(item) }
-  }
-}
-
 proof fn place_soonest(windows: [Window], order: [Int], next: Int) {
   require keeps_windows(windows, order, order.size), is_soonest_first(windows, order)
   require has_opened(windows, next, order.size + 1), not order.has(next)
@@ -79,18 +72,6 @@ proof fn none_is_late(windows: [Window], order: [Int]) {
   claim keeps_windows(windows, order, order.size)
 
   prove every item in 0..windows.size { not is_left_for(windows, order, order.size, item) }
-}
-
-proof fn stuck_is_underbooked(windows: [Window], order: [Int]) {
-  require is_selection(order, windows.size), is_stuck(windows, order)
-  claim is_underbooked(windows, order.size + 1)
-
-  count_selected(order, windows.size)
-  count_at_most(
-    windows.size,
-    item => has_opened(windows, item, order.size + 1),
-    item => order.has(item),
-  )
 }
 
 proof fn late_is_overbooked(windows: [Window], order: [Int], depth: Int) {

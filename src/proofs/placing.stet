@@ -1,0 +1,117 @@
+// Why placing one item at a time never leaves a later place with nothing that fits.
+
+part of placing
+
+// Whether the agenda's open items are those that have been handed out and not yet placed.
+spec fn is_in_step(
+  windows: [Window],
+  agenda: Agenda,
+  openings: Openings,
+  is_placed: [Bool],
+  place: Int,
+) -> Bool {
+  agenda.windows == windows
+    and openings.windows == windows
+    and is_placed.size == windows.size
+    and agenda.removed() == is_placed
+    and every item, window in windows {
+      agenda.is_open(item) == (openings.has_given(item) and not is_placed[item])
+        and if openings.has_given(item) { window.earliest <= place } else { not is_placed[item] }
+    }
+}
+
+// Whether `order` is a right start, and has left time for the other items.
+spec fn is_on_course(windows: [Window], order: [Int]) -> Bool {
+  keeps_windows(windows, order, order.size)
+    and is_best_first(windows, order)
+    and has_time(windows, placed_in(order, windows.size), order.size + 1)
+}
+
+proof fn start_is_on_course(windows: [Window]) {
+  require can_fit(windows), windows.size <= 1 << 56
+  claim is_on_course(windows, [])
+
+  placed = placed_in([], windows.size)
+  prove every depth: Size { has_room(windows, placed, 1, depth) } by {
+    if depth < windows.size { unopened_have_room(windows, placed, 1, depth) }
+  }
+}
+
+proof fn unopened_have_room(windows: [Window], placed: [Bool], start: Int, depth: Int) {
+  require can_fit(windows), 1 <= start <= depth + 1, depth < windows.size
+  require every item, window in windows {
+    if is_needed(windows, placed, item, depth) { window.earliest >= start }
+  }
+
+  claim has_room(windows, placed, start, depth)
+
+  prove not is_overbooked(windows, start, depth)
+
+  count_at_most(
+    windows.size,
+    item => is_needed(windows, placed, item, depth),
+    item => is_inside(windows, item, start, depth),
+  )
+}
+
+proof fn some_item_can_go(windows: [Window], order: [Int]) {
+  require can_fit(windows), is_on_course(windows, order), order.size < windows.size
+  claim any item in 0..windows.size { can_go_next(windows, order, item) }
+
+  if range_list(0, windows.size).find_where(item => is_ready(windows, order, item)) is some(item) {
+    soonest_can_go(windows, order, item)
+  } else {
+    stuck_is_underbooked(windows, order)
+  }
+}
+
+// Whatever is needed sooner than every ready item hasn't opened, so it had room from the start.
+proof fn soonest_can_go(windows: [Window], order: [Int], ready: Int) {
+  require can_fit(windows), is_ready(windows, order, ready)
+  require has_time(windows, placed_in(order, windows.size), order.size + 1)
+  decreases windows[ready].latest
+  claim any item in 0..windows.size { can_go_next(windows, order, item) }
+
+  placed = placed_in(order, windows.size)
+  if range_list(0, windows.size).find_where(
+    item => is_ready(windows, order, item) and windows[item].latest < windows[ready].latest
+  ) is some(sooner) {
+    soonest_can_go(windows, order, sooner)
+  } else {
+    prove every depth in 0..windows[ready].latest {
+      has_room(windows, placed, order.size + 2, depth)
+    } by {
+      prove has_room(windows, placed, order.size + 1, depth)
+      if depth > order.size { unopened_have_room(windows, placed, order.size + 2, depth) }
+    }
+
+    prove can_go_next(windows, order, ready)
+  }
+}
+
+proof fn best_stays_on_course(windows: [Window], order: [Int], next: Int) {
+  require is_on_course(windows, order), is_best_next(windows, order, next)
+  claim is_on_course(windows, order + [next])
+
+  place = order.size + 1
+  (earlier, later) = (placed_in(order, windows.size), placed_in(order + [next], windows.size))
+  prove every depth: Size { has_room(windows, later, place + 1, depth) } by {
+    prove has_room(windows, earlier, place, depth)
+    count_differs_at(
+      range_list(0, windows.size),
+      next,
+      item => is_needed(windows, earlier, item, depth),
+      item => is_needed(windows, later, item, depth),
+    )
+  }
+
+  prove every item, window in windows {
+    if window.latest <= place { later[item] }
+  } by {
+    prove has_room(windows, later, place + 1, window.latest)
+    prove not is_needed(windows, later, item, window.latest)
+  }
+
+  prove keeps_windows(windows, order + [next], place)
+  prove every index in 0..place { (order + [next])[..index] == order[..index] }
+}
