@@ -6,9 +6,10 @@ pub module
 import ./src/audit
 import ./src/feasibility
 import ./src/limits as shares
-import ./src/placing { Pick }
+import ./src/placing { Pick, order_of }
 import ./src/proofs/fitting
-import ./src/rules { Order, can_meet, complies, is_stable, meets }
+import ./src/proofs/merit
+import ./src/rules { Order, categories_in, is_best_order, can_meet, complies, is_stable, meets }
 import ./src/windows { windows_for }
 
 pub type Share = shares.Share
@@ -86,6 +87,9 @@ pub fn rerank<Item: Copy, Category: Key + Copy + Owned>(
     succeeds and every placed in result { placed.displacement == 0 and placed.promotion is none }
   }
 
+  // An item is only passed over if every order that had it there would break a limit.
+  claim if succeeds { is_best_order(ranked, limits, origins(result), deepest) }
+
   // It fails only if no order would work, and gives the first depth that none can reach.
   claim succeeds == can_meet(ranked, limits, deepest)
   claim if fails unmet {
@@ -96,12 +100,17 @@ pub fn rerank<Item: Copy, Category: Key + Copy + Owned>(
 
   categories = items.map(item => category_of(item))
   picks = arrange(categories, limits, min(through else items.size, items.size))
-  List.filled_by(picks.size, index => {
+  placements = List.filled_by(picks.size, index => {
     pick = picks[index]
     promotion =
       pick.reason.map(reason => Promotion { limit: limits[reason.limit], depth: reason.depth })
     Placement { item: items[pick.item], displacement: pick.item - index, promotion }
   })
+
+  prove origins(placements) == order_of(picks)
+  prove placements.map(placed => category_of(placed.item))
+    == categories_in(categories, order_of(picks))
+  placements
 }
 
 fn arrange<Category: Key + Copy + Owned>(
@@ -112,8 +121,9 @@ fn arrange<Category: Key + Copy + Owned>(
   require through <= categories.size
   claim if succeeds {
     result.size == categories.size
-      and is_stable(categories, result.map(pick => Int(pick.item)))
-      and complies(result.map(pick => categories[pick.item]), limits, through)
+      and meets(categories, limits, order_of(result), through)
+      and is_stable(categories, order_of(result))
+      and is_best_order(categories, limits, order_of(result), through)
   }
 
   claim if complies(categories, limits, through) {
@@ -128,9 +138,9 @@ fn arrange<Category: Key + Copy + Owned>(
   }
 
   if audit.meets_limits(categories, limits, through) {
-    spec merit = Order { items: range_list(0, categories.size) }
-    prove rules.categories_in(categories, merit.items) == categories
-    prove meets(categories, limits, merit.items, through)
+    spec unchanged = Order { items: range_list(0, categories.size) }
+    prove categories_in(categories, unchanged.items) == categories
+    prove meets(categories, limits, unchanged.items, through)
     return List.filled_by(categories.size, item => Pick { item, reason: none })
   }
 
@@ -138,16 +148,34 @@ fn arrange<Category: Key + Copy + Owned>(
   if feasibility.first_unmet(categories, limits, through, windows) is some(unmet) { fail unmet }
   proof fitting.windows_can_fit(categories, limits, through, windows)
   picks = placing.place_all(windows)
+  proof fitting.windows_are_enough(categories, limits, through, windows, order_of(picks), through)
+  proof merit.best_first_is_best(categories, limits, through, windows, order_of(picks))
+  confirm(categories, limits, through, picks)
+  picks
+}
 
-  // Nothing is proved about the placing, so the claims rest on this check.
+// The proofs are only for the types of category that proved.stet has, so this checks the order for
+// the sake of the others. No claim rests on it, since its caller has to prove that it will pass.
+fn confirm<Category: Key + Copy + Owned>(
+  categories: [Category],
+  limits: [Limit<Category>],
+  through: Size,
+  picks: [Pick],
+) {
+  proved require picks.size == categories.size
+    and meets(categories, limits, order_of(picks), through)
+    and is_stable(categories, order_of(picks))
+
   is_right = picks.size == categories.size
     and audit.keeps_category_order(categories, picks.map(pick => Int(pick.item)))
     and audit.meets_limits(picks.map(pick => categories[pick.item]), limits, through)
   if not is_right {
     panic("the new order breaks a rule, which is a bug in variety")
   }
+}
 
-  picks
+spec fn origins<Item: Any, Category: Owned>(placements: [Placement<Item, Category>]) -> [Int] {
+  range_list(0, placements.size).map(index => origin(placements, index))
 }
 
 // The index in merit order of the item that's now at `index`.

@@ -42,6 +42,27 @@ pub spec fn can_meet<Category: Key + Owned>(
   any order: Order { meets(categories, limits, order.items, depth) }
 }
 
+// Whether `rival` is the same as `order` above `index`, and has a better item there.
+pub spec fn is_closer(rival: [Int], order: [Int], index: Int) -> Bool {
+  0 <= index < min(rival.size, order.size)
+    and rival[..index] == order[..index]
+    and rival[index] < order[index]
+}
+
+// Whether no order that meets the limits is closer to merit order than this one.
+pub spec fn is_best_order<Category: Key + Owned>(
+  categories: [Category],
+  limits: [Limit<Category>],
+  order: [Int],
+  through: Int,
+) -> Bool {
+  every rival: Order {
+    if meets(categories, limits, rival.items, through) {
+      every index in 0..order.size { not is_closer(rival.items, order, index) }
+    }
+  }
+}
+
 // Whether this is a minimum that calls for more items by `depth` than its category has.
 pub spec fn runs_short<Category: Key + Owned>(
   categories: [Category],

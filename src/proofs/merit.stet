@@ -1,0 +1,138 @@
+// Why the order that's placed keeps each category's, and why no other is closer to merit order.
+
+import ../agenda { has_room, is_needed }
+import ../limits { Limit }
+import ../placing { can_go_next, is_best_first, is_best_next, placed_in }
+import ../rules {
+  Order, categories_in, count_in, is_best_order, is_closer, is_selection, is_stable, meets, rank_of,
+}
+import ../windows { Window, are_windows_for }
+import ./counting {
+  count_against_best, count_at_most, each_place_is_one_turn, has_turn, has_turn_between,
+  item_with_rank,
+}
+import ./fitting { turn_is_in_window }
+
+pub proof fn better_item_is_sooner<Category: Key + Owned>(
+  categories: [Category],
+  limits: [Limit<Category>],
+  through: Int,
+  windows: [Window],
+  better: Int,
+  worse: Int,
+) {
+  require are_windows_for(categories, limits, through, windows)
+  require 0 <= better <= worse < categories.size, categories[better] == categories[worse]
+  claim windows[better].earliest <= windows[worse].earliest
+  claim windows[better].latest <= windows[worse].latest
+}
+
+// Whether `order` has, with each item, all the better ones of its category.
+spec fn skips_none<Category: Key + Owned>(categories: [Category], order: [Int]) -> Bool {
+  every item in order {
+    item < categories.size and every better in 0..item {
+      if categories[better] == categories[item] { order.has(better) }
+    }
+  }
+}
+
+proof fn better_item_went_first<Category: Key + Owned>(
+  categories: [Category],
+  limits: [Limit<Category>],
+  through: Int,
+  windows: [Window],
+  order: [Int],
+  next: Int,
+) {
+  require are_windows_for(categories, limits, through, windows), is_best_next(windows, order, next)
+  claim every better in 0..next {
+    if categories[better] == categories[next] { order.has(better) }
+  } by {
+    better_item_is_sooner(categories, limits, through, windows, better, next)
+    prove not can_go_next(windows, order, better)
+  }
+}
+
+// Whatever item another order has at `index`, that one or a better one could have gone there.
+proof fn rival_could_go_next<Category: Key + Owned>(
+  categories: [Category],
+  limits: [Limit<Category>],
+  through: Int,
+  windows: [Window],
+  rival: [Int],
+  index: Int,
+) {
+  require are_windows_for(categories, limits, through, windows),
+    meets(categories, limits, rival, through)
+  require 0 <= index < rival.size, skips_none(categories, rival[..index])
+  claim any item in 0..rival[index] + 1 { can_go_next(windows, rival[..index], item) }
+
+  size = categories.size
+  shown = categories_in(categories, rival)
+  placed = placed_in(rival[..index], size)
+  prove every item in 0..size { has_turn(categories, shown, item, index) == placed[item] } by {
+    count_against_best(
+      categories,
+      categories[item],
+      rival,
+      index,
+      rank_of(categories, item) + Int(placed[item]),
+    )
+    prove count_in(categories, categories[item], item + 1) == rank_of(categories, item) + 1
+  }
+
+  prove not has_turn(categories, shown, rival[index], index)
+  next =
+    item_with_rank(categories, shown[index], count_in(shown, shown[index], index), rival[index] + 1)
+  prove has_turn_between(categories, shown, next, index, index + 1)
+  prove every item in 0..size {
+    if has_turn_between(categories, shown, item, index, index + 1) { item == next }
+  }
+
+  if index < through {
+    turn_is_in_window(categories, limits, through, windows, shown, index + 1)
+  }
+
+  prove every depth in 0..windows[next].latest { has_room(windows, placed, index + 2, depth) } by {
+    turn_is_in_window(categories, limits, through, windows, shown, min(depth, through))
+    last = max(min(depth, through), index + 1)
+    each_place_is_one_turn(categories, rival, index + 1, last)
+    count_at_most(
+      size,
+      item => is_needed(windows, placed, item, depth),
+      item => has_turn_between(categories, shown, item, index + 1, last),
+    )
+  }
+
+  prove can_go_next(windows, rival[..index], next)
+}
+
+pub proof fn best_first_is_best<Category: Key + Owned>(
+  categories: [Category],
+  limits: [Limit<Category>],
+  through: Int,
+  windows: [Window],
+  order: [Int],
+) {
+  require are_windows_for(categories, limits, through, windows), is_best_first(windows, order)
+  require order.size == categories.size, meets(categories, limits, order, through)
+  claim is_stable(categories, order), is_best_order(categories, limits, order, through)
+
+  prove every index, item in order {
+    every better in 0..item {
+      if categories[better] == categories[item] { order[..index].has(better) }
+    }
+  } by {
+    better_item_went_first(categories, limits, through, windows, order[..index], item)
+  }
+
+  prove every rival: Order {
+    every index in 0..order.size {
+      not (meets(categories, limits, rival.items, through) and is_closer(rival.items, order, index))
+    }
+  } by {
+    prove is_best_next(windows, order[..index], order[index])
+    prove skips_none(categories, order[..index])
+    rival_could_go_next(categories, limits, through, windows, rival.items, index)
+  }
+}
