@@ -9,7 +9,10 @@ import ./src/limits as shares
 import ./src/placing { Pick, order_of }
 import ./src/proofs/fitting
 import ./src/proofs/merit
-import ./src/rules { Order, categories_in, is_best_order, can_meet, complies, is_stable, meets }
+import ./src/rules {
+  Order, categories_in, is_best_order, is_behind_promotion, is_best_left, can_meet, complies,
+  is_stable, meets,
+}
 import ./src/windows { windows_for }
 
 pub type Share = shares.Share
@@ -90,6 +93,18 @@ pub fn rerank<Item: Copy, Category: Key + Copy + Owned>(
   // An item is only passed over if every order that had it there would break a limit.
   claim if succeeds { is_best_order(ranked, limits, origins(result), deepest) }
 
+  // An item has a promotion just if it's ahead of a better one, and that names the limit behind it.
+  claim if succeeds {
+    every i, placed in result {
+      above = origins(result)[..i]
+      (placed.promotion is none) == is_best_left(above, origin(result, i))
+        and if placed.promotion is some(Promotion { limit, depth }) {
+          depth <= deepest
+            and is_behind_promotion(ranked, limits, above, origin(result, i), limit, depth)
+        }
+    }
+  }
+
   // It fails only if no order would work, and gives the first depth that none can reach.
   claim succeeds == can_meet(ranked, limits, deepest)
   claim if fails unmet {
@@ -124,6 +139,9 @@ fn arrange<Category: Key + Copy + Owned>(
       and meets(categories, limits, order_of(result), through)
       and is_stable(categories, order_of(result))
       and is_best_order(categories, limits, order_of(result), through)
+      and every index, pick in result {
+        merit.is_explained(categories, limits, through, order_of(result)[..index], pick)
+      }
   }
 
   claim if complies(categories, limits, through) {

@@ -7,6 +7,7 @@ import ./proofs/counting { count_at_most }
 import ./proofs/fitting {
   can_fit, has_opened, is_inside, is_overbooked, keeps_windows, stuck_is_underbooked,
 }
+import ./rules { is_best_left }
 import ./windows { Openings, Window }
 
 // An item, by its index in merit order. It has a reason if it went ahead of a better item.
@@ -21,6 +22,7 @@ pub fn place_all(windows: [Window]) -> List<Pick> {
   proved require can_fit(windows)
   claim result.size == windows.size and keeps_windows(windows, order_of(result), windows.size)
   claim is_best_first(windows, order_of(result))
+  claim every index, pick in result { has_right_reason(windows, order_of(result)[..index], pick) }
 
   var agenda = Agenda(windows), openings = Openings(windows)
   var picks = List<Pick>(), is_placed = List.filled(windows.size, false), best_waiting: Size = 0
@@ -28,6 +30,8 @@ pub fn place_all(windows: [Window]) -> List<Pick> {
   proof start_is_on_course(windows)
   for place in 1..windows.size + 1 {
     invariant order.size == place - 1 and order == order_of(picks) and is_on_course(windows, order)
+    invariant every index, pick in picks { has_right_reason(windows, order[..index], pick) }
+    invariant best_waiting <= windows.size and every better in 0..best_waiting { is_placed[better] }
     invariant is_placed == placed_in(order, windows.size)
     invariant is_in_step(windows, agenda, openings, is_placed, place)
 
@@ -56,6 +60,9 @@ pub fn place_all(windows: [Window]) -> List<Pick> {
       Reason { limit, depth: windows[item].latest }
     }
 
+    prove is_best_left(order, best_waiting)
+    prove has_right_reason(windows, order, Pick { item, reason })
+    prove every index in 0..place { (order + [item])[..index] == order[..index] }
     picks.push(Pick { item, reason })
     agenda.remove(item)
     is_placed[item] = true
@@ -89,4 +96,18 @@ pub spec fn is_best_next(windows: [Window], order: [Int], item: Int) -> Bool {
 
 pub spec fn is_best_first(windows: [Window], order: [Int]) -> Bool {
   every index, item in order { is_best_next(windows, order[..index], item) }
+}
+
+pub spec fn has_right_reason(windows: [Window], above: [Int], pick: Pick) -> Bool {
+  opaque
+
+  window = windows.get(pick.item) else return false
+  reason = pick.reason else return is_best_left(above, pick.item)
+  if any better in 0..pick.item { is_ready(windows, above, better) } {
+    window.due_by == reason.limit and reason.depth == window.latest
+  } else {
+    reason.depth == above.size + 1 and any best in 0..pick.item {
+      is_best_left(above, best) and windows[best].held_by == reason.limit
+    }
+  }
 }

@@ -63,6 +63,52 @@ pub spec fn is_best_order<Category: Key + Owned>(
   }
 }
 
+// Whether this is the best of the items that aren't `above`.
+pub spec fn is_best_left(above: [Int], item: Int) -> Bool {
+  not above.has(item) and every better in 0..item { above.has(better) }
+}
+
+// Whether `limit`, at `depth`, is the reason that `item` came next after those `above`.
+pub spec fn is_behind_promotion<Category: Key + Owned>(
+  categories: [Category],
+  limits: [Limit<Category>],
+  above: [Int],
+  item: Int,
+  limit: Limit<Category>,
+  depth: Int,
+) -> Bool {
+  if not (0 <= item < categories.size and limits.has(limit)) { return false }
+  place = above.size + 1
+  if every better in 0..item {
+    above.has(better) or is_barred(categories, limits, better, place)
+  } {
+    // It's a maximum that bars the best remaining item from this place.
+    depth == place and any best in 0..item {
+      is_best_left(above, best) and limit.bars(categories[best], rank_of(categories, best), place)
+    }
+  } else {
+    // It's a minimum that calls for the item by `depth`, and none calls for it sooner.
+    rank = rank_of(categories, item)
+    depth >= place
+      and limit.calls_for(categories[item], rank, depth)
+      and every other in limits { not other.calls_for(categories[item], rank, depth - 1) }
+  }
+}
+
+// Whether the item, with the better ones of its category, would be over a maximum at this place.
+pub spec fn is_barred<Category: Key + Owned>(
+  categories: [Category],
+  limits: [Limit<Category>],
+  item: Int,
+  place: Int,
+) -> Bool {
+  require 0 <= item < categories.size
+
+  any limit in limits {
+    limit.bars(categories[item], rank_of(categories, item), place)
+  }
+}
+
 // Whether this is a minimum that calls for more items by `depth` than its category has.
 pub spec fn runs_short<Category: Key + Owned>(
   categories: [Category],

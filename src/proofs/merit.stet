@@ -1,17 +1,21 @@
-// Why the order that's placed keeps each category's, and why no other is closer to merit order.
+// Why the order that's placed keeps each category's, why no other is closer to merit order, and why
+// its promotions name the right limits.
 
 import ../agenda { has_room, is_needed }
 import ../limits { Limit }
-import ../placing { can_go_next, is_best_first, is_best_next, placed_in }
+import ../placing {
+  Pick, has_right_reason, is_ready, can_go_next, is_best_first, is_best_next, placed_in,
+}
 import ../rules {
-  Order, categories_in, count_in, is_best_order, is_closer, is_selection, is_stable, meets, rank_of,
+  Order, categories_in, count_in, is_best_order, is_barred, is_behind_promotion, is_best_left,
+  is_closer, is_selection, is_stable, meets, rank_of,
 }
 import ../windows { Window, are_windows_for }
 import ./counting {
   count_against_best, count_at_most, each_place_is_one_turn, has_turn, has_turn_between,
   item_with_rank,
 }
-import ./fitting { turn_is_in_window }
+import ./fitting { keeps_windows, window_at, turn_is_in_window }
 
 pub proof fn better_item_is_sooner<Category: Key + Owned>(
   categories: [Category],
@@ -134,5 +138,51 @@ pub proof fn best_first_is_best<Category: Key + Owned>(
     prove is_best_next(windows, order[..index], order[index])
     prove skips_none(categories, order[..index])
     rival_could_go_next(categories, limits, through, windows, rival.items, index)
+  }
+}
+
+pub spec fn is_explained<Category: Key + Owned>(
+  categories: [Category],
+  limits: [Limit<Category>],
+  through: Int,
+  above: [Int],
+  pick: Pick,
+) -> Bool {
+  (pick.reason is none) == is_best_left(above, pick.item)
+    and if pick.reason is some(reason) {
+      reason.limit < limits.size
+        and reason.depth <= through
+        and is_behind_promotion(
+          categories,
+          limits,
+          above,
+          pick.item,
+          limits[reason.limit],
+          reason.depth,
+        )
+    }
+}
+
+pub proof fn right_reason_explains<Category: Key + Owned>(
+  categories: [Category],
+  limits: [Limit<Category>],
+  through: Int,
+  windows: [Window],
+  order: [Int],
+  index: Int,
+  pick: Pick,
+) {
+  require are_windows_for(categories, limits, through, windows),
+    keeps_windows(windows, order, windows.size)
+  require order.get(index) == Int(pick.item), has_right_reason(windows, order[..index], pick)
+  claim is_explained(categories, limits, through, order[..index], pick)
+
+  if pick.reason is some(reason) {
+    prove index < reason.depth <= through
+    prove every item, window in windows {
+      is_barred(categories, limits, item, index + 1) == (window.earliest > index + 1)
+    } by {
+      window_at(categories, limits, through, windows, item, index + 1)
+    }
   }
 }
