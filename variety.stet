@@ -4,7 +4,7 @@
 pub module
 
 import ./src/audit
-import ./src/feasibility
+import ./src/feasibility { has_right_cause }
 import ./src/limits as shares
 import ./src/placing { Pick, order_of }
 import ./src/proofs/fitting
@@ -113,6 +113,9 @@ pub fn rerank<Item: Copy, Category: Key + Copy + Owned>(
       and not can_meet(ranked, limits, unmet.depth)
   }
 
+  // It says which category ran short, or names limits that are each to blame.
+  claim if fails unmet { has_right_cause(ranked, limits, unmet) }
+
   categories = items.map(item => category_of(item))
   picks = arrange(categories, limits, min(through else items.size, items.size))
   placements = List.filled_by(picks.size, index => {
@@ -153,6 +156,7 @@ fn arrange<Category: Key + Copy + Owned>(
     1 <= unmet.depth <= through
       and can_meet(categories, limits, unmet.depth - 1)
       and not can_meet(categories, limits, unmet.depth)
+      and has_right_cause(categories, limits, unmet)
   }
 
   if audit.meets_limits(categories, limits, through) {
@@ -168,6 +172,12 @@ fn arrange<Category: Key + Copy + Owned>(
   picks = placing.place_all(windows)
   proof fitting.windows_are_enough(categories, limits, through, windows, order_of(picks), through)
   proof merit.best_first_is_best(categories, limits, through, windows, order_of(picks))
+  prove every index, pick in picks {
+    merit.is_explained(categories, limits, through, order_of(picks)[..index], pick)
+  } by {
+    merit.right_reason_explains(categories, limits, through, windows, order_of(picks), index, pick)
+  }
+
   confirm(categories, limits, through, picks)
   picks
 }

@@ -12,13 +12,68 @@ pub fn capping_limits<Category: Key + Copy + Owned>(
   depth: Size,
   windows: [Window],
 ) -> List<Size> {
+  proved require windows.size == categories.size and every item, window in windows {
+    every other, its in windows {
+      if window.held_by is not none and window.held_by == its.held_by {
+        categories[item] == categories[other]
+      }
+    }
+  }
+
+  claim names_caps(categories, windows, depth, result)
+
   var caps = Map<Category, Size>()
   for item, window in windows {
+    invariant every category, cap in caps {
+      any done in 0..item {
+        is_first_shut(categories, windows, depth, done)
+          and categories[done] == category
+          and windows[done].held_by == cap
+      }
+    }
+
+    invariant every done in 0..item {
+      windows[done].earliest <= depth or caps.has(categories[done])
+    }
+
     if window.earliest <= depth or caps.has(categories[item]) { continue }
     caps[categories[item]] = window.held_by else panic("only a maximum keeps a window shut")
   }
 
   caps.values()
+}
+
+// Whether this is the best item of its category whose window is still shut at `depth`.
+pub spec fn is_first_shut<Category: Key + Owned>(
+  categories: [Category],
+  windows: [Window],
+  depth: Int,
+  item: Int,
+) -> Bool {
+  0 <= item < min(windows.size, categories.size)
+    and windows[item].earliest > depth
+    and every better in 0..item {
+      if categories[better] == categories[item] { windows[better].earliest <= depth }
+    }
+}
+
+pub spec fn names_caps<Category: Key + Owned>(
+  categories: [Category],
+  windows: [Window],
+  depth: Int,
+  caps: [Size],
+) -> Bool {
+  caps.all_distinct(cap => cap)
+    and (every cap in caps {
+      any item, window in windows {
+        is_first_shut(categories, windows, depth, item) and window.held_by == cap
+      }
+    })
+    and every item, window in windows {
+      if is_first_shut(categories, windows, depth, item) {
+        any cap in caps { window.held_by == cap }
+      }
+    }
 }
 
 // A category's part in a conflict. The minimum calls for its items, and the maximum, if it takes

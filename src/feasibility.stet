@@ -3,8 +3,11 @@
 import ./blame
 import ./jam { Jam, first_jam }
 import ./limits { Limit, first_depth_with_quota }
+import ./proofs/caps { capped_is_no_conflict, caps_are_right }
 import ./proofs/fitting { is_overbooked, keeps_windows }
-import ./rules { Order, can_meet, count_in, meets, runs_short }
+import ./rules {
+  Order, can_hold, has_spare_category, is_all_capped, can_meet, count_in, meets, runs_short,
+}
 import ./windows { Window, are_windows_for }
 
 // No order meets the limits through `depth`, though some order does through the depth before it.
@@ -53,6 +56,8 @@ pub fn first_unmet<Category: Key + Copy + Owned>(
     can_meet(categories, limits, through)
   }
 
+  claim if result is some(unmet) { has_right_cause(categories, limits, unmet) }
+
   shortage = first_shortage(categories, limits, through)
   proof if shortage is some(Unmet { depth, cause: :runs_short(short) }) {
     fitting.shortage_is_unmet(categories, limits, short.limit, depth)
@@ -81,8 +86,28 @@ pub fn first_unmet<Category: Key + Copy + Owned>(
     Unmet { depth, cause: :conflict(chosen(limits, blamed)) }
   } else {
     proof fitting.underbooked_is_unmet(categories, limits, through, windows, depth)
-    caps = blame.capping_limits(categories, depth, windows)
-    Unmet { depth, cause: :all_capped(chosen(limits, caps)) }
+    caps = blame.capping_limits(categories, depth, windows).sorted()
+    named = caps.map(index => limits[index])
+    proof caps_are_right(categories, limits, through, windows, depth, caps, named)
+    proof capped_is_no_conflict(categories, limits, through, windows, depth)
+    Unmet { depth, cause: :all_capped(named) }
+  }
+}
+
+// Whether the cause is the first that applies, and names the right ones of the caller's limits.
+pub spec fn has_right_cause<Category: Key + Owned>(
+  categories: [Category],
+  limits: [Limit<Category>],
+  unmet: Unmet<Category>,
+) -> Bool {
+  is_supplied = every limit in limits { not runs_short(categories, limit, unmet.depth) }
+  match unmet.cause {
+    :runs_short(shortage) => is_shortage(categories, limits, unmet.depth, shortage)
+    :conflict(named) => is_supplied and (every limit in named { limits.has(limit) })
+    :all_capped(named) => is_supplied
+      and (every limit in named { limits.has(limit) })
+      and is_all_capped(categories, limits, named, unmet.depth)
+      and if has_spare_category(limits) { can_hold(limits, unmet.depth) }
   }
 }
 

@@ -26,7 +26,9 @@ pub fn first_jam(windows: [Window], through: Size) -> Jam? {
       and if jam.is_late {
         any start in 1..jam.depth + 2 { is_overbooked(windows, start, jam.depth) }
       } else {
-        is_underbooked(windows, jam.depth)
+        is_underbooked(windows, jam.depth) and every window in windows {
+          if window.is_due(jam.depth) { window.earliest <= jam.depth }
+        }
       }
   }
 
@@ -76,6 +78,7 @@ pub fn first_jam(windows: [Window], through: Size) -> Jam? {
     }
 
     if placed is none {
+      prove every item in 0..windows.size { not is_left_for(windows, order, depth, item) }
       proof stuck_is_underbooked(windows, order)
       return Jam { depth, is_late: false }
     }

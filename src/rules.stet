@@ -118,6 +118,64 @@ pub spec fn runs_short<Category: Key + Owned>(
   limit.calls_for(limit.category, count_in(categories, limit.category, categories.size), depth)
 }
 
+// Whether the `named` maximums refuse the list at `depth` by themselves, and it takes them all.
+pub spec fn is_all_capped<Category: Key + Owned>(
+  categories: [Category],
+  limits: [Limit<Category>],
+  named: [Limit<Category>],
+  depth: Int,
+) -> Bool {
+  opaque
+
+  not can_meet(categories, named, depth)
+    and (every index in 0..named.size { can_meet(categories, named.without(index), depth) })
+    and every order: Order {
+      if meets(categories, limits, order.items, depth - 1) {
+        caps_what_is_left(categories, categories_in(categories, order.items), named, depth)
+      }
+    }
+}
+
+// Whether `named` has just one maximum for each category that has items left for the place at
+// `depth`, and that category's next item would break it.
+pub spec fn caps_what_is_left<Category: Key + Owned>(
+  categories: [Category],
+  shown: [Category],
+  named: [Limit<Category>],
+  depth: Int,
+) -> Bool {
+  named.all_distinct(limit => limit.category)
+    and (every limit in named {
+      count = count_in(shown, limit.category, depth - 1)
+      count < count_in(categories, limit.category, categories.size)
+        and limit.bars(limit.category, count, depth)
+    })
+    and every category in categories {
+      if count_in(shown, category, depth - 1) < count_in(categories, category, categories.size) {
+        any limit in named { limit.category == category }
+      }
+    }
+}
+
+// A category for each place, as if there were no end to any category's items.
+pub spec data Lineup<Category: Key + Owned> { shown: List<Category> }
+
+pub spec fn Lineup.meets(self, limits: [Limit<Category>], depth: Int) -> Bool {
+  @shown.size == depth and complies(@shown, limits, depth)
+}
+
+// Whether the limits can hold through `depth`, given plenty of items of every category.
+pub spec fn can_hold<Category: Key + Owned>(limits: [Limit<Category>], depth: Int) -> Bool {
+  any lineup: Lineup<Category> { lineup.meets(limits, depth) }
+}
+
+// Whether some category has no limit, as one always does if they're numbers or text.
+pub spec fn has_spare_category<Category: Key + Owned>(limits: [Limit<Category>]) -> Bool {
+  any spare: Category {
+    every limit in limits { limit.category != spare }
+  }
+}
+
 // Whether `order` holds only indexes of `categories`, and those of each category ascend.
 pub spec fn is_stable<Category: Key + Owned>(categories: [Category], order: [Int]) -> Bool {
   (every item in order { 0 <= item < categories.size }) and every j in 0..order.size {

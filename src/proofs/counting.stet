@@ -212,3 +212,16 @@ pub spec fn item_with_rank<Category: Key + Owned>(
     size - 1
   }
 }
+
+// The counts in a list that's cut short of `depth`, and given `last` in that place.
+pub proof fn count_with_last<Category: Key + Owned>(
+  shown: [Category],
+  depth: Int,
+  last: Category,
+  category: Category,
+  place: Int,
+) {
+  require 1 <= depth <= shown.size + 1, 0 <= place <= depth
+  claim count_in(shown[..depth - 1] + [last], category, place)
+    == count_in(shown, category, min(place, depth - 1)) + Int(place == depth and last == category)
+}
