@@ -1,6 +1,5 @@
 // A generic function is proved for the types and closures that it's given, so these calls are here
 // to have `rerank` proved for the two commonest kinds of category. Users can't import this file.
-import ./src/proofs/bands
 import ./variety { Limit, Placement, rerank }
 
 pub data Record { number: Int, name: Text }

@@ -1,9 +1,15 @@
 // Chooses the limits that a refusal names, by their indexes. They're enough to cause it, and each
 // of them is needed.
 
+part proofs/demands
+
 import ./agenda { Agenda }
 import ./limits { Limit, first_depth_with_quota }
-import ./windows { Window }
+import ./proofs/bands { Band, are_bands, bands_fit, load_of }
+import ./proofs/counting { count_at_most, count_ranked, count_splits, is_ranked }
+import ./proofs/fitting { are_in_list, count_inside, is_inside, is_overbooked, window_at }
+import ./rules { count_in, runs_short }
+import ./windows { Window, are_windows_for }
 
 // The maximum that bars each category's next item from `depth`. Every item whose window has opened
 // by then has to have been placed, so that the rest are the ones that are left.
@@ -80,6 +86,20 @@ pub spec fn names_caps<Category: Key + Owned>(
 // one, keeps them out of the earlier places.
 data Demand { minimum: Size, maximum: Size? }
 
+// Whether an item must be late at `depth`, though no category has run short.
+pub spec fn is_late_at<Category: Key + Owned>(
+  categories: [Category],
+  limits: [Limit<Category>],
+  through: Int,
+  windows: [Window],
+  depth: Int,
+) -> Bool {
+  are_windows_for(categories, limits, through, windows)
+    and 1 <= depth <= through
+    and (every limit in limits { not runs_short(categories, limit, depth) })
+    and any start in 1..depth + 2 { is_overbooked(windows, start, depth) }
+}
+
 // The limits behind a conflict. `depth` has to be the first at which an item must be late.
 //
 // It leaves out each category's demand in turn, and puts it back only if the rest would then fit.
@@ -90,8 +110,11 @@ pub fn conflicting_limits<Category: Key + Copy + Owned>(
   limits: [Limit<Category>],
   depth: Size,
   windows: [Window],
+  through: ProofOnly<Size>,
 ) -> List<Size> {
-  demands = crowding_demands(categories, depth, windows)
+  proved require is_late_at(categories, limits, through, windows, depth)
+
+  demands = crowding_demands(categories, depth, windows, proof_only(limits), through)
   backward = demands.flat_map(demand => backward_windows(demand, limits, depth))
 
   var agenda = Agenda(backward), blamed = List<Size>(), first: Size = 0
@@ -118,10 +141,32 @@ fn crowding_demands<Category: Key + Copy + Owned>(
   categories: [Category],
   depth: Size,
   windows: [Window],
+  limits: ProofOnly<List<Limit<Category>>>,
+  through: ProofOnly<Size>,
 ) -> List<Demand> {
+  proved require is_late_at(categories, limits, through, windows, depth)
+  claim (every demand in result { demand.is_valid(limits) })
+    and are_crowded(bands_for(result, limits, depth), depth)
+
   start = overbooked_from(windows, depth)
   var demands = Map<Category, Demand>()
   for item, window in windows {
+    invariant every category, found in demands {
+      found.is_on(limits, category)
+        and if found.maximum is some(cap) {
+          start > 1 and limits[cap].exact_quota(start - 1) <= count_in(categories, category, item)
+        } else {
+          start == 1
+        }
+    }
+
+    invariant every done in 0..item {
+      if is_inside(windows, done, start, depth) {
+        demands.get(categories[done]) is some(found)
+          and is_in_load(categories, found.band(limits, depth), start - 1, done)
+      }
+    }
+
     minimum = window.due_by else continue
     if window.earliest < start or window.latest > depth { continue }
 
@@ -132,21 +177,49 @@ fn crowding_demands<Category: Key + Copy + Owned>(
     demand.minimum = minimum
   }
 
+  proof run_crowds_bands(
+    categories,
+    limits,
+    through,
+    windows,
+    bands_for(demands.values(), limits, depth),
+    start,
+    depth,
+  )
   demands.values()
 }
 
 // An item can only be late at `depth` if some run of places that ends there has more windows inside
 // it than places. Returns where the longest such run starts, which is `depth + 1` if it's empty.
 fn overbooked_from(windows: [Window], depth: Size) -> Int {
+  proved require are_in_list(windows)
+    and any start in 1..depth + 2 { is_overbooked(windows, start, depth) }
+  claim is_overbooked(windows, result, depth)
+    and every start in 1..result { not is_overbooked(windows, start, depth) }
+
   var opening_at = List.filled(depth + 1, 0), inside = 0
-  for window in windows {
+  for index, window in windows {
+    invariant inside == range_list(0, index).count(item => is_inside(windows, item, 1, depth))
+    invariant every start, count in opening_at {
+      count == range_list(0, index).count(item => opens_at(windows, item, start, depth))
+    }
+
     if window.due_by is none or window.latest > depth { continue }
     inside += 1
     if window.earliest <= depth { opening_at[window.earliest] += 1 }
   }
 
-  for start in 1..=depth {
+  for start in 1..depth + 1 {
+    invariant inside == count_inside(windows, start, depth)
+    invariant every longer in 1..start { not is_overbooked(windows, longer, depth) }
+
     if inside > depth - start + 1 { return start }
+    proof count_splits(
+      windows.size,
+      item => is_inside(windows, item, start, depth),
+      item => opens_at(windows, item, start, depth),
+      item => is_inside(windows, item, start + 1, depth),
+    )
     inside -= opening_at[start]
   }
 

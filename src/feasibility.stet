@@ -82,7 +82,7 @@ pub fn first_unmet<Category: Key + Copy + Owned>(
       fitting.overbooked_is_unmet(categories, limits, through, windows, start, depth)
     }
 
-    blamed = blame.conflicting_limits(categories, limits, depth, windows)
+    blamed = blame.conflicting_limits(categories, limits, depth, windows, proof_only(through))
     Unmet { depth, cause: :conflict(chosen(limits, blamed)) }
   } else {
     proof fitting.underbooked_is_unmet(categories, limits, through, windows, depth)

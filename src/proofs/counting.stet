@@ -15,6 +15,23 @@ pub proof fn count_at_most(size: Int, is_fewer: fn(Int) -> Bool, is_more: fn(Int
   if size > 0 { count_at_most(size - 1, is_fewer, is_more) }
 }
 
+pub proof fn count_splits(
+  size: Int,
+  is_either: fn(Int) -> Bool,
+  is_one: fn(Int) -> Bool,
+  is_other: fn(Int) -> Bool,
+) {
+  spec items = range_list(0, size)
+
+  require every item in 0..size {
+    Int(is_either(item)) == Int(is_one(item)) + Int(is_other(item))
+  }
+
+  claim items.count(is_either) == items.count(is_one) + items.count(is_other)
+
+  if size > 0 { count_splits(size - 1, is_either, is_one, is_other) }
+}
+
 pub proof fn count_selected(order: [Int], size: Int) {
   require is_selection(order, size)
   claim range_list(0, size).count(item => order.has(item)) == order.size
