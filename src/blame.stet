@@ -1,11 +1,11 @@
 // Chooses the limits that a refusal names, by their indexes. They're enough to cause it, and each
 // of them is needed.
 
-part proofs/demands
+part proofs/backward, proofs/demands
 
-import ./agenda { Agenda }
+import ./agenda { Agenda, has_room, has_time, is_needed }
 import ./limits { Limit, first_depth_with_quota }
-import ./proofs/bands { Band, are_bands, bands_fit, load_of }
+import ./proofs/bands { Band, are_bands, bands_fit, load_of, with_count }
 import ./proofs/counting { count_at_most, count_ranked, count_splits, is_ranked }
 import ./proofs/fitting { are_in_list, count_inside, is_inside, is_overbooked, window_at }
 import ./rules { count_in, runs_short }
@@ -115,16 +115,45 @@ pub fn conflicting_limits<Category: Key + Copy + Owned>(
   proved require is_late_at(categories, limits, through, windows, depth)
 
   demands = crowding_demands(categories, depth, windows, proof_only(limits), through)
-  backward = demands.flat_map(demand => backward_windows(demand, limits, depth))
+  spec bands = bands_for(demands, limits, depth)
+  var backward = List<Window>()
+  for index, demand in demands {
+    invariant lays_out(backward, bands, index, depth)
+
+    backward.append(backward_windows(demand, limits, depth))
+  }
 
   var agenda = Agenda(backward), blamed = List<Size>(), first: Size = 0
-  for demand in demands {
+  spec var kept = bands
+  for index, demand in demands {
+    invariant first == offset(bands, index) and agenda.windows == backward
+    invariant removes_the_rest(agenda.removed(), kept, bands)
+    invariant is_trimmed(kept, bands, index, depth)
+
     end = first + limits[demand.minimum].quota(depth)
-    for item in first..end { agenda.remove(item) }
+    prove end == offset(bands, index + 1) and end <= backward.size
+    spec fewer = with_count(kept, index, 0)
+    spec removed = agenda.removed()
+    for item in first..end {
+      invariant agenda.windows == backward and is_without(agenda.removed(), removed, first, item)
+
+      agenda.remove(item)
+    }
+
+    proof time_is_fit(backward, agenda.removed(), fewer, bands, depth)
+    proof one_more_is_trimmed(kept, bands, index, depth)
     if agenda.has_time_from(1) {
-      for item in first..end { agenda.restore(item, backward[item]) }
+      for item in first..end {
+        invariant agenda.windows == backward and is_without(agenda.removed(), removed, item, end)
+
+        agenda.restore(item, backward[item])
+      }
+
+      prove agenda.removed() == removed
       blamed.push(demand.minimum)
       if demand.maximum is some(maximum) { blamed.push(maximum) }
+    } else {
+      spec kept = fewer
     }
 
     first = end
@@ -229,11 +258,17 @@ fn overbooked_from(windows: [Window], depth: Size) -> Int {
 
 // The windows of the items that a demand calls for, with places counted back from `depth`. That
 // turns an earliest place into a latest one, which is the kind that an agenda looks after.
-fn backward_windows<Category: Owned>(
+fn backward_windows<Category: Key + Owned>(
   demand: Demand,
   limits: [Limit<Category>],
   depth: Size,
 ) -> List<Window> {
+  proved require demand.is_valid(limits)
+  claim result.size == demand.band(limits, depth).count
+  claim every rank, window in result {
+    is_backward(window, demand.band(limits, depth), rank, depth)
+  }
+
   List.filled_by(limits[demand.minimum].quota(depth), better_count => {
     earliest = if demand.maximum is some(maximum) {
       first_depth_with_quota(limits[maximum], better_count + 1, depth) else (depth + 1)
