@@ -1,14 +1,17 @@
-// Chooses the limits that a refusal names, by their indexes. They're enough to cause it, and each
-// of them is needed.
+// Chooses the limits that a refusal names, by their indexes, in ascending order. They're enough to
+// cause it, and each of them is needed.
 
-part proofs/backward, proofs/demands
+part proofs/backward, proofs/conflict, proofs/demands
 
 import ./agenda { Agenda, has_room, has_time, is_needed }
 import ./limits { Limit, first_depth_with_quota }
-import ./proofs/bands { Band, are_bands, bands_fit, load_of, with_count }
+import ./proofs/bands { Band, are_bands, bands_fit, load_of, with_count, serve, shown_bands_fit }
 import ./proofs/counting { count_at_most, count_ranked, count_splits, is_ranked }
 import ./proofs/fitting { are_in_list, count_inside, is_inside, is_overbooked, window_at }
-import ./rules { count_in, runs_short }
+import ./rules {
+  Lineup, Order, can_hold, can_meet, categories_in, holds, holds_at, is_conflict, meets, count_in,
+  runs_short,
+}
 import ./windows { Window, are_windows_for }
 
 // The maximum that bars each category's next item from `depth`. Every item whose window has opened
@@ -26,7 +29,7 @@ pub fn capping_limits<Category: Key + Copy + Owned>(
     }
   }
 
-  claim names_caps(categories, windows, depth, result)
+  claim names_caps(categories, windows, depth, result) and result.is_sorted()
 
   var caps = Map<Category, Size>()
   for item, window in windows {
@@ -46,7 +49,7 @@ pub fn capping_limits<Category: Key + Copy + Owned>(
     caps[categories[item]] = window.held_by else panic("only a maximum keeps a window shut")
   }
 
-  caps.values()
+  caps.values().sorted()
 }
 
 // Whether this is the best item of its category whose window is still shut at `depth`.
@@ -113,6 +116,9 @@ pub fn conflicting_limits<Category: Key + Copy + Owned>(
   through: ProofOnly<Size>,
 ) -> List<Size> {
   proved require is_late_at(categories, limits, through, windows, depth)
+  proved require can_meet(categories, limits, depth - 1)
+  claim are_ascending(result, limits.size)
+    and is_conflict(limits, result.map(index => limits[index]), depth)
 
   demands = crowding_demands(categories, depth, windows, proof_only(limits), through)
   spec bands = bands_for(demands, limits, depth)
@@ -128,7 +134,7 @@ pub fn conflicting_limits<Category: Key + Copy + Owned>(
   for index, demand in demands {
     invariant first == offset(bands, index) and agenda.windows == backward
     invariant removes_the_rest(agenda.removed(), kept, bands)
-    invariant is_trimmed(kept, bands, index, depth)
+    invariant is_trimmed(kept, bands, index, depth) and names_kept(blamed, demands, kept, index)
 
     end = first + limits[demand.minimum].quota(depth)
     prove end == offset(bands, index + 1) and end <= backward.size
@@ -159,7 +165,13 @@ pub fn conflicting_limits<Category: Key + Copy + Owned>(
     first = end
   }
 
+  blamed.sort()
+  proof conflict_is_right(categories, limits, depth, demands, kept, blamed)
   blamed
+}
+
+pub spec fn are_ascending(indexes: [Size], end: Int) -> Bool {
+  every i, index in indexes { index < end and (i == 0 or indexes[i - 1] < index) }
 }
 
 // One demand for each category that has items in the longest overbooked run.

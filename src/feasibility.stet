@@ -6,7 +6,8 @@ import ./limits { Limit, first_depth_with_quota }
 import ./proofs/caps { capped_is_no_conflict, caps_are_right }
 import ./proofs/fitting { is_overbooked, keeps_windows }
 import ./rules {
-  Order, can_hold, has_spare_category, is_all_capped, can_meet, count_in, meets, runs_short,
+  Order, are_at, are_some_of, is_conflict, can_hold, has_spare_category, is_all_capped, can_meet,
+  count_in, meets, runs_short,
 }
 import ./windows { Window, are_windows_for }
 
@@ -86,8 +87,8 @@ pub fn first_unmet<Category: Key + Copy + Owned>(
     Unmet { depth, cause: :conflict(chosen(limits, blamed)) }
   } else {
     proof fitting.underbooked_is_unmet(categories, limits, through, windows, depth)
-    caps = blame.capping_limits(categories, depth, windows).sorted()
-    named = caps.map(index => limits[index])
+    caps = blame.capping_limits(categories, depth, windows)
+    named = chosen(limits, caps)
     proof caps_are_right(categories, limits, through, windows, depth, caps, named)
     proof capped_is_no_conflict(categories, limits, through, windows, depth)
     Unmet { depth, cause: :all_capped(named) }
@@ -103,9 +104,10 @@ pub spec fn has_right_cause<Category: Key + Owned>(
   is_supplied = every limit in limits { not runs_short(categories, limit, unmet.depth) }
   match unmet.cause {
     :runs_short(shortage) => is_shortage(categories, limits, unmet.depth, shortage)
-    :conflict(named) => is_supplied and (every limit in named { limits.has(limit) })
+    :conflict(named) =>
+      is_supplied and are_some_of(named, limits) and is_conflict(limits, named, unmet.depth)
     :all_capped(named) => is_supplied
-      and (every limit in named { limits.has(limit) })
+      and are_some_of(named, limits)
       and is_all_capped(categories, limits, named, unmet.depth)
       and if has_spare_category(limits) { can_hold(limits, unmet.depth) }
   }
@@ -167,10 +169,15 @@ pub spec fn is_shortage<Category: Key + Owned>(
     and shortage.needed == shortage.limit.exact_quota(depth)
 }
 
-// The limits that have these indexes, in the caller's order.
-fn chosen<Category: Copy + Owned>(
+// The limits that have these indexes.
+fn chosen<Category: Key + Copy + Owned>(
   limits: [Limit<Category>],
   indexes: [Size],
 ) -> List<Limit<Category>> {
-  indexes.sorted().map(index => limits[index])
+  proved require blame.are_ascending(indexes, limits.size)
+  claim result == indexes.map(index => limits[index]) and are_some_of(result, limits)
+
+  named = indexes.map(index => limits[index])
+  prove are_at(named, limits, Order { items: indexes.map(index => Int(index)) }.items)
+  named
 }

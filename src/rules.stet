@@ -157,6 +157,38 @@ pub spec fn caps_what_is_left<Category: Key + Owned>(
     }
 }
 
+// Whether the `named` limits can't all hold through `depth`, but could without any one of them.
+pub spec fn is_conflict<Category: Key + Owned>(
+  limits: [Limit<Category>],
+  named: [Limit<Category>],
+  depth: Int,
+) -> Bool {
+  opaque
+
+  not can_hold(named, depth)
+    and if has_spare_category(limits) {
+      every index in 0..named.size { can_hold(named.without(index), depth) }
+    }
+}
+
+// Whether `named` has some of the limits, in the order that they were given.
+pub spec fn are_some_of<Category: Key + Owned>(
+  named: [Limit<Category>],
+  limits: [Limit<Category>],
+) -> Bool {
+  any indexes: Order { are_at(named, limits, indexes.items) }
+}
+
+pub spec fn are_at<Category: Key + Owned>(
+  named: [Limit<Category>],
+  limits: [Limit<Category>],
+  indexes: [Int],
+) -> Bool {
+  named.size == indexes.size and every i, index in indexes {
+    limits.get(index) == named[i] and (i == 0 or indexes[i - 1] < index)
+  }
+}
+
 // A category for each place, as if there were no end to any category's items.
 pub spec data Lineup<Category: Key + Owned> { shown: List<Category> }
 

@@ -23,6 +23,10 @@ pub spec fn are_bands<Category: Key + Owned>(bands: [Band<Category>]) -> Bool {
   }
 }
 
+pub spec fn Band.has_limit(self, limit: Limit<Category>) -> Bool {
+  @minimum == limit or @maximum == limit
+}
+
 // How many of its items have to go below the first `above` places.
 pub spec fn Band.load(self, above: Int) -> Int {
   if above == 0 { return @count }
