@@ -9,6 +9,9 @@ pub fn by_number(
   limits: [Limit<Int>],
   through: Size?,
 ) -> List<Placement<Record, Int>> {
+  claim terminates
+  claim never panics
+
   rerank(items, item => item.number, limits, through)
 }
 
@@ -17,5 +20,8 @@ pub fn by_name(
   limits: [Limit<Text>],
   through: Size?,
 ) -> List<Placement<Record, Text>> {
+  claim terminates
+  claim never panics
+
   rerank(items, item => item.name, limits, through)
 }

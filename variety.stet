@@ -118,6 +118,10 @@ pub fn rerank<Item: Copy, Category: Key + Copy + Owned>(
 
   categories = items.map(item => category_of(item))
   picks = arrange(categories, limits, min(through else items.size, items.size))
+  prove every pick in picks {
+    pick.item < items.size and if pick.reason is some(reason) { reason.limit < limits.size }
+  }
+
   placements = List.filled_by(picks.size, index => {
     pick = picks[index]
     promotion =
@@ -137,6 +141,8 @@ fn arrange<Category: Key + Copy + Owned>(
   through: Size,
 ) -> List<Pick> fails Unmet<Category> {
   require through <= categories.size
+  claim terminates
+  claim never panics
   claim if succeeds {
     result.size == categories.size
       and meets(categories, limits, order_of(result), through)

@@ -37,7 +37,8 @@ pub type Agenda {
   pub readonly windows: ProofOnly<List<Window>>,
   by_latest: ProofOnly<List<Int>>,
 }
-  claim is_tree(@nodes) and is_laid_out(@windows, @by_latest, @leaf_of, @nodes.size / 2)
+  claim is_tree(@nodes) and are_in_range(@nodes)
+  claim is_laid_out(@windows, @by_latest, @leaf_of, @nodes.size / 2)
   claim every leaf in @nodes.size / 2..@nodes.size {
     @nodes[leaf].suits(@windows, @by_latest, leaf - @nodes.size / 2)
   }
@@ -79,6 +80,7 @@ pub spec fn leaves_time(windows: [Window], removed: [Bool], item: Int, place: In
 
 // At first every item is waiting, and none is open.
 pub fn Agenda.new(windows: [Window]) -> Agenda {
+  claim never panics
   claim result.windows == windows and result.removed().size == windows.size
   claim every item in 0..windows.size { not result.removed()[item] and not result.is_open(item) }
 
@@ -94,7 +96,14 @@ pub fn Agenda.new(windows: [Window]) -> Agenda {
 
   var nodes = List.filled(2 * leaf_count, Stretch {})
   var leaf_of = List.filled(windows.size, Size(0))
+  prove every node in 1..nodes.size {
+    first_leaf(node, leaf_count) < end_leaf(node, leaf_count)
+  } by {
+    node_has_leaves(node, leaf_count)
+  }
+
   for index, item in by_latest {
+    invariant are_in_range(nodes)
     invariant every done in 0..index { leaf_of[by_latest[done]] == leaf_count + done }
     invariant every leaf in leaf_count..2 * leaf_count {
       if leaf < leaf_count + index {
@@ -113,9 +122,10 @@ pub fn Agenda.new(windows: [Window]) -> Agenda {
   prove is_laid_out(windows, by_latest, leaf_of, leaf_count)
   spec filled = nodes
   for node in reverse 1..leaf_count {
-    invariant every done in node..leaf_count { is_joined(nodes, done) }
+    invariant are_in_range(nodes) and every done in node..leaf_count { is_joined(nodes, done) }
     invariant every leaf in leaf_count..2 * leaf_count { nodes[leaf] == filled[leaf] }
 
+    proof neighbors_meet(2 * node, leaf_count)
     nodes[node] = nodes[2 * node].followed_by(nodes[2 * node + 1])
   }
 
@@ -160,6 +170,7 @@ pub fn Agenda.has_time_from(self, place: Size) -> Bool {
 
 // The best open item, whether or not placing it would make another late.
 pub fn Agenda.best_open(self) -> Size? {
+  claim never panics
   claim if result is some(best) { @is_open(best) }
   claim every item in 0..@windows.size {
     if @is_open(item) { result is some(best) and best <= item }
@@ -178,6 +189,7 @@ pub fn Agenda.best_open(self) -> Size? {
 // If the first few waiting items have to start here to be on time, the place must go to one of
 // them. So this finds the shortest such run, and returns its best.
 pub fn Agenda.best_for(self, place: Size) -> Size? {
+  claim never panics
   claim if result is some(item) { @is_open(item) }
   claim if has_time(@windows, @removed(), place) {
     (if result is some(item) { leaves_time(@windows, @removed(), item, place) })
@@ -188,11 +200,12 @@ pub fn Agenda.best_for(self, place: Size) -> Size? {
       }
   }
 
-  var node = 1, start = place, best = no_item
+  var node = 1, start = Int(place), best = no_item
   proof rows_span_the_leaves(1, @nodes.size / 2)
   while 2 * node < @nodes.size {
     invariant leads_on(@nodes, node, place, start, best)
 
+    proof count_waiting_before(self, first_leaf(2 * node + 1, @nodes.size / 2))
     proof one_level_down(@nodes, node, place, start, best)
     left = @nodes[2 * node]
     if left.start_by <= start {
@@ -229,11 +242,13 @@ fn Agenda.set(edit self, item: Size, stretch: Stretch) {
   @nodes[leaf] = stretch
   var node = leaf / 2
   while node >= 1 {
+    invariant are_in_range(@nodes)
     invariant every other in 1..@nodes.size / 2 { other == node or is_joined(@nodes, other) }
     invariant every other in @nodes.size / 2..@nodes.size {
       @nodes[other] == if other == leaf { stretch } else { (old @nodes)[other] }
     }
 
+    proof neighbors_meet(2 * node, @nodes.size / 2)
     @nodes[node] = @nodes[2 * node].followed_by(@nodes[2 * node + 1])
     node /= 2
   }

@@ -20,6 +20,7 @@ pub data Reason { limit: Size, depth: Size }
 // open for each later one, so no choice can leave a later place with nothing to fill it.
 pub fn place_all(windows: [Window]) -> List<Pick> {
   proved require can_fit(windows)
+  claim never panics
   claim result.size == windows.size and keeps_windows(windows, order_of(result), windows.size)
   claim is_best_first(windows, order_of(result))
   claim every index, pick in result { has_right_reason(windows, order_of(result)[..index], pick) }
@@ -41,8 +42,6 @@ pub fn place_all(windows: [Window]) -> List<Pick> {
       agenda.open(opened)
     }
 
-    while is_placed[best_waiting] { best_waiting += 1 }
-
     prove every other in 0..windows.size {
       agenda.is_open(other) == is_ready(windows, order, other)
     }
@@ -50,6 +49,12 @@ pub fn place_all(windows: [Window]) -> List<Pick> {
     proof some_item_can_go(windows, order)
     item = agenda.best_for(place) else panic("the windows can be met, so some item fits")
     proof best_stays_on_course(windows, order, item)
+    while is_placed[best_waiting] {
+      invariant best_waiting <= item and every better in 0..best_waiting { is_placed[better] }
+
+      best_waiting += 1
+    }
+
     reason: Reason? = if item == best_waiting {
       none
     } else if agenda.best_open() == item {

@@ -22,6 +22,14 @@ spec fn is_tree(nodes: [Stretch]) -> Bool {
     and every node in 1..nodes.size / 2 { is_joined(nodes, node) }
 }
 
+// Whether no node counts more items than it has leaves, so that joining two can't overflow.
+spec fn are_in_range(nodes: [Stretch]) -> Bool {
+  every node in 1..nodes.size {
+    0 <= nodes[node].waiting <= end_leaf(node, nodes.size / 2) - first_leaf(node, nodes.size / 2)
+      and nodes[node].start_by >= -nodes[node].waiting
+  }
+}
+
 // The leaves below a node are `first_leaf..end_leaf`.
 spec fn first_leaf(node: Int, leaf_count: Int) -> Int {
   decreases leaf_count - node
@@ -35,6 +43,18 @@ spec fn end_leaf(node: Int, leaf_count: Int) -> Int {
   claim if 1 <= node < 2 * leaf_count { leaf_count < result <= 2 * leaf_count }
 
   if 1 <= node < leaf_count { end_leaf(2 * node + 1, leaf_count) } else { node + 1 }
+}
+
+proof fn node_has_leaves(node: Int, leaf_count: Int) {
+  require is_power_of_two(leaf_count), node >= 1
+  decreases leaf_count - node
+  claim first_leaf(node, leaf_count) < end_leaf(node, leaf_count)
+
+  if node < leaf_count {
+    node_has_leaves(2 * node, leaf_count)
+    node_has_leaves(2 * node + 1, leaf_count)
+    neighbors_meet(2 * node, leaf_count)
+  }
 }
 
 // A power of two starts a row of the tree, and the node before it ends the row above.
