@@ -3,17 +3,13 @@
 
 pub module
 
-import ./src/audit
+import ./src/arranging { arrange }
 import ./src/feasibility { has_right_cause }
 import ./src/limits as shares
-import ./src/placing { Pick, order_of }
-import ./src/proofs/fitting
-import ./src/proofs/merit
+import ./src/placing { order_of }
 import ./src/rules {
-  Order, categories_in, is_best_order, is_behind_promotion, is_best_left, can_meet, complies,
-  is_stable, meets,
+  can_meet, categories_in, complies, is_behind_promotion, is_best_left, is_best_order,
 }
-import ./src/windows { windows_for }
 
 pub type Share = shares.Share
 pub type Bound = shares.Bound
@@ -133,79 +129,6 @@ pub fn rerank<Item: Copy, Category: Key + Copy + Owned>(
   prove placements.map(placed => category_of(placed.item))
     == categories_in(categories, order_of(picks))
   placements
-}
-
-fn arrange<Category: Key + Copy + Owned>(
-  categories: [Category],
-  limits: [Limit<Category>],
-  through: Size,
-) -> List<Pick> fails Unmet<Category> {
-  require through <= categories.size
-  claim terminates
-  claim never panics
-  claim if succeeds {
-    result.size == categories.size
-      and meets(categories, limits, order_of(result), through)
-      and is_stable(categories, order_of(result))
-      and is_best_order(categories, limits, order_of(result), through)
-      and every index, pick in result {
-        merit.is_explained(categories, limits, through, order_of(result)[..index], pick)
-      }
-  }
-
-  claim if complies(categories, limits, through) {
-    succeeds and every index, pick in result { pick.item == index and pick.reason is none }
-  }
-
-  claim succeeds == can_meet(categories, limits, through)
-  claim if fails unmet {
-    1 <= unmet.depth <= through
-      and can_meet(categories, limits, unmet.depth - 1)
-      and not can_meet(categories, limits, unmet.depth)
-      and has_right_cause(categories, limits, unmet)
-  }
-
-  if audit.meets_limits(categories, limits, through) {
-    spec unchanged = Order { items: range_list(0, categories.size) }
-    prove categories_in(categories, unchanged.items) == categories
-    prove meets(categories, limits, unchanged.items, through)
-    return List.filled_by(categories.size, item => Pick { item, reason: none })
-  }
-
-  windows = windows_for(categories, limits, through)
-  if feasibility.first_unmet(categories, limits, through, windows) is some(unmet) { fail unmet }
-  proof fitting.windows_can_fit(categories, limits, through, windows)
-  picks = placing.place_all(windows)
-  proof fitting.windows_are_enough(categories, limits, through, windows, order_of(picks), through)
-  proof merit.best_first_is_best(categories, limits, through, windows, order_of(picks))
-  prove every index, pick in picks {
-    merit.is_explained(categories, limits, through, order_of(picks)[..index], pick)
-  } by {
-    merit.right_reason_explains(categories, limits, through, windows, order_of(picks), index, pick)
-  }
-
-  confirm(categories, limits, through, picks)
-  picks
-}
-
-// The proofs are only for the types of category that proved.stet has, so this checks the order for
-// the sake of the others. No claim rests on it, since its caller has to prove that it will pass.
-fn confirm<Category: Key + Copy + Owned>(
-  categories: [Category],
-  limits: [Limit<Category>],
-  through: Size,
-  picks: [Pick],
-) {
-  proved require picks.size == categories.size
-    and meets(categories, limits, order_of(picks), through)
-    and is_stable(categories, order_of(picks))
-
-  is_right = picks.size == categories.size
-    and audit.keeps_category_order(categories, picks.map(pick => Int(pick.item)))
-    and audit.meets_limits(picks.map(pick => categories[pick.item]), limits, through)
-  if not is_right {
-    panic("the new order breaks a rule, which is a bug in variety")
-  }
 }
 
 spec fn origins<Item: Any, Category: Owned>(placements: [Placement<Item, Category>]) -> [Int] {

@@ -133,7 +133,7 @@ pub fn Agenda.new(windows: [Window]) -> Agenda {
 }
 
 // Lets a waiting item be chosen from now on.
-pub fn Agenda.open(edit self, item: Size) {
+internal fn Agenda.open(edit self, item: Size) {
   proved require item < @windows.size and not @removed()[item]
   claim @windows == old @windows and @removed() == (old self).removed()
   claim every other in 0..@windows.size {
@@ -153,7 +153,7 @@ pub fn Agenda.remove(edit self, item: Size) {
 }
 
 // Has an item that was removed wait again. It isn't open.
-pub fn Agenda.restore(edit self, item: Size, window: Window) {
+internal fn Agenda.restore(edit self, item: Size, window: Window) {
   proved require @windows.get(item) == window
   claim @windows == old @windows and @removed() == (old self).removed().with_item_at(item, false)
 

@@ -16,7 +16,7 @@ import ./windows { Window, are_windows_for }
 
 // The maximum that bars each category's next item from `depth`. Every item whose window has opened
 // by then has to have been placed, so that the rest are the ones that are left.
-pub fn capping_limits<Category: Key + Copy + Owned>(
+internal fn capping_limits<Category: Key + Copy + Owned>(
   categories: [Category],
   depth: Size,
   windows: [Window],
@@ -108,7 +108,7 @@ pub spec fn is_late_at<Category: Key + Owned>(
 // It leaves out each category's demand in turn, and puts it back only if the rest would then fit.
 // One pass is enough, since leaving out more never stops them fitting. The rest may overbook some
 // other run of places than the one that was found, so an agenda keeps track of every run at once.
-pub fn conflicting_limits<Category: Key + Copy + Owned>(
+internal fn conflicting_limits<Category: Key + Copy + Owned>(
   categories: [Category],
   limits: [Limit<Category>],
   depth: Size,

@@ -42,7 +42,7 @@ fn listed<Category: Owned + Shown>(limits: [Limit<Category>]) -> Text {
 }
 
 // Returns none if the limits can be met.
-pub fn first_unmet<Category: Key + Copy + Owned>(
+internal fn first_unmet<Category: Key + Copy + Owned>(
   categories: [Category],
   limits: [Limit<Category>],
   through: Size,

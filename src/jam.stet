@@ -15,7 +15,7 @@ pub data Jam { depth: Size, is_late: Bool }
 
 // Gives each place to the open item that's due soonest. No order gets further than that one does,
 // so the depth where it gets stuck is where the windows fail.
-pub fn first_jam(windows: [Window], through: Size) -> Jam? {
+internal fn first_jam(windows: [Window], through: Size) -> Jam? {
   proved require through <= windows.size and are_in_list(windows)
   claim any order: Order {
     keeps_windows(windows, order.items, if result is some(jam) { jam.depth - 1 } else { through })

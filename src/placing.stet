@@ -18,7 +18,7 @@ pub data Reason { limit: Size, depth: Size }
 
 // Only latest places need any looking ahead. Whichever open item gets a place, as many are left
 // open for each later one, so no choice can leave a later place with nothing to fill it.
-pub fn place_all(windows: [Window]) -> List<Pick> {
+internal fn place_all(windows: [Window]) -> List<Pick> {
   proved require can_fit(windows)
   claim never panics
   claim result.size == windows.size and keeps_windows(windows, order_of(result), windows.size)

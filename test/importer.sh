@@ -1,0 +1,32 @@
+#!/bin/sh
+# Releases a program that uses the package with a category of its own. Its author mustn't have to
+# repeat the package's proofs, as they would if a `pub` function had a `proved require`.
+set -eu
+
+package=$PWD
+scratch=$(mktemp -d)
+trap 'rm -rf "$scratch"' EXIT
+
+stet new "$scratch/app" tool empty
+cd "$scratch/app"
+stet add "$package" ranking/variety
+cat > src/main.stet <<'END'
+import ranking/variety { Limit, Share, rerank }
+
+data Parity { is_odd: Bool }
+
+fn main() {
+  numbers: List<Int> = [2, 4, 6, 1]
+  limits: List<Limit<Parity>> = [Limit.at_least(Parity { is_odd: true }, Share(1, 3))]
+  placements = rerank(numbers, number => Parity { is_odd: number % 2 == 1 }, limits)
+  Console.print(placements.map(placed => "{placed.item}").join(" "))
+}
+END
+
+stet release > "$scratch/report" 2>&1 || { cat "$scratch/report"; exit 1; }
+if grep '^Proved' "$scratch/report"; then
+  echo "a program with no claims of its own had to prove the package's"
+  exit 1
+fi
+
+test "$(out/main)" = "2 4 1 6"
