@@ -1,20 +1,44 @@
-// Has a million items refused in several ways, and prints how long each took. Starting afresh for
-// each limit, to see whether it's needed, wouldn't finish.
+// Has a million items refused in several ways, and checks that each is about as quick as reordering
+// them. Starting afresh for each limit, to see whether it's needed, wouldn't finish.
 import variety { Limit, Rounding, Share, Unmet, rerank }
 
 const size = 1_000_000
 const many = 100_000
 
-data WrongAnswer { name: Text }
+// The slowest refusal takes about as long as the reordering, so this leaves room for noise.
+const max_slowdown = 3
 
+data WrongAnswer { name: Text }
+data TooSlow { name: Text }
+
+// A busy machine can stall any one run, so it takes several slow ones in a row to fail.
 fn refuse(name: Str, items: [Int], limits: [Limit<Int>], expected: Unmet<Int>) {
-  start = Clock.monotonic()
-  _ = rerank(items, category => category, limits) catch unmet {
-    Console.print("{name}: {(Clock.monotonic() - start).ms()} ms")
-    if unmet == expected { return }
+  for _ in 0..5 {
+    reordering = time_reordering()
+    refusal = time_refusal(items, limits, expected) else fail WrongAnswer { name }
+    Console.print("{name}: {refusal.ms()} ms, against {reordering.ms()} ms to reorder")
+    if refusal <= reordering * max_slowdown { return }
   }
 
-  fail WrongAnswer { name }
+  fail TooSlow { name }
+}
+
+// Returns none unless the list is refused as expected.
+fn time_refusal(items: [Int], limits: [Limit<Int>], expected: Unmet<Int>) -> Duration? {
+  start = Clock.monotonic()
+  _ = rerank(items, category => category, limits) catch unmet {
+    if unmet == expected { return Clock.monotonic() - start }
+  }
+
+  none
+}
+
+fn time_reordering() -> Duration {
+  items = equal_categories(2)
+  limits: List<Limit<Int>> = [Limit.at_least(1, Share(1, 2))]
+  start = Clock.monotonic()
+  _ = rerank(items, category => category, limits)
+  Clock.monotonic() - start
 }
 
 fn minimums(share: Share) -> List<Limit<Int>> {
