@@ -25,3 +25,14 @@ pub fn by_name(
 
   rerank(items, item => item.name, limits, through)
 }
+
+// The README's advice for a refusal always works.
+pub fn as_deep_as_possible(
+  items: [Record],
+  limits: [Limit<Int>],
+  through: Size?,
+) -> List<Placement<Record, Int>> {
+  claim succeeds
+
+  by_number(items, limits, through) catch unmet { by_number(items, limits, unmet.depth - 1) }
+}

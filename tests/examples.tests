@@ -80,6 +80,18 @@ test "a share of zero keeps a category out of the top, and loses none of it" {
   expect order("a1 b1 a2 b2 b3", [Limit.at_most('a', Share(0, 1))], through: 2) == "b1 b2 a1 a2 b3"
 }
 
+test "each item is asked for its category once, whatever the outcome" {
+  items: List<Int> = [0, 2, 1]
+  limits: List<Limit<Int>> = [Limit.at_least(1, each(third, half, Share(1, 1)))]
+  var asked = List<Int>()
+  _ = rerank(items, item => {
+    asked.push(item)
+    item % 2
+  }, limits) catch _ {}
+
+  expect asked.sorted() == [0, 1, 2]
+}
+
 type Initial { byte: u8 }
 
 test "items may be borrowed, and a category needn't be printable" {
