@@ -175,6 +175,26 @@ pub spec fn has_turn_between<Category: Key + Owned>(
   has_turn(categories, shown, item, depth) and not has_turn(categories, shown, item, above)
 }
 
+pub proof fn only_one_has_this_turn<Category: Key + Owned>(
+  categories: [Category],
+  shown: [Category],
+  next: Int,
+  index: Int,
+) {
+  require 0 <= index < shown.size,
+    categories.get(next) == shown[index],
+    rank_of(categories, next) == rank_of(shown, index)
+  claim every item in 0..categories.size {
+    has_turn_between(categories, shown, item, index, index + 1) == (item == next)
+  } by {
+    category = categories[item]
+    prove count_in(shown, category, index + 1)
+      == count_in(shown, category, index) + Int(category == shown[index])
+    prove count_in(categories, category, item + 1) == rank_of(categories, item) + 1
+    prove count_in(categories, categories[next], next + 1) == rank_of(categories, next) + 1
+  }
+}
+
 pub proof fn each_place_is_one_turn<Category: Key + Owned>(
   categories: [Category],
   order: [Int],
@@ -196,12 +216,7 @@ pub proof fn each_place_is_one_turn<Category: Key + Owned>(
     prove count_in(shown, category, depth) == count_in(shown, category, depth - 1) + 1
     next =
       item_with_rank(categories, category, count_in(shown, category, depth - 1), categories.size)
-    prove every item in 0..categories.size {
-      has_turn_between(categories, shown, item, depth - 1, depth) == (item == next)
-    } by {
-      cases item < next, item > next
-    }
-
+    only_one_has_this_turn(categories, shown, next, depth - 1)
     count_differs_at(
       items,
       next,

@@ -13,7 +13,7 @@ import ../rules {
 import ../windows { Window, are_windows_for }
 import ./counting {
   count_against_best, count_at_most, each_place_is_one_turn, has_turn, has_turn_between,
-  item_with_rank,
+  item_with_rank, only_one_has_this_turn,
 }
 import ./fitting { keeps_windows, window_at, turn_is_in_window }
 
@@ -57,6 +57,34 @@ proof fn better_item_went_first<Category: Key + Owned>(
   }
 }
 
+proof fn turns_are_places<Category: Key + Owned>(
+  categories: [Category],
+  order: [Int],
+  depth: Int,
+  item: Int,
+) {
+  require is_selection(order, categories.size),
+    0 <= depth <= order.size,
+    skips_none(categories, order[..depth]),
+    0 <= item < categories.size
+  claim has_turn(categories, categories_in(categories, order), item, depth)
+    == order[..depth].has(item)
+
+  (category, rank) = (categories[item], rank_of(categories, item))
+  prove count_in(categories, category, item + 1) == rank + 1
+  if order[..depth].has(item) {
+    count_against_best(categories, category, order, depth, rank + 1)
+  } else {
+    prove every better in 0..item {
+      if categories[better] == category {
+        rank_of(categories, better) < count_in(categories, category, better + 1)
+      }
+    }
+
+    count_against_best(categories, category, order, depth, rank)
+  }
+}
+
 // Whatever item another order has at `index`, that one or a better one could have gone there.
 proof fn rival_could_go_next<Category: Key + Owned>(
   categories: [Category],
@@ -75,24 +103,13 @@ proof fn rival_could_go_next<Category: Key + Owned>(
   shown = categories_in(categories, rival)
   placed = placed_in(rival[..index], size)
   prove every item in 0..size { has_turn(categories, shown, item, index) == placed[item] } by {
-    count_against_best(
-      categories,
-      categories[item],
-      rival,
-      index,
-      rank_of(categories, item) + Int(placed[item]),
-    )
-    prove count_in(categories, categories[item], item + 1) == rank_of(categories, item) + 1
+    turns_are_places(categories, rival, index, item)
   }
 
   prove not has_turn(categories, shown, rival[index], index)
   next =
     item_with_rank(categories, shown[index], count_in(shown, shown[index], index), rival[index] + 1)
-  prove has_turn_between(categories, shown, next, index, index + 1)
-  prove every item in 0..size {
-    if has_turn_between(categories, shown, item, index, index + 1) { item == next }
-  }
-
+  only_one_has_this_turn(categories, shown, next, index)
   if index < through {
     turn_is_in_window(categories, limits, through, windows, shown, index + 1)
   }
