@@ -86,7 +86,7 @@ pub fn rerank<Item: Copy, Category: Key + Copy + Owned>(
     succeeds and every placed in result { placed.displacement == 0 and placed.promotion is none }
   }
 
-  // An item is only passed over if every order that had it there would break a limit.
+  // An item is only passed over if giving it that place would break a limit, there or further down.
   claim if succeeds { is_best_order(ranked, limits, origins(result), deepest) }
 
   // An item has a promotion just if it's ahead of a better one, and that names the limit behind it.
@@ -114,9 +114,6 @@ pub fn rerank<Item: Copy, Category: Key + Copy + Owned>(
 
   categories = items.map(item => category_of(item))
   picks = arrange(categories, limits, min(through else items.size, items.size))
-  prove every pick in picks {
-    pick.item < items.size and if pick.reason is some(reason) { reason.limit < limits.size }
-  }
 
   placements = List.filled_by(picks.size, index => {
     pick = picks[index]

@@ -85,11 +85,7 @@ pub fn Agenda.new(windows: [Window]) -> Agenda {
   claim every item in 0..windows.size { not result.removed()[item] and not result.is_open(item) }
 
   var leaf_count = 1
-  while leaf_count < windows.size {
-    invariant is_power_of_two(leaf_count)
-
-    leaf_count *= 2
-  }
+  while leaf_count < windows.size { leaf_count *= 2 }
 
   var by_latest = List.filled_by(windows.size, item => item)
   by_latest.sort_by_int(item => windows[item].latest)
@@ -103,27 +99,15 @@ pub fn Agenda.new(windows: [Window]) -> Agenda {
   }
 
   for index, item in by_latest {
-    invariant are_in_range(nodes)
     invariant every done in 0..index { leaf_of[by_latest[done]] == leaf_count + done }
-    invariant every leaf in leaf_count..2 * leaf_count {
-      if leaf < leaf_count + index {
-        nodes[leaf]
-          == Stretch { waiting: 1, start_by: windows[by_latest[leaf - leaf_count]].latest }
-      } else {
-        nodes[leaf].is_empty()
-      }
-    }
 
     leaf_of[item] = leaf_count + index
     nodes[leaf_count + index] = Stretch { waiting: 1, start_by: windows[item].latest }
   }
 
-  prove every item in 0..windows.size { by_latest.has(item) }
   prove is_laid_out(windows, by_latest, leaf_of, leaf_count)
-  spec filled = nodes
   for node in reverse 1..leaf_count {
     invariant are_in_range(nodes) and every done in node..leaf_count { is_joined(nodes, done) }
-    invariant every leaf in leaf_count..2 * leaf_count { nodes[leaf] == filled[leaf] }
 
     proof neighbors_meet(2 * node, leaf_count)
     nodes[node] = nodes[2 * node].followed_by(nodes[2 * node + 1])

@@ -1,6 +1,6 @@
 // Finds the new order of a list of categories, or why there's none.
 //
-// The functions below this that have a `proved require` are `internal`. If one were `pub`, every
+// The package's functions that have a `proved require` are `internal`. If one were `pub`, every
 // program that uses the package would have to repeat these proofs, for its own types, to release.
 
 import ./audit
@@ -45,7 +45,6 @@ pub fn arrange<Category: Key + Copy + Owned>(
   if audit.meets_limits(categories, limits, through) {
     spec unchanged = Order { items: range_list(0, categories.size) }
     prove categories_in(categories, unchanged.items) == categories
-    prove meets(categories, limits, unchanged.items, through)
     return List.filled_by(categories.size, item => Pick { item, reason: none })
   }
 

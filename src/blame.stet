@@ -5,12 +5,11 @@ part proofs/backward, proofs/conflict, proofs/demands
 
 import ./agenda { Agenda, has_room, has_time, is_needed }
 import ./limits { Limit, first_depth_with_quota }
-import ./proofs/bands { Band, are_bands, bands_fit, load_of, with_count, serve, shown_bands_fit }
+import ./proofs/bands { Band, are_bands, bands_fit, load_of, serve, shown_bands_fit, with_count }
 import ./proofs/counting { count_at_most, count_ranked, count_splits, is_ranked }
-import ./proofs/fitting { are_in_list, count_inside, is_inside, is_overbooked, window_at }
+import ./proofs/fitting { are_in_list, count_inside, is_inside, is_overbooked }
 import ./rules {
-  Lineup, Order, can_hold, can_meet, categories_in, holds, holds_at, is_conflict, meets, count_in,
-  runs_short,
+  Lineup, Order, can_hold, can_meet, categories_in, count_in, holds, is_conflict, meets, runs_short,
 }
 import ./windows { Window, are_windows_for }
 

@@ -6,8 +6,8 @@ import ./limits { Limit, first_depth_with_quota }
 import ./proofs/caps { capped_is_no_conflict, caps_are_right }
 import ./proofs/fitting { is_overbooked, keeps_windows }
 import ./rules {
-  Order, are_at, are_some_of, is_conflict, can_hold, has_spare_category, is_all_capped, can_meet,
-  count_in, meets, runs_short,
+  Order, are_at, are_some_of, can_hold, can_meet, count_in, has_spare_category, is_all_capped,
+  is_conflict, meets, runs_short,
 }
 import ./windows { Window, are_windows_for }
 

@@ -4,8 +4,8 @@ part proofs/jam
 
 import ./proofs/counting { count_at_most, count_selected }
 import ./proofs/fitting {
-  are_in_list, is_stuck, stuck_is_underbooked, has_opened, is_inside, is_overbooked, is_underbooked,
-  keeps_windows,
+  are_in_list, has_opened, is_inside, is_overbooked, is_stuck, is_underbooked, keeps_windows,
+  stuck_is_underbooked,
 }
 import ./rules { Order, is_selection }
 import ./windows { Openings, Window }

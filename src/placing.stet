@@ -3,10 +3,7 @@
 part proofs/placing
 
 import ./agenda { Agenda, has_room, has_time, is_needed, leaves_time }
-import ./proofs/counting { count_at_most }
-import ./proofs/fitting {
-  can_fit, has_opened, is_inside, is_overbooked, keeps_windows, stuck_is_underbooked,
-}
+import ./proofs/fitting { can_fit, has_opened, is_overbooked, keeps_windows, stuck_is_underbooked }
 import ./rules { is_best_left }
 import ./windows { Openings, Window }
 

@@ -100,11 +100,6 @@ proof fn needed_is_the_load<Category: Key + Owned>(
     needed_is_the_load(backward, removed, kept, bands, depth, places, size - 1)
     (first, end) = (offset(bands, size - 1), offset(bands, size))
     load = kept[size - 1].load(max(depth - places, 0))
-    prove every item in first..end {
-      is_needed(backward, removed, item, places) == (item >= end - load)
-    } by {
-      prove is_in_band(bands, size - 1, item)
-    }
 
     count_last_few(first, end - load, end, item => is_needed(backward, removed, item, places))
   }
@@ -136,12 +131,10 @@ proof fn time_is_fit<Category: Key + Owned>(
   if bands_fit(kept, depth) {
     prove every places: Size { has_room(backward, removed, 1, places) } by {
       needed_is_the_load(backward, removed, kept, bands, depth, places, bands.size)
-      prove load_of(kept, max(depth - places, 0)) <= places
     }
   } else if has_time(backward, removed, 1) {
     prove every above in 0..depth + 1 { load_of(kept, above) <= depth - above } by {
       needed_is_the_load(backward, removed, kept, bands, depth, depth - above, bands.size)
-      prove has_room(backward, removed, 1, depth - above)
     }
   }
 }
@@ -182,17 +175,5 @@ proof fn one_more_is_trimmed<Category: Key + Owned>(
 
   prove every done in 0..index {
     kept[done].count == 0 or bands_fit(with_count(fewer, done, 0), depth)
-  } by {
-    fewer_still_fit(with_count(kept, done, 0), index, depth)
-    prove with_count(fewer, done, 0) == with_count(with_count(kept, done, 0), index, 0)
-  }
-}
-
-proof fn fewer_still_fit<Category: Key + Owned>(bands: [Band<Category>], index: Int, depth: Int) {
-  require 0 <= index < bands.size, bands[index].count >= 0, bands_fit(bands, depth)
-  claim bands_fit(with_count(bands, index, 0), depth)
-
-  prove every above in 0..depth + 1 {
-    load_of(with_count(bands, index, 0), above) <= load_of(bands, above)
   }
 }

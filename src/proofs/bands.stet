@@ -3,7 +3,6 @@
 
 import ../limits { Limit }
 import ../rules { count_in, holds, holds_at }
-import ./counting { count_with_last }
 
 // A category that's to have `count` items, as soon as its minimum calls for them and no sooner than
 // its maximum allows.
@@ -114,29 +113,8 @@ pub proof fn shown_bands_fit<Category: Key + Owned>(
 
   prove every above in 0..depth + 1 { load_of(bands, above) <= depth - above } by {
     bands_share_no_place(bands, shown, above, depth)
-    prove every band in bands { band.load(above) <= band.count_between(shown, above, depth) } by {
-      if band.count > 0 { load_is_shown(band, shown, above, depth) }
-    }
-
-    sum_le(bands, band => band.load(above), band => band.count_between(shown, above, depth))
+    prove every band in bands { band.load(above) <= band.count_between(shown, above, depth) }
   }
-}
-
-proof fn load_is_shown<Category: Key + Owned>(
-  band: Band<Category>,
-  shown: [Category],
-  above: Int,
-  depth: Int,
-) {
-  require are_bands([band]),
-    0 <= above <= depth,
-    band.holds_in(shown, depth),
-    band.count <= band.minimum.exact_quota(depth)
-  claim band.load(above) <= band.count_between(shown, above, depth)
-
-  prove holds_at(shown, band.minimum, depth)
-
-  if band.maximum is some(maximum) { prove holds_at(shown, maximum, above) }
 }
 
 // Whether its last item can wait for the place at `depth`, and is part of the load below `above`.
@@ -161,11 +139,7 @@ proof fn some_band_can_go_last<Category: Key + Owned>(
     bands_share_no_place(bands, shorter, above, depth - 1)
     prove every band in bands {
       band.load(above) <= band.count_between(shorter, above, depth - 1)
-    } by {
-      if band.load(above) > 0 { load_is_shown(band, shorter, above, depth - 1) }
     }
-
-    sum_le(bands, band => band.load(above), band => band.count_between(shorter, above, depth - 1))
   }
 }
 
@@ -230,9 +204,4 @@ proof fn served_one_deeper<Category: Key + Owned>(
   require if is_own { band.count > band.minimum.exact_quota(shown.size) }
 
   claim band.is_served(shown + [last], shown.size + 1)
-
-  count_with_last(shown, shown.size + 1, last, band.minimum.category, shown.size + 1)
-  prove every place in 0..shown.size + 2 { band.is_served_at(shown + [last], place) } by {
-    count_with_last(shown, shown.size + 1, last, band.minimum.category, place)
-  }
 }

@@ -11,7 +11,7 @@ import ./counting {
   count_against_best, count_at_most, each_place_is_one_turn, has_turn, has_turn_between,
   item_with_rank,
 }
-import ./fitting { has_opened, is_underbooked, turn_is_in_window, window_at }
+import ./fitting { has_opened, is_underbooked, window_at }
 
 // Whether `named` has one maximum for each category that has a shut window, barring the first such.
 spec fn bars_first_shut<Category: Key + Owned>(
@@ -49,7 +49,6 @@ pub proof fn caps_are_right<Category: Key + Owned>(
   require named.size == indexes.size, every i, index in indexes { limits.get(index) == named[i] }
   claim is_all_capped(categories, limits, named, depth)
 
-  prove bars_first_shut(categories, windows, depth, named)
   prove every order: Order { not meets(categories, named, order.items, depth) } by {
     caps_are_enough(categories, windows, depth, named, order.items)
   }
@@ -90,7 +89,6 @@ proof fn all_open_items_had_turns<Category: Key + Owned>(
   }
 
   shown = categories_in(categories, order)
-  turn_is_in_window(categories, limits, through, windows, shown, depth - 1)
   each_place_is_one_turn(categories, order, 0, depth - 1)
   count_at_most(
     windows.size,
@@ -158,11 +156,6 @@ proof fn caps_are_enough<Category: Key + Owned>(
   }
 
   each_place_is_one_turn(categories, order, 0, depth)
-  count_at_most(
-    windows.size,
-    item => has_turn_between(categories, shown, item, 0, depth),
-    item => has_opened(windows, item, depth),
-  )
 }
 
 // Without a category's maximum, any item that it has left can fill the last place.
@@ -186,7 +179,6 @@ proof fn cap_is_needed<Category: Key + Owned>(
   prove categories_in(categories, longer.items)
     == categories_in(categories, order)[..depth - 1] + [category]
   unlimited_can_follow(categories_in(categories, order), named.without(index), category, depth)
-  prove meets(categories, named.without(index), longer.items, depth)
 }
 
 proof fn unlimited_can_follow<Category: Key + Owned>(
@@ -202,13 +194,6 @@ proof fn unlimited_can_follow<Category: Key + Owned>(
   }
 
   claim complies(shown[..depth - 1] + [spare], limits, depth)
-
-  prove every limit in limits {
-    every place in 0..depth + 1 { holds_at(shown[..depth - 1] + [spare], limit, place) }
-  } by {
-    prove holds_at(shown, limit, min(place, depth - 1))
-    counting.count_with_last(shown, depth, spare, limit.category, place)
-  }
 }
 
 // If nothing is late where a list is capped, an item that has no limit would have done.

@@ -70,7 +70,6 @@ proof fn conflict_is_right<Category: Key + Owned>(
 
   named = blamed.map(index => limits[index])
   kept_limits_are_named(limits, depth, demands, kept, blamed)
-  part_has_less_load(kept, bands)
   prove are_just_crowded(kept, depth)
   prove every lineup: Lineup<Category> { not lineup.meets(named, depth) } by {
     shown_bands_fit(kept, lineup.shown, depth)
@@ -105,18 +104,6 @@ proof fn kept_limits_are_named<Category: Key + Owned>(
   claim are_limits_of(blamed.map(index => limits[index]), kept)
 }
 
-proof fn part_has_less_load<Category: Key + Owned>(
-  kept: [Band<Category>],
-  bands: [Band<Category>],
-) {
-  require is_part_of(kept, bands), every band in bands { band.count >= 0 }
-  claim load_of(kept, 0) <= load_of(bands, 0)
-
-  if bands.size > 0 {
-    part_has_less_load(kept[..bands.size - 1], bands[..bands.size - 1])
-  }
-}
-
 // Without its minimum a band needs no items, and without its maximum it only loads the longest run.
 proof fn limit_is_needed<Category: Key + Owned>(
   kept: [Band<Category>],
@@ -145,7 +132,6 @@ proof fn limit_is_needed<Category: Key + Owned>(
   }
 
   prove every above in 0..depth + 1 { load_of(eased, above) <= depth - above } by {
-    prove load_of(fewer, above) <= depth - above
     prove load_of(eased, above) == load_of(fewer, above) + eased[owner].load(above)
   }
 
@@ -169,8 +155,4 @@ proof fn served_limit_holds<Category: Key + Owned>(
     band.is_served(shown, depth),
     band.has_limit(limit)
   claim holds(shown, limit, depth)
-
-  prove every place in 0..depth + 1 { holds_at(shown, limit, place) } by {
-    prove band.is_served_at(shown, place)
-  }
 }

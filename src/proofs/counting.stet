@@ -175,7 +175,7 @@ pub spec fn has_turn_between<Category: Key + Owned>(
   has_turn(categories, shown, item, depth) and not has_turn(categories, shown, item, above)
 }
 
-pub proof fn only_one_has_this_turn<Category: Key + Owned>(
+proof fn only_one_has_this_turn<Category: Key + Owned>(
   categories: [Category],
   shown: [Category],
   next: Int,
@@ -213,7 +213,6 @@ pub proof fn each_place_is_one_turn<Category: Key + Owned>(
     category = shown[depth - 1]
     each_place_is_one_turn(categories, order, above, depth - 1)
     never_more_than_supply(categories, category, order, depth)
-    prove count_in(shown, category, depth) == count_in(shown, category, depth - 1) + 1
     next =
       item_with_rank(categories, category, count_in(shown, category, depth - 1), categories.size)
     only_one_has_this_turn(categories, shown, next, depth - 1)
@@ -243,17 +242,4 @@ pub spec fn item_with_rank<Category: Key + Owned>(
   } else {
     size - 1
   }
-}
-
-// The counts in a list that's cut short of `depth`, and given `last` in that place.
-pub proof fn count_with_last<Category: Key + Owned>(
-  shown: [Category],
-  depth: Int,
-  last: Category,
-  category: Category,
-  place: Int,
-) {
-  require 1 <= depth <= shown.size + 1, 0 <= place <= depth
-  claim count_in(shown[..depth - 1] + [last], category, place)
-    == count_in(shown, category, min(place, depth - 1)) + Int(place == depth and last == category)
 }

@@ -147,13 +147,9 @@ proof fn run_crowds_bands<Category: Key + Owned>(
     item => is_inside(windows, item, start, depth),
     item => is_in_any_load(categories, bands, start - 1, item),
   )
-  load_counts_items(categories, bands, 0)
-  prove every item in 0..windows.size {
-    if is_in_any_load(categories, bands, 0, item) { is_inside(windows, item, 1, depth) }
-  } by {
-    window_at(categories, limits, through, windows, item, depth)
-  }
 
+  // Without their maximums, the bands ask only for items that are due by `depth`.
+  load_counts_items(categories, bands, 0)
   count_at_most(
     windows.size,
     item => is_in_any_load(categories, bands, 0, item),

@@ -3,13 +3,12 @@
 
 import ../limits { Limit }
 import ../rules {
-  Order, can_meet, categories_in, complies, count_in, holds_at, is_selection, meets, rank_of,
-  runs_short,
+  Order, can_meet, categories_in, holds_at, is_selection, meets, rank_of, runs_short,
 }
 import ../windows { Window, are_windows_for }
 import ./counting {
   count_against_best, count_at_most, count_selected, each_place_is_one_turn, has_turn,
-  has_turn_between, is_counted, is_ranked, never_more_than_supply,
+  has_turn_between, never_more_than_supply,
 }
 
 // Whether `order` fills the first `depth` places, with no item early and none late.
@@ -72,11 +71,6 @@ pub proof fn stuck_is_underbooked(windows: [Window], order: [Int]) {
   claim is_underbooked(windows, order.size + 1)
 
   count_selected(order, windows.size)
-  count_at_most(
-    windows.size,
-    item => has_opened(windows, item, order.size + 1),
-    item => order.has(item),
-  )
 }
 
 // What a window says about one depth.
@@ -136,13 +130,6 @@ proof fn limit_is_kept<Category: Key + Owned>(
   claim holds_at(categories_in(categories, order), limit, depth)
 
   quota = limit.exact_quota(depth)
-  prove every item in 0..categories.size {
-    is_there = is_counted(categories, item, limit.category, order, depth)
-    is_in_quota = is_ranked(categories, item, limit.category, 0, quota)
-    if limit.bound is :minimum { is_there or not is_in_quota } else { is_in_quota or not is_there }
-  } by {
-    window_at(categories, limits, through, windows, item, depth)
-  }
 
   count_against_best(categories, limit.category, order, depth, quota)
 }
@@ -163,8 +150,6 @@ pub proof fn turn_is_in_window<Category: Key + Owned>(
     } else {
       not window.is_due(depth)
     }
-  } by {
-    window_at(categories, limits, through, windows, item, depth)
   }
 }
 
@@ -182,7 +167,11 @@ pub proof fn overbooked_is_unmet<Category: Key + Owned>(
 
   prove every order: Order { not meets(categories, limits, order.items, depth) } by {
     shown = categories_in(categories, order.items)
+
+    // An item inside the run has had no turn above it.
     turn_is_in_window(categories, limits, through, windows, shown, start - 1)
+
+    // It has had one by the run's end.
     turn_is_in_window(categories, limits, through, windows, shown, depth)
     each_place_is_one_turn(categories, order.items, start - 1, depth)
     count_at_most(
@@ -206,7 +195,6 @@ pub proof fn underbooked_is_unmet<Category: Key + Owned>(
 
   prove every order: Order { not meets(categories, limits, order.items, depth) } by {
     shown = categories_in(categories, order.items)
-    turn_is_in_window(categories, limits, through, windows, shown, depth)
     each_place_is_one_turn(categories, order.items, 0, depth)
     count_at_most(
       windows.size,
@@ -227,7 +215,6 @@ pub proof fn shortage_is_unmet<Category: Key + Owned>(
 
   prove every order: Order { not meets(categories, limits, order.items, depth) } by {
     never_more_than_supply(categories, limit.category, order.items, depth)
-    prove holds_at(categories_in(categories, order.items), limit, depth)
   }
 }
 
@@ -240,9 +227,7 @@ pub proof fn windows_can_fit<Category: Key + Owned>(
   require are_windows_for(categories, limits, through, windows),
     can_meet(categories, limits, through)
   claim can_fit(windows)
-  claim every limit in limits { not runs_short(categories, limit, through) } by {
-    shortage_is_unmet(categories, limits, limit, through)
-  }
+  claim every limit in limits { not runs_short(categories, limit, through) }
 
   prove every depth in 0..through + 1 { can_meet(categories, limits, depth) }
   prove every depth in 0..windows.size + 1 { not is_underbooked(windows, depth) } by {

@@ -70,8 +70,6 @@ proof fn none_is_late(windows: [Window], order: [Int]) {
   require has_opened(windows, order[order.size - 1], order.size)
   require count_due_at(windows, order, order.size, windows.size) <= 0
   claim keeps_windows(windows, order, order.size)
-
-  prove every item in 0..windows.size { not is_left_for(windows, order, order.size, item) }
 }
 
 proof fn late_is_overbooked(windows: [Window], order: [Int], depth: Int) {

@@ -57,12 +57,6 @@ proof fn count_waiting_before(agenda: Agenda, leaf: Int) {
         item => agenda.waits_before(item, leaf),
         item => agenda.waits_before(item, leaf - 1),
       )
-    } else {
-      count_same(
-        items,
-        item => agenda.waits_before(item, leaf),
-        item => agenda.waits_before(item, leaf - 1),
-      )
     }
   }
 }
@@ -91,13 +85,7 @@ proof fn leaves_have_room(agenda: Agenda, end: Int, place: Int, depth: Int) {
       ) {
     leaves_have_room(agenda, end - 1, place, depth)
   } else {
-    prove end == leaf_count or start_for(agenda.nodes, end - 1) >= place
     count_waiting_before(agenda, end)
-    count_at_most(
-      size,
-      item => is_needed(agenda.windows, agenda.removed(), item, depth),
-      item => agenda.waits_before(item, end),
-    )
   }
 }
 
@@ -117,7 +105,6 @@ proof fn earlier_leaves_are_needed(agenda: Agenda, last: Int) {
   }
 
   (end, latest) = (leaf + 1, depth)
-  count_waiting_before(agenda, leaf)
   count_waiting_before(agenda, end)
   count_at_most(
     agenda.windows.size,
@@ -152,8 +139,6 @@ proof fn pressed_leaf_has_no_room(agenda: Agenda, leaf: Int, place: Int) {
     and not agenda.removed()[item]
     and not has_room(agenda.windows, agenda.removed(), place, agenda.windows[item].latest)
 
-  count_waiting_before(agenda, leaf)
-  prove not agenda.nodes[leaf].is_empty()
   earlier_leaves_are_needed(agenda, agenda.by_latest[leaf - agenda.nodes.size / 2])
 }
 
@@ -175,10 +160,7 @@ proof fn run_ends_at(agenda: Agenda, leaf: Int, place: Size, item: Int) {
       leaves_have_room(agenda, agenda.leaf_of[item], place + 1, depth)
     }
   } else {
-    pressed_leaf_has_no_room(agenda, leaf, place + 1)
     last = agenda.by_latest[leaf - leaf_count]
     earlier_leaves_are_needed(agenda, last)
-    prove has_room(agenda.windows, agenda.removed(), place, agenda.windows[last].latest)
-    prove not is_needed(agenda.windows, agenda.removed(), item, agenda.windows[last].latest)
   }
 }

@@ -3,21 +3,19 @@
 
 import ../agenda { has_room, is_needed }
 import ../limits { Limit }
-import ../placing {
-  Pick, has_right_reason, is_ready, can_go_next, is_best_first, is_best_next, placed_in,
-}
+import ../placing { Pick, can_go_next, has_right_reason, is_best_first, is_best_next, placed_in }
 import ../rules {
-  Order, categories_in, count_in, is_best_order, is_barred, is_behind_promotion, is_best_left,
-  is_closer, is_selection, is_stable, meets, rank_of,
+  Order, categories_in, count_in, is_behind_promotion, is_best_left, is_best_order, is_closer,
+  is_selection, is_stable, meets, rank_of,
 }
 import ../windows { Window, are_windows_for }
 import ./counting {
   count_against_best, count_at_most, each_place_is_one_turn, has_turn, has_turn_between,
-  item_with_rank, only_one_has_this_turn,
+  item_with_rank,
 }
-import ./fitting { keeps_windows, window_at, turn_is_in_window }
+import ./fitting { keeps_windows, turn_is_in_window }
 
-pub proof fn better_item_is_sooner<Category: Key + Owned>(
+proof fn better_item_is_sooner<Category: Key + Owned>(
   categories: [Category],
   limits: [Limit<Category>],
   through: Int,
@@ -37,23 +35,6 @@ spec fn skips_none<Category: Key + Owned>(categories: [Category], order: [Int]) 
     item < categories.size and every better in 0..item {
       if categories[better] == categories[item] { order.has(better) }
     }
-  }
-}
-
-proof fn better_item_went_first<Category: Key + Owned>(
-  categories: [Category],
-  limits: [Limit<Category>],
-  through: Int,
-  windows: [Window],
-  order: [Int],
-  next: Int,
-) {
-  require are_windows_for(categories, limits, through, windows), is_best_next(windows, order, next)
-  claim every better in 0..next {
-    if categories[better] == categories[next] { order.has(better) }
-  } by {
-    better_item_is_sooner(categories, limits, through, windows, better, next)
-    prove not can_go_next(windows, order, better)
   }
 }
 
@@ -109,7 +90,6 @@ proof fn rival_could_go_next<Category: Key + Owned>(
   prove not has_turn(categories, shown, rival[index], index)
   next =
     item_with_rank(categories, shown[index], count_in(shown, shown[index], index), rival[index] + 1)
-  only_one_has_this_turn(categories, shown, next, index)
   if index < through {
     turn_is_in_window(categories, limits, through, windows, shown, index + 1)
   }
@@ -125,6 +105,7 @@ proof fn rival_could_go_next<Category: Key + Owned>(
     )
   }
 
+  // The rival's own order shows that its category's best remaining item leaves time for the rest.
   prove can_go_next(windows, rival[..index], next)
 }
 
@@ -144,7 +125,8 @@ pub proof fn best_first_is_best<Category: Key + Owned>(
       if categories[better] == categories[item] { order[..index].has(better) }
     }
   } by {
-    better_item_went_first(categories, limits, through, windows, order[..index], item)
+    // Wherever an item can go, so can a better one of its category.
+    better_item_is_sooner(categories, limits, through, windows, better, item)
   }
 
   prove every rival: Order {
@@ -153,7 +135,6 @@ pub proof fn best_first_is_best<Category: Key + Owned>(
     }
   } by {
     prove is_best_next(windows, order[..index], order[index])
-    prove skips_none(categories, order[..index])
     rival_could_go_next(categories, limits, through, windows, rival.items, index)
   }
 }
@@ -193,13 +174,4 @@ pub proof fn right_reason_explains<Category: Key + Owned>(
     keeps_windows(windows, order, windows.size)
   require order.get(index) == Int(pick.item), has_right_reason(windows, order[..index], pick)
   claim is_explained(categories, limits, through, order[..index], pick)
-
-  if pick.reason is some(reason) {
-    prove index < reason.depth <= through
-    prove every item, window in windows {
-      is_barred(categories, limits, item, index + 1) == (window.earliest > index + 1)
-    } by {
-      window_at(categories, limits, through, windows, item, index + 1)
-    }
-  }
 }

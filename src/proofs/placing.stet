@@ -46,12 +46,6 @@ proof fn unopened_have_room(windows: [Window], placed: [Bool], start: Int, depth
   claim has_room(windows, placed, start, depth)
 
   prove not is_overbooked(windows, start, depth)
-
-  count_at_most(
-    windows.size,
-    item => is_needed(windows, placed, item, depth),
-    item => is_inside(windows, item, start, depth),
-  )
 }
 
 proof fn some_item_can_go(windows: [Window], order: [Int]) {
@@ -81,11 +75,8 @@ proof fn soonest_can_go(windows: [Window], order: [Int], ready: Int) {
     prove every depth in 0..windows[ready].latest {
       has_room(windows, placed, order.size + 2, depth)
     } by {
-      prove has_room(windows, placed, order.size + 1, depth)
       if depth > order.size { unopened_have_room(windows, placed, order.size + 2, depth) }
     }
-
-    prove can_go_next(windows, order, ready)
   }
 }
 

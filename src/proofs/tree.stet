@@ -124,7 +124,6 @@ proof fn node_sums_up(nodes: [Stretch], node: Int) {
     node_sums_up(nodes, 2 * node)
     node_sums_up(nodes, 2 * node + 1)
     neighbors_meet(2 * node, nodes.size / 2)
-    prove is_joined(nodes, node)
   }
 }
 
@@ -159,5 +158,4 @@ proof fn one_level_down(nodes: [Stretch], node: Int, place: Int, start: Int, bes
 
   node_sums_up(nodes, 2 * node)
   neighbors_meet(2 * node, nodes.size / 2)
-  prove is_joined(nodes, node)
 }
