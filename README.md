@@ -72,21 +72,26 @@ Limits are judged by the counts that they round to, so minimums that add up to m
 
 ## Speed
 
-It takes O(n log n) time for n items, with a few limits on each category. A million items took 0.4 s with 4 categories and 0.7 s with 100,000, in about 160 MB. Refusing a million took 0.1 to 0.4 s, in up to 190 MB.
+It takes O(n log n) time for n items, with a few limits on each category. A million items took 0.4 s with 4 categories and 0.7 s with 100,000, in about 160 MB. Refusing a million took 0.1 to 0.4 s, in up to 170 MB.
 
 ## What's proved, checked and tested
 
-**Proved,** for categories that are `Int` or `Text`:
-- A list that already complies comes back unchanged.
-- A quota is exactly the share of the depth, rounded as the limit states.
-
-**Checked on every call,** by a check that's proved for those types. A bug would panic, and not return an order that breaks one of these:
-- Every prefix, as far as `through`, meets every limit.
+**Proved,** for any list, limits and `through`, with categories that are `Int` or `Text`:
+- Every prefix, as far as `through`, meets every limit. A quota is exactly the share of the depth, rounded as the limit states.
 - No item is lost or repeated, the items of a category keep their order, and each displacement leads back to where its item was.
+- A list that already complies comes back unchanged.
+- Each place has the best item that it can. No order that meets the limits has the same items above a place and a better one in it.
+- An item has a promotion just when it's ahead of a better one, and that names a limit and a depth as "The result" describes.
+- A call fails just when no order would work, and gives the first depth that none can reach.
+- Its cause is the first in the table that applies, and means what the table says. So the limits that it names are enough to cause it, each of them is needed, and they're in the order that you gave them.
+- `rerank` finishes and doesn't panic.
 
-**Only tested,** against a search over every order, on 13,000 lists of up to 24 items, on the first 12 places of 1,000 longer ones, and on generated ones:
-- Each place has the best item that it can.
-- A call fails only if no order would work, and gives the first such depth and a true cause.
-- The limits that a refusal names are enough to cause it, and each of them is needed.
-- Each promotion names the right limit and depth.
-- `rerank` finishes, and doesn't panic.
+**Where the proofs stop.** They're for the calls in [proved.stet](proved.stet), whose category function just reads a field. They assume that Stet's standard library works as it says, and that memory doesn't run out. That each limit of a conflict is needed, and that `:all_capped` hides no conflict, are proved given that some category has no limit. The claims are at the top of `rerank`, most of their terms are defined in [src/rules.stet](src/rules.stet), and the lemmas are in src/proofs/.
+
+**Checked on every call,** whatever the types are: the first rule above, and that no item is lost, repeated or out of its category's order. A bug would panic, and not return an order that breaks one of those.
+
+**Only tested:**
+- Which limit a promotion names, if several of one category could be behind it. This and the rules above are compared with a search over every order, on 13,000 lists of up to 24 items, on the first 12 places of 1,000 longer ones, and on generated ones.
+- That `category_of` is called once for each item.
+- The default roundings, `Share.checked`, and the wording of messages.
+- Speed, on a million items. A refusal has to take no more than three times as long as a reordering.
