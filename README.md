@@ -77,7 +77,8 @@ It takes O(n log n) time for n items, with a few limits on each category. A mill
 ## What's proved, checked and tested
 
 **Proved,** for any list, limits and `through`, with categories that are `Int` or `Text`:
-- Every prefix, as far as `through`, meets every limit. A quota is exactly the share of the depth, rounded as the limit states.
+- Every prefix, as far as `through`, meets every limit.
+- A quota is exactly the fraction that you wrote of the depth, rounded as "Limits" shows. `Share.checked` accepts just the fractions from 0 to 1 with a positive denominator, and doesn't alter them.
 - No item is lost or repeated, the items of a category keep their order, and each displacement leads back to where its item was.
 - A list that already complies comes back unchanged.
 - Each place has the best item that it can. No order that meets the limits has the same items above a place and a better one in it.
@@ -93,5 +94,5 @@ It takes O(n log n) time for n items, with a few limits on each category. A mill
 **Only tested:**
 - Which limit a promotion names, if several of one category could be behind it. This and the rules above are compared with a search over every order, on 13,000 lists of up to 24 items, on the first 12 places of 1,000 longer ones, and on generated ones.
 - That `category_of` is called once for each item.
-- The default roundings, `Share.checked`, and the wording of messages.
+- The wording of messages.
 - Speed, on a million items. A refusal has to take no more than three times as long as a reordering.

@@ -13,6 +13,11 @@ pub fn Share.new(numerator: Int, denominator: Int) -> Share {
 
 // For numbers from outside. Returns none unless they make a fraction from 0 to 1.
 pub fn Share.checked(numerator: Int, denominator: Int) -> Share? {
+  claim (result is none) == (numerator < 0 or numerator > denominator or denominator == 0)
+  claim if result is some(share) {
+    share.numerator == numerator and share.denominator == denominator
+  }
+
   if 0 <= numerator <= denominator and denominator >= 1 {
     Share(numerator, denominator)
   } else {
@@ -144,4 +149,24 @@ pub proof fn quota_never_falls<Category: Owned>(limit: Limit<Category>, depth: I
 pub proof fn quota_is_within_one_item(limit: Limit<Int>, depth: Size) {
   claim (limit.quota(depth) * limit.share.denominator - depth * limit.share.numerator).abs()
     < limit.share.denominator
+}
+
+// The other claims start from a Limit. This one ties that to the numbers that its caller wrote.
+pub proof fn limits_mean_what_was_written(
+  numerator: Int,
+  denominator: Int,
+  count: Int,
+  depth: Size,
+) {
+  require 0 <= numerator <= denominator and denominator >= 1
+
+  spec share = Share(numerator, denominator)
+
+  // How far `count` is above the exact share, where a whole item is worth `denominator`.
+  spec excess = count * denominator - depth * numerator
+
+  claim Limit.at_least(0, share, :up).allows(count, depth) == (excess >= 0)
+  claim Limit.at_least(0, share).allows(count, depth) == (excess > -denominator)
+  claim Limit.at_most(0, share, :down).allows(count, depth) == (excess <= 0)
+  claim Limit.at_most(0, share).allows(count, depth) == (excess < denominator)
 }

@@ -1,5 +1,6 @@
 test "a share is a fraction from 0 to 1" {
   expect Share.checked(0, 1) == Share(0, 1) and Share.checked(7, 7) == Share(7, 7)
+  expect Share.checked(125, 1000) == Share { numerator: 125, denominator: 1000 }
   (numerator, denominator) = each((-1, 2), (3, 2), (0, 0), (1, 0), (-1, -2))
   expect Share.checked(numerator, denominator) is none
 }
