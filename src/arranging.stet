@@ -42,6 +42,12 @@ pub fn arrange<Category: Key + Copy + Owned>(
       and has_right_cause(categories, limits, unmet)
   }
 
+  // No order is returned unchecked, since that's all that guards the other types of category.
+  claim if succeeds {
+    confirm<Category>(categories, limits, through, result) returned _
+      or audit.meets_limits<Category>(categories, limits, through) returned true
+  }
+
   if audit.meets_limits(categories, limits, through) {
     spec unchanged = Order { items: range_list(0, categories.size) }
     prove categories_in(categories, unchanged.items) == categories
