@@ -270,6 +270,13 @@ test "narrow bands give the search's answer, and often conflict" {
   expect conflicts >= 250
 }
 
+// The seeds above are fixed, so this is what lets `stet test --for` try new problems of each kind.
+test "tight limits and narrow bands give the search's answer from any seed" (seed: u32) {
+  var rng = random.new(seed)
+  _ = check(tight_problem(edit rng, 24))
+  _ = check(banded_problem(edit rng))
+}
+
 test "a conflict isn't named if there's a smaller one inside it, over more places" {
   // It takes all five categories to overbook places 4 to 7, but only four to overbook 3 to 7.
   bands = [
