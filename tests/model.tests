@@ -27,29 +27,38 @@ fn Problem.count(self, prefix: [Int], category: Int) -> Int {
 }
 
 type Search {
+  // Each category's items, best first.
+  members: List<List<Int>>,
   prefix: List<Int> = [],
   // The size of the longest prefix that has met the limits.
   deepest: Int = 0,
   // What can follow a prefix depends only on how many of each category it has.
-  tried: Set<List<Int>> = Set(),
+  counts: [Int; category_count] = [0; category_count],
+  tried: Set<[Int; category_count]> = Set(),
 }
 
-// Tries every item in the next place, best first, and backs up when a limit breaks.
+// Tries the items in the next place, best first, and backs up when a limit breaks. If a category's
+// best remaining item leads nowhere, so do its others, since they give the same counts.
 fn Search.complete(edit self, problem: Problem) -> Bool {
   depth = @prefix.size
-  counts = List.filled_by(category_count, category => problem.count(@prefix, category))
-  if @tried.has(counts) { return false }
-  @tried.add(counts)
+  if @tried.has(@counts) { return false }
+  @tried.add(@counts)
   if depth <= problem.through
-      and not problem.limits.all(limit => allows(limit, counts[limit.category], depth)) {
+      and not problem.limits.all(limit => allows(limit, @counts[limit.category], depth)) {
     return false
   }
 
   @deepest = max(@deepest, depth)
-  for item in 0..problem.categories.size {
-    if @prefix.has(item) { continue }
+  var candidates = List<Int>()
+  for category, items in @members {
+    if items.get(@counts[category]) is some(item) { candidates.push(item) }
+  }
+
+  for item in candidates.sorted() {
     @prefix.push(item)
+    @counts[problem.categories[item]] += 1
     if @complete(problem) { return true }
+    @counts[problem.categories[item]] -= 1
     _ = @prefix.pop()
   }
 
@@ -59,7 +68,10 @@ fn Search.complete(edit self, problem: Problem) -> Bool {
 type Answer = order(List<Int>) | fails_at(Int)
 
 fn Problem.answer(self) -> Answer {
-  var search = Search {}
+  var members = List.filled(category_count, List<Int>())
+  for item, category in @categories { members[category].push(item) }
+
+  var search = Search { members }
   if search.complete(self) { :order(search.prefix) } else { :fails_at(search.deepest + 1) }
 }
 
@@ -316,4 +328,11 @@ test "any limits give the search's answer" (
     limits,
     through: min(Int(through), ranked.size),
   })
+}
+
+test "a long list that runs short far down gives the search's answer" {
+  categories = List.filled_by(256, item => Int(item % 3))
+  cap = Limit.at_most(0, Share(11, 12), :down)
+  limits = [cap, cap, Limit.at_least(0, Share(7, 12)), cap]
+  expect check(Problem { categories, limits, through: 211 }) == :runs_short
 }
