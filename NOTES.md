@@ -1,7 +1,7 @@
 # Notes
 
 ## Open questions
-None.
+- **Should maximums that cover every possible category be called a conflict?** With `Bool` categories, at most 1/3 true and at most 1/3 false fail at depth 3 however many items there are. The cause is `:all_capped`, since conflicts are judged as if some category had no limit, and a caller might take that to mean that more items would help. To call it `:conflict`, `rerank` would have to be told that there are no other categories.
 
 ## Rules that must always hold
 1. However far down I read, every category is within its limits.

@@ -68,6 +68,8 @@ Each place goes to the best item that leaves the limits achievable. `rerank` ret
 
 Limits are named in the order that you gave them. **Another conflict may remain once you've mended the named one,** at the same depth or further down. Where there are several, only one is named, and the same input always gives the same one. Likewise, a capped category may have a second maximum that bars the same item.
 
+A conflict is judged as if some category had no limit. So maximums that leave no room for any value of a `Bool` or a variant give `:all_capped`, although more items wouldn't help.
+
 Limits are judged by the counts that they round to, so minimums that add up to more than 1 only fail at the depth where they stop fitting.
 
 ## Speed
@@ -87,7 +89,7 @@ It takes O(n log n) time for n items, with a few limits on each category. A mill
 - Its cause is the first in the table that applies, and means what the table says. So the limits that it names are enough to cause it, each of them is needed, and they're in the order that you gave them.
 - `rerank` finishes and doesn't panic.
 
-**Where the proofs stop.** They're for the calls in [proved.stet](proved.stet), whose category function just reads a field. They assume that Stet's standard library works as it says, and that memory doesn't run out. That each limit of a conflict is needed, and that `:all_capped` hides no conflict, are proved given that some category has no limit. The claims are at the top of `rerank`, most of their terms are defined in [src/rules.stet](src/rules.stet), and the lemmas are in src/proofs/.
+**Where the proofs stop.** They're for the calls in [proved.stet](proved.stet), whose category function just reads a field. They assume that Stet's standard library works as it says, and that memory doesn't run out. That each limit of a conflict is needed, and that `:all_capped` hides no conflict, are proved given that some category has no limit, as one always does for `Int` and `Text`. The claims are at the top of `rerank`, most of their terms are defined in [src/rules.stet](src/rules.stet), and the lemmas are in src/proofs/.
 
 **Checked on every call,** whatever the types are: the first rule above, and that no item is lost, repeated or out of its category's order. A bug would panic, and not return an order that breaks one of those.
 

@@ -92,6 +92,17 @@ test "each item is asked for its category once, whatever the outcome" {
   expect asked.sorted() == [0, 1, 2]
 }
 
+test "maximums alone are never a conflict, even if they cover every value of the type" {
+  items = [true, false, true, false]
+  limits = [Limit.at_most(true, third), Limit.at_most(false, third)]
+  _ = rerank(items, is_local => is_local, limits) catch unmet {
+    expect unmet == Unmet { depth: 3, cause: :all_capped(limits) }
+    return
+  }
+
+  panic("neither category may have the third place")
+}
+
 type Initial { byte: u8 }
 
 test "items may be borrowed, and a category needn't be printable" {
