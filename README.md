@@ -33,7 +33,7 @@ Copper kettle moved 1
 Travel kettle moved -1
 ```
 
-A category can be anything that a Map's key can. [demo/main.stet](demo/main.stet) uses a variant, adds a maximum, and carries on when a category runs short.
+A category can be anything that a Map's key can, so long as it owns its data: use `Text`, and not `Str`. [demo/main.stet](demo/main.stet) uses a variant, adds a maximum, and carries on when a category runs short.
 
 ## Limits
 
@@ -74,7 +74,7 @@ Limits are judged by the counts that they round to, so minimums that add up to m
 
 ## Speed
 
-It takes O(n log n) time for n items, with a few limits on each category. A million items took 0.4 s with 4 categories and 0.7 s with 100,000, in about 160 MB. Refusing a million took 0.1 to 0.4 s, in up to 170 MB.
+It takes O(n log n) time for n items, with a few limits on each category. A million items took 0.4 s with 4 categories and 0.7 s with 100,000, in about 160 MB. Refusing a million took 0.1 to 0.4 s, in up to 170 MB. Each limit costs one pass over its category's items, so 1,000 limits on a category of 500,000 took 4 s.
 
 ## What's proved, checked and tested
 
@@ -91,10 +91,10 @@ It takes O(n log n) time for n items, with a few limits on each category. A mill
 
 **Where the proofs stop.** They're for the calls in [proved.stet](proved.stet), whose category function just reads a field. They assume that Stet's standard library works as it says, and that memory doesn't run out. That each limit of a conflict is needed, and that `:all_capped` hides no conflict, are proved given that some category has no limit, as one always does for `Int` and `Text`. The claims are at the top of `rerank`, most of their terms are defined in [src/rules.stet](src/rules.stet), and the lemmas are in src/proofs/.
 
-**Checked on every call,** whatever the types are: the first rule above, and that no item is lost, repeated or out of its category's order. A bug would panic, and not return an order that breaks one of those.
+**Checked on every call,** whatever the types are: the first rule above, and that no item is lost, repeated or out of its category's order. A bug would panic, and not return an order that breaks one of those. The check sees the order, and not the last step, which copies the items into it.
 
 **Only tested:**
 - Which limit a promotion names, if several of one category could be behind it. This and the rules above are compared with a search over every order, on 13,000 lists of up to 24 items, on the first 12 places of 1,000 longer ones, and on generated ones.
 - That `category_of` is called once for each item.
 - The wording of messages.
-- Speed, on a million items. A refusal has to take no more than three times as long as a reordering.
+- Speed, on a million items. A reordering only has to finish, and a refusal has to take no more than three times as long as one.
