@@ -1,18 +1,31 @@
 # Notes
 
 ## Open questions
-- **Should maximums that cover every possible category be called a conflict?** With `Bool` categories, at most 1/3 true and at most 1/3 false fail at depth 3 however many items there are. The cause is `:all_capped`, since conflicts are judged as if some category had no limit, and a caller might take that to mean that more items would help. To call it `:conflict`, `rerank` would have to be told that there are no other categories.
+- **Where the limits have several conflicts at one depth, should both calls name the same one?** They may not. `rerank`'s choice follows the order of the items, and has to stay as it is. `rerank_best_effort`'s mustn't depend on which categories the list holds. Each names limits that are enough and all needed, at the same depth.
 
 ## Rules that must always hold
-1. However far down I read, every category is within its limits.
-2. No item is lost or shown twice, and the items of a category keep their order.
-3. A list that already complies comes back unchanged.
-4. An item is only passed over when placing it would break a limit, there or further down.
-5. I'm only refused when no order would work. I'm told the first depth that can't be met, and which category ran short or which limits are to blame.
-6. Every displacement is right, and every promotion names the limit behind it.
-7. Every limit that a refusal names really has a part in it, and together they're enough to cause it.
-8. A refusal of a large list is about as quick as reordering it.
+Of both calls:
+1. No item is lost or shown twice, and the items of a category keep their order.
+2. A list that already complies comes back unchanged.
+3. An item is only passed over when placing it would break a limit, there or further down.
+4. Every displacement is right, and every promotion names the limit behind it.
+5. Every limit that a refusal names really has a part in it, and together they're enough to cause it.
+6. A refusal of a large list is about as quick as reordering it.
+
+Of `rerank`:
+
+7. However far down I read, every category is within its limits.
+8. I'm only refused when no order would work. I'm told the first depth that can't be met, and which category ran short or which limits are to blame.
+
+Of `rerank_best_effort`:
+
+9. Whenever `rerank` succeeds, I get the very same placements and an empty report.
+10. A minimum is missed only where every item of its category has already been shown, and an item goes over a maximum only when every remaining item would.
+11. The report is exact: no broken limit is left out, no kept limit is in it, and its numbers are right.
+12. I'm refused just when the limits can't all hold through the covered depths, given plenty of items of every category, including one with no limit. I'm told the first such depth, whichever categories the list holds. So maximums alone are never a conflict, even if they cover every possible category.
+13. A large list takes about as long as it does with `rerank`, whether its limits are met, missed or in conflict.
 
 ## Other rules
 - "As close to merit order" means the best possible first item, then the best possible second, and so on. Total displacement isn't what's minimized.
 - If several of a category's limits could be behind a promotion, it names the minimum that calls for the item soonest, or the maximum that bars the better item longest, looking no deeper than `through`. A tie goes to the one that's listed first.
+- A broken limit that was given twice is in the report twice.
