@@ -15,6 +15,9 @@ pub data Reason { limit: Size, depth: Size }
 
 // Only latest places need any looking ahead. Whichever open item gets a place, as many are left
 // open for each later one, so no choice can leave a later place with nothing to fill it.
+//
+// If no window is open, the best remaining item goes early. A window follows from the item's rank
+// in its category, so the next of that category still waits until its maximum has room.
 internal fn place_all(windows: [Window]) -> List<Pick> {
   proved require can_fit(windows)
   claim never panics
@@ -36,22 +39,28 @@ internal fn place_all(windows: [Window]) -> List<Pick> {
     while openings.next_by(place) is some(opened) {
       invariant is_in_step(windows, agenda, openings, is_placed, place)
 
-      agenda.open(opened)
+      if not is_placed[opened] { agenda.open(opened) }
     }
 
     prove every other in 0..windows.size {
       agenda.is_open(other) == is_ready(windows, order, other)
     }
 
-    proof some_item_can_go(windows, order)
-    item = agenda.best_for(place) else panic("the windows can be met, so some item fits")
-    proof best_stays_on_course(windows, order, item)
     while is_placed[best_waiting] {
-      invariant best_waiting <= item and every better in 0..best_waiting { is_placed[better] }
+      invariant best_waiting < windows.size
+        and every better in 0..best_waiting { is_placed[better] }
 
       best_waiting += 1
     }
 
+    proof some_item_can_go(windows, order)
+    item = if agenda.best_open() is none {
+      best_waiting
+    } else {
+      agenda.best_for(place) else panic("no places are overbooked, so some open item fits")
+    }
+
+    proof best_stays_on_course(windows, order, item)
     reason: Reason? = if item == best_waiting {
       none
     } else if agenda.best_open() == item {

@@ -1,0 +1,23 @@
+import ./limits { Limit, Share }
+import ./windows { windows_for }
+
+fn placed(letters: Str, limits: [Limit<Char>]) -> Text {
+  categories = letters.char_list()
+  picks = place_all(windows_for(categories, limits, categories.size))
+  picks.map(pick => "{categories[pick.item]}").join("")
+}
+
+test "a category that runs short has its items on time, and the other limits go on holding" {
+  limits = [Limit.at_least('b', Share(1, 2)), Limit.at_most('a', Share(1, 2))]
+  expect placed("aaabcc", limits) == "abacac"
+}
+
+test "the best item goes early if no window is open, and its category then waits for room" {
+  limits = [Limit.at_most('a', Share(1, 3)), Limit.at_most('b', Share(1, 3))]
+  expect placed("aaaabb", limits) == "ababaa"
+}
+
+test "an item that went early isn't placed again when its window opens" {
+  limits = ['a', 'b'].map(category => Limit.at_most(category, Share(1, 2), :down))
+  expect placed("ab", limits) == "ab"
+}
