@@ -30,11 +30,15 @@ pub Unmet<Category: Owned + Shown> is Shown {
   fn text(self) -> Text {
     match @cause {
       :runs_short(Shortage { limit, needed, available }) => "{limit.category} runs short at depth {@depth}: {limit} needs {needed}, and the list has {available}"
-      :conflict(limits) => "the limits conflict at depth {@depth}: {listed(limits)}"
+      :conflict(limits) => conflict_text(@depth, limits)
       :all_capped(limits) =>
         "every item that's left is over a limit at depth {@depth}: {listed(limits)}"
     }
   }
+}
+
+pub fn conflict_text<Category: Owned + Shown>(depth: Size, limits: [Limit<Category>]) -> Text {
+  "the limits conflict at depth {depth}: {listed(limits)}"
 }
 
 fn listed<Category: Owned + Shown>(limits: [Limit<Category>]) -> Text {
@@ -170,7 +174,7 @@ pub spec fn is_shortage<Category: Key + Owned>(
 }
 
 // The limits that have these indexes.
-fn chosen<Category: Key + Copy + Owned>(
+internal fn chosen<Category: Key + Copy + Owned>(
   limits: [Limit<Category>],
   indexes: [Size],
 ) -> List<Limit<Category>> {
