@@ -70,7 +70,7 @@ pub spec fn closes_right<Category: Key + Owned>(
 }
 
 // Whether `indexes` lists each of the first `size` items under its category, at its rank.
-spec fn lists_items<Category: Key + Owned>(
+pub spec fn lists_items<Category: Key + Owned>(
   indexes: Map<Category, List<Size>>,
   categories: [Category],
   size: Int,
@@ -92,7 +92,7 @@ spec fn lists_items<Category: Key + Owned>(
 }
 
 // Where each category's items are in a list, in ascending order.
-fn indexes_by_category<Category: Key + Copy + Owned>(
+pub fn indexes_by_category<Category: Key + Copy + Owned>(
   categories: [Category],
 ) -> Map<Category, List<Size>> {
   claim lists_items(result, categories, categories.size)
