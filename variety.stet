@@ -3,10 +3,12 @@
 
 pub module
 
-import ./src/arranging { arrange }
+import ./src/arranging { arrange, arrange_best_effort }
+import ./src/conflicts
 import ./src/feasibility { has_right_cause }
 import ./src/limits as shares
-import ./src/placing { order_of }
+import ./src/placing { Pick, order_of }
+import ./src/report { misses_in }
 import ./src/rules {
   can_meet, categories_in, complies, is_behind_promotion, is_best_left, is_best_order,
 }
@@ -18,6 +20,8 @@ pub type Limit<Category: Owned> = shares.Limit<Category>
 pub type Unmet<Category: Owned> = feasibility.Unmet<Category>
 pub type Cause<Category: Owned> = feasibility.Cause<Category>
 pub type Shortage<Category: Owned> = feasibility.Shortage<Category>
+pub type Conflict<Category: Owned> = conflicts.Conflict<Category>
+pub type Miss<Category: Owned> = report.Miss<Category>
 
 // One item of the new order.
 pub data Placement<Item: Any, Category: Owned> {
@@ -115,17 +119,50 @@ pub fn rerank<Item: Copy, Category: Key + Copy + Owned>(
   categories = items.map(item => category_of(item))
   picks = arrange(categories, limits, min(through else items.size, items.size))
 
-  placements = List.filled_by(picks.size, index => {
+  placements = placements_for(items, limits, picks)
+  prove origins(placements) == order_of(picks)
+  prove placements.map(placed => category_of(placed.item))
+    == categories_in(categories, order_of(picks))
+  placements
+}
+
+// A new order, and the limits that it breaks.
+pub data BestEffort<Item: Any, Category: Owned> {
+  placements: List<Placement<Item, Category>>,
+  // One for each limit that's broken, sorted by first depth and then as the limits were given.
+  misses: List<Miss<Category>>,
+}
+
+// Like `rerank`, but carries on when the items can't meet the limits, and reports what was missed.
+// A minimum is only missed once its category has run out. An item only goes over a maximum when
+// every remaining item would, and then it's the best of them.
+//
+// It fails only if the limits conflict within the covered depths, which are those down to `through`
+// or the end of the list. Which categories the list holds makes no difference to that.
+pub fn rerank_best_effort<Item: Copy, Category: Key + Copy + Owned>(
+  items: [Item],
+  category_of: fn(Item) -> Category,
+  limits: [Limit<Category>],
+  through: Size? = none,
+) -> BestEffort<Item, Category> fails Conflict<Category> {
+  categories = items.map(item => category_of(item))
+  covered = min(through else items.size, items.size)
+  picks = arrange_best_effort(categories, limits, covered)
+  misses = misses_in(picks[..covered].map(pick => categories[pick.item]), limits)
+  BestEffort { placements: placements_for(items, limits, picks), misses }
+}
+
+fn placements_for<Item: Copy, Category: Key + Copy + Owned>(
+  items: [Item],
+  limits: [Limit<Category>],
+  picks: [Pick],
+) -> List<Placement<Item, Category>> {
+  List.filled_by(picks.size, index => {
     pick = picks[index]
     promotion =
       pick.reason.map(reason => Promotion { limit: limits[reason.limit], depth: reason.depth })
     Placement { item: items[pick.item], displacement: pick.item - index, promotion }
   })
-
-  prove origins(placements) == order_of(picks)
-  prove placements.map(placed => category_of(placed.item))
-    == categories_in(categories, order_of(picks))
-  placements
 }
 
 spec fn origins<Item: Any, Category: Owned>(placements: [Placement<Item, Category>]) -> [Int] {

@@ -4,6 +4,7 @@
 // program that uses the package would have to repeat these proofs, for its own types, to release.
 
 import ./audit
+import ./conflicts { Conflict, first_conflict }
 import ./feasibility { Unmet, has_right_cause }
 import ./limits { Limit }
 import ./placing { Pick, order_of }
@@ -67,6 +68,27 @@ pub fn arrange<Category: Key + Copy + Owned>(
   }
 
   confirm(categories, limits, through, picks)
+  picks
+}
+
+// Like `arrange`, but fails only if the limits conflict. Only the items that there are get windows,
+// so a minimum never calls for more than its category has.
+pub fn arrange_best_effort<Category: Key + Copy + Owned>(
+  categories: [Category],
+  limits: [Limit<Category>],
+  through: Size,
+) -> List<Pick> fails Conflict<Category> {
+  require through <= categories.size
+
+  if audit.meets_limits(categories, limits, through) {
+    return List.filled_by(categories.size, item => Pick { item, reason: none })
+  }
+
+  if first_conflict(limits, through) is some(conflict) { fail conflict }
+  picks = placing.place_all(windows_for(categories, limits, through))
+
+  // A broken limit is for the report to find, so this only checks the items.
+  confirm(categories, limits, 0, picks)
   picks
 }
 
