@@ -1,7 +1,7 @@
 // Compares the package with a search that's written from the spec's words. The search knows nothing
 // of windows, and calls none of the package's functions.
 import random
-import variety { Limit, Placement, Share, Unmet, rerank }
+import variety { Limit, Miss, Placement, Share, Unmet, rerank, rerank_best_effort }
 
 // An item is its index in merit order, and a category is a number below this.
 const category_count = 6
@@ -37,6 +37,22 @@ type Search {
   tried: Set<[Int; category_count]> = Set(),
 }
 
+fn Search.new(problem: Problem) -> Search {
+  var members = List.filled(category_count, List<Int>())
+  for item, category in problem.categories { members[category].push(item) }
+  Search { members }
+}
+
+// The best remaining item of each category, best first.
+fn Search.candidates(self) -> List<Int> {
+  var candidates = List<Int>()
+  for category, items in @members {
+    if items.get(@counts[category]) is some(item) { candidates.push(item) }
+  }
+
+  candidates.sorted()
+}
+
 // Tries the items in the next place, best first, and backs up when a limit breaks. If a category's
 // best remaining item leads nowhere, so do its others, since they give the same counts.
 fn Search.complete(edit self, problem: Problem) -> Bool {
@@ -49,12 +65,7 @@ fn Search.complete(edit self, problem: Problem) -> Bool {
   }
 
   @deepest = max(@deepest, depth)
-  var candidates = List<Int>()
-  for category, items in @members {
-    if items.get(@counts[category]) is some(item) { candidates.push(item) }
-  }
-
-  for item in candidates.sorted() {
+  for item in @candidates() {
     @prefix.push(item)
     @counts[problem.categories[item]] += 1
     if @complete(problem) { return true }
@@ -68,10 +79,7 @@ fn Search.complete(edit self, problem: Problem) -> Bool {
 type Answer = order(List<Int>) | fails_at(Int)
 
 fn Problem.answer(self) -> Answer {
-  var members = List.filled(category_count, List<Int>())
-  for item, category in @categories { members[category].push(item) }
-
-  var search = Search { members }
+  var search = Search(self)
   if search.complete(self) { :order(search.prefix) } else { :fails_at(search.deepest + 1) }
 }
 
@@ -323,11 +331,14 @@ test "any limits give the search's answer" (
     rounding: if rounds_up { :up } else { :down },
   })
 
-  _ = check(Problem {
+  problem = Problem {
     categories: ranked.map(category => Int(category)),
     limits,
     through: min(Int(through), ranked.size),
-  })
+  }
+
+  _ = check(problem)
+  _ = check_best_effort(problem)
 }
 
 test "a long list that runs short far down gives the search's answer" {
@@ -335,4 +346,136 @@ test "a long list that runs short far down gives the search's answer" {
   cap = Limit.at_most(0, Share(11, 12), :down)
   limits = [cap, cap, Limit.at_least(0, Share(7, 12)), cap]
   expect check(Problem { categories, limits, through: 211 }) == :runs_short
+}
+
+// The same search by the rules of the best-effort call. A barred item is only tried if all are
+// barred, and then only the best. It backs up when a minimum breaks while its category has items.
+fn Search.carry_on(edit self, problem: Problem) -> Bool {
+  depth = @prefix.size
+  if @tried.has(@counts) { return false }
+  @tried.add(@counts)
+  for limit in problem.limits {
+    count = @counts[limit.category]
+    is_owed = limit.bound == :minimum and count < @members[limit.category].size
+    if depth <= problem.through and is_owed and not allows(limit, count, depth) { return false }
+  }
+
+  left = @candidates()
+  free = left.filter(item => depth >= problem.through or not problem.is_capped(@prefix, item))
+  for item in if free.is_empty() { left.first_items(1) } else { free[..] } {
+    @prefix.push(item)
+    @counts[problem.categories[item]] += 1
+    if @carry_on(problem) { return true }
+    @counts[problem.categories[item]] -= 1
+    _ = @prefix.pop()
+  }
+
+  depth == problem.categories.size
+}
+
+// How many items the category would have to gain or lose for the limit to allow it.
+fn items_missed(limit: Limit<Int>, count: Int, depth: Int) -> Size {
+  var missed: Size = 0
+  while not allows(limit, count + missed, depth) and not allows(limit, count - missed, depth) {
+    missed += 1
+  }
+
+  missed
+}
+
+// Tries every limit at every depth, so the entries are made in the order that the report has them.
+fn Problem.misses(self, order: [Int]) -> List<Miss<Int>> {
+  var misses = Map<Int, Miss<Int>>(), counts = [0; category_count]
+  for depth in 1..@through + 1 {
+    counts[@categories[order[depth - 1]]] += 1
+    for index, limit in @limits {
+      missed = items_missed(limit, counts[limit.category], depth)
+      if missed == 0 { continue }
+      edit miss = misses.get_or_insert(index, Miss {
+        limit,
+        first_depth: depth,
+        depths_broken: 0,
+        most_missed: 0,
+      })
+
+      miss.depths_broken += 1
+      miss.most_missed = max(miss.most_missed, missed)
+    }
+  }
+
+  misses.values()
+}
+
+type Effort = met | short | over | short_and_over | refused
+
+fn check_best_effort(problem: Problem) -> Effort {
+  items = List.filled_by(problem.categories.size, item => Int(item))
+  plenty = with_plenty(problem.limits, problem.through)
+  page = rerank_best_effort(
+    items,
+    item => problem.categories[item],
+    problem.limits,
+    problem.through,
+  ) catch conflict {
+    expect plenty.answer() == :fails_at(conflict.depth)
+    check_blame(plenty, conflict.limits, conflict.depth)
+    check_conflict(conflict.limits, conflict.depth)
+    return :refused
+  }
+
+  expect plenty.answer() is :order(_)
+  order = page.placements.map(placement => placement.item)
+  var search = Search(problem)
+  expect search.carry_on(problem)
+  expect order == search.prefix
+  for index, placement in page.placements { check_placement(problem, order, index, placement) }
+  expect page.misses == problem.misses(order)
+
+  strict = rerank(
+    items,
+    item => problem.categories[item],
+    problem.limits,
+    problem.through,
+  ) catch _ {
+    expect not page.misses.is_empty()
+    if page.misses.all(miss => miss.limit.bound == :minimum) { return :short }
+    return if page.misses.all(miss => miss.limit.bound == :maximum) {
+      :over
+    } else {
+      :short_and_over
+    }
+  }
+
+  expect page.placements == strict and page.misses == []
+  :met
+}
+
+// The same limits on a list that they weren't chosen for, where some categories are scarce.
+fn with_other_items(problem: Problem, edit rng: random.Rng) -> Problem {
+  var kinds = List.filled_by(category_count, category => Int(category))
+  rng.shuffle(edit kinds)
+  categories = problem.categories.map(_ => kinds[rng.below(1 + rng.below(category_count))])
+  Problem { ..problem, categories }
+}
+
+fn best_effort_problems(edit rng: random.Rng) -> List<Problem> {
+  (tight, banded) = (tight_problem(edit rng, 24), banded_problem(edit rng))
+  short = Problem { ..banded, categories: banded.categories[..banded.through + rng.below(4)] }
+  [tight, with_other_items(tight, edit rng), with_other_items(short, edit rng)]
+}
+
+test "best effort gives the search's answer, and every outcome comes up often" {
+  set_time_limit(120s)
+  rounds = 2_000
+  var rng = random.new(1), efforts = Map<Effort, Int>()
+  for _ in 0..rounds {
+    for problem in best_effort_problems(edit rng) { efforts.increment(check_best_effort(problem)) }
+  }
+
+  expect Effort.all.all(effort => (efforts.get(effort) else 0) >= rounds / 10)
+}
+
+test "best effort gives the search's answer from any seed" (seed: u32) {
+  var rng = random.new(seed)
+  for problem in best_effort_problems(edit rng) { _ = check_best_effort(problem) }
 }
