@@ -1,0 +1,117 @@
+// Gives the best-effort call a million items, with limits that are met, missed and in conflict, and
+// checks that each takes about as long as a strict reordering. Work that grew with the limits times
+// the depths, or with all the items that the minimums call for, wouldn't finish.
+import variety { Conflict, Limit, Miss, Rounding, Share, rerank, rerank_best_effort }
+
+const size = 1_000_000
+const many = 100_000
+
+// This leaves room for noise.
+const max_slowdown = 3
+
+type Outcome = missed(List<Miss<Int>>) | refused(Conflict<Int>)
+
+data WrongAnswer { name: Text }
+data TooSlow { name: Text }
+
+// A busy machine can stall any one run, so it takes several slow ones in a row to fail.
+fn run(name: Str, category_count: Size, items: [Int], limits: [Limit<Int>], expected: Outcome) {
+  for _ in 0..5 {
+    strict = time_strict(category_count)
+    start = Clock.monotonic()
+    found = outcome(items, limits)
+    taken = Clock.monotonic() - start
+    if found != expected { fail WrongAnswer { name } }
+    Console.print("{category_count} categories, {name}: {taken.ms()} ms, against {strict.ms()} ms")
+    if taken <= strict * max_slowdown { return }
+  }
+
+  fail TooSlow { name }
+}
+
+fn outcome(items: [Int], limits: [Limit<Int>]) -> Outcome {
+  page = rerank_best_effort(items, category => category, limits) catch conflict {
+    return :refused(conflict)
+  }
+
+  :missed(page.misses)
+}
+
+fn time_strict(count: Size) -> Duration {
+  (items, limits) = (equal_categories(count), equal_shares(count))
+  start = Clock.monotonic()
+  _ = rerank(items, category => category, limits)
+  Clock.monotonic() - start
+}
+
+fn equal_categories(count: Size) -> List<Int> {
+  List.filled_by(size, index => Int(index * count / size))
+}
+
+fn minimums(count: Size, share: Share) -> List<Limit<Int>> {
+  List.filled_by(count, category => Limit.at_least(Int(category), share))
+}
+
+fn maximums(count: Size, share: Share, rounding: Rounding) -> List<Limit<Int>> {
+  List.filled_by(count, category => Limit.at_most(Int(category), share, rounding))
+}
+
+fn equal_shares(count: Size) -> List<Limit<Int>> {
+  minimums(count, Share(1, count)) + maximums(count, Share(1, count), :up)
+}
+
+// The list has none of the categories that the minimums call for.
+fn all_short(count: Size) {
+  misses = minimums(count, Share(1, count)).map(limit => Miss {
+    limit,
+    first_depth: count,
+    depths_broken: size + 1 - count,
+    most_missed: size / count,
+  })
+
+  run("all short", count, List.filled(size, Int(count)), equal_shares(count), :missed(misses))
+}
+
+// Every item is barred from every place.
+fn all_over(count: Size) {
+  limits = maximums(count, Share(0, 1), :up)
+  misses = limits.map(limit => {
+    above = limit.category * size / count
+    Miss { limit, first_depth: above + 1, depths_broken: size - above, most_missed: size / count }
+  })
+
+  run("all over", count, equal_categories(count), limits, :missed(misses))
+}
+
+// The minimums fill every place, and one more falls due at the very last.
+fn deep_conflict(count: Size) {
+  extra = Limit.at_least(Int(count), Share(1, size))
+  conflict = Conflict { depth: size, limits: minimums(count, Share(1, count)) + [extra] }
+  limits = equal_shares(count) + [extra]
+  run("deep conflict", count, equal_categories(count), limits, :refused(conflict))
+}
+
+// Every category is to have half of the list.
+fn early_conflict(count: Size) {
+  limits = minimums(count, Share(1, 2))
+  conflict = Conflict { depth: 2, limits: limits.last_items(3) }
+  run("early conflict", count, equal_categories(count), limits, :refused(conflict))
+}
+
+// Each category is to have one item, and they're all held to a run that's one place short.
+fn crowded_bands(count: Size) {
+  limits = minimums(count, Share(1, size)) + maximums(count, Share(1, size - count + 2), :down)
+  conflict = Conflict { depth: size, limits }
+  run("crowded bands", count, equal_categories(count), limits, :refused(conflict))
+}
+
+fn main() {
+  for count in [4, many] {
+    run("all met", count, equal_categories(count), equal_shares(count), :missed([]))
+    all_short(count)
+    all_over(count)
+    deep_conflict(count)
+    early_conflict(count)
+    crowded_bands(count)
+  }
+}
