@@ -33,11 +33,19 @@ pub fn first_conflict<Category: Key + Copy + Owned>(
     stock = called_for(numbered, horizon)
   }
 
-  stock.grow_by(horizon, spare)
-  windows = windows_for(stock, numbered, horizon)
-  depth = (try first_jam(windows, horizon)).depth
-  blamed = blame.conflicting_limits(stock, numbered, depth, windows, proof_only(horizon))
-  Conflict { depth, limits: chosen(limits, blamed) }
+  // Limits that can hold need only enough spare items to fill the places, and more would slow every
+  // call. Others may use those up before they get to their conflict, and are then given plenty.
+  stock.grow_to(horizon, spare)
+  var windows = windows_for(stock, numbered, horizon)
+  var jam = try first_jam(windows, horizon)
+  if not jam.is_late {
+    stock.grow_by(horizon, spare)
+    windows = windows_for(stock, numbered, horizon)
+    jam = try first_jam(windows, horizon)
+  }
+
+  blamed = blame.conflicting_limits(stock, numbered, jam.depth, windows, proof_only(horizon))
+  Conflict { depth: jam.depth, limits: chosen(limits, blamed) }
 }
 
 // Replaces each category with the index of its first limit.

@@ -23,7 +23,7 @@ test "limits can conflict although each depth could be met by itself" {
     Limit.at_most('a', third, :down),
     Limit.at_least('b', third),
   ]
-  expect first_conflict(limits, 100) == Conflict { depth: 3, limits }
+  expect first_conflict(limits, each(3, 100)) == Conflict { depth: 3, limits }
 }
 
 test "the minimums of one category don't add up" {
