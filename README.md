@@ -33,7 +33,16 @@ Copper kettle moved 1
 Travel kettle moved -1
 ```
 
-A category can be anything that a Map's key can, so long as it owns its data: use `Text`, and not `Str`. [demo/main.stet](demo/main.stet) uses a variant, adds a maximum, and carries on when a category runs short.
+A category can be anything that a Map's key can, so long as it owns its data: use `Text`, and not `Str`. [demo/main.stet](demo/main.stet) uses a variant, adds a maximum, and calls `rerank_best_effort` to carry on when a category runs short.
+
+## Which call to choose
+
+Both take the same inputs, and give the same placements whenever the limits can be met.
+
+| Call | When the items can't meet the limits | Choose it when |
+|-|-|-|
+| `rerank` | It fails, and says where and why. | An order that breaks a limit must never be used, as with a quota in a contract. |
+| `rerank_best_effort` | It [carries on](#carrying-on), and reports what was missed. | You have to show something for every list, as with a page of search results. |
 
 ## Limits
 
@@ -58,7 +67,7 @@ Each place goes to the best item that leaves the limits achievable. `rerank` ret
 
 ## When the limits can't be met
 
-`rerank` fails with an `Unmet`, whose `depth` is the first that no order can reach. So the same call with `through: unmet.depth - 1` succeeds. Its `cause` is the first of these that applies there.
+`rerank` fails with an `Unmet`, whose `depth` is the first that no order can reach. So the same call with `through: unmet.depth - 1` succeeds, but that drops every limit from there on, and `rerank_best_effort` is the way to carry on. The `cause` is the first of these that applies there.
 
 | Cause | Meaning |
 |-|-|
@@ -68,9 +77,36 @@ Each place goes to the best item that leaves the limits achievable. `rerank` ret
 
 Limits are named in the order that you gave them. **Another conflict may remain once you've mended the named one,** at the same depth or further down. Where there are several, only one is named, and the same input always gives the same one. Likewise, a capped category may have a second maximum that bars the same item.
 
-A conflict is judged as if some category had no limit. So maximums that leave no room for any value of a `Bool` or a variant give `:all_capped`, although more items wouldn't help.
+A conflict is judged as if some category had no limit. So maximums that leave no room for any value of a `Bool` or a variant give `:all_capped`, although more items wouldn't help. Maximums alone are never a conflict.
 
 Limits are judged by the counts that they round to, so minimums that add up to more than 1 only fail at the depth where they stop fitting.
+
+## Carrying on
+
+```stet
+page = rerank_best_effort(ranked, listing => listing.seller, limits, through: 100)
+for placed in page.placements { Console.print(placed.item.title) }
+for miss in page.misses { Log.line("{miss}") }
+```
+
+The *covered* depths are those down to `through` or the end of the list, whichever comes first. Past them, the rest follow in merit order.
+
+- A minimum never calls for more items than its category has. Those that it does have are due as early as ever, and the other limits go on holding.
+- An item is *barred* from a place if its category would then be over a maximum. It only gets the place if every remaining item is barred and it's the best of them. It counts like any other, so its category then waits until the maximum has room again.
+- Every other place goes to the best item that isn't barred and leaves the coming minimums achievable.
+
+`page.placements` are as in "The result". `page.misses` has a `Miss` for each given limit that the order breaks at any covered depth, sorted by `first_depth`, with ties in the order that you gave them.
+
+| Field | Meaning |
+|-|-|
+| `limit` | The limit, as you wrote it. |
+| `first_depth` | The first depth at which it's broken. |
+| `depths_broken` | How many covered depths it's broken at. Those where it holds again aren't counted. |
+| `most_missed` | The most items by which it's short or over at any of them. |
+
+A miss prints as `at least 1/3 local (rounded down) is broken at 4 depths, first at depth 6, and at worst is 2 items short`.
+
+**Conflicts are still refused,** since they're a mistake in the limits. The call fails with a `Conflict` just when the limits can't all hold through the covered depths, given plenty of items of every category, including one with no limit. Its `depth` is the first such, and its `limits` are named by the rules for `:conflict` above. Which categories the list holds makes no difference, even if one runs short sooner. So where there are several conflicts at that depth, the two calls may name different ones.
 
 ## Speed
 

@@ -1,6 +1,6 @@
 // A marketplace wants local sellers near the top of its search results, and no flood of chain
 // stores.
-import variety { Limit, Placement, Share, rerank }
+import variety { Limit, Placement, Share, rerank_best_effort }
 
 type Seller = local | chain | online
 data Listing { title: Text, seller: Seller }
@@ -25,13 +25,11 @@ const limits: List<Limit<Seller>> = [
 ]
 
 fn main() {
-  page = rerank(results, listing => listing.seller, limits) catch unmet {
-    // The limits can always be met down to the place before the one where they fail.
-    Console.print("{unmet}\nKeeping to the limits for the first {unmet.depth - 1}:")
-    rerank(results, listing => listing.seller, limits, through: unmet.depth - 1)
-  }
-
-  for index, placed in page { Console.print(row(index + 1, placed)) }
+  // Every search gets a page, even when local sellers run out. This only fails if the limits
+  // conflict, which is a mistake in them.
+  page = rerank_best_effort(results, listing => listing.seller, limits, through: 100)
+  for index, placed in page.placements { Console.print(row(index + 1, placed)) }
+  for miss in page.misses { Console.print("Missed: {miss}") }
 }
 
 fn row(place: Int, placed: Placement<Listing, Seller>) -> Text {

@@ -11,7 +11,7 @@ stet new "$scratch/app" tool empty
 cd "$scratch/app"
 stet add "$package" ranking/variety
 cat > src/main.stet <<'END'
-import ranking/variety { Limit, Share, rerank }
+import ranking/variety { Limit, Share, rerank, rerank_best_effort }
 
 data Parity { is_odd: Bool }
 
@@ -20,6 +20,10 @@ fn main() {
   limits: List<Limit<Parity>> = [Limit.at_least(Parity { is_odd: true }, Share(1, 3))]
   placements = rerank(numbers, number => Parity { is_odd: number % 2 == 1 }, limits)
   Console.print(placements.map(placed => "{placed.item}").join(" "))
+
+  page = rerank_best_effort(numbers + [8, 10], number => Parity { is_odd: number % 2 == 1 }, limits)
+  Console.print(page.placements.map(placed => "{placed.item}").join(" "))
+  for miss in page.misses { Console.print("missed at {miss.first_depth}") }
 }
 END
 
@@ -29,4 +33,6 @@ if grep '^Proved' "$scratch/report"; then
   exit 1
 fi
 
-test "$(out/main)" = "2 4 1 6"
+test "$(out/main)" = "2 4 1 6
+2 4 1 6 8 10
+missed at 6"
