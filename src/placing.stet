@@ -3,8 +3,12 @@
 part proofs/placing
 
 import ./agenda { Agenda, has_room, has_time, is_needed, leaves_time }
-import ./proofs/fitting { can_fit, has_opened, is_overbooked, keeps_windows, stuck_is_underbooked }
-import ./rules { is_best_left }
+import ./proofs/counting { count_at_most, count_selected }
+import ./proofs/fitting {
+  can_fit, has_opened, is_never_overbooked, is_overbooked, is_stuck, keeps_deadlines, keeps_windows,
+  stuck_is_underbooked,
+}
+import ./rules { is_best_left, is_selection }
 import ./windows { Openings, Window }
 
 // An item, by its index in merit order. It has a reason if it went ahead of a better item.
@@ -19,10 +23,15 @@ pub data Reason { limit: Size, depth: Size }
 // If no window is open, the best remaining item goes early. A window follows from the item's rank
 // in its category, so the next of that category still waits until its maximum has room.
 internal fn place_all(windows: [Window]) -> List<Pick> {
-  proved require can_fit(windows)
+  proved require is_never_overbooked(windows)
   claim never panics
-  claim result.size == windows.size and keeps_windows(windows, order_of(result), windows.size)
-  claim is_best_first(windows, order_of(result))
+  claim result.size == windows.size and keeps_deadlines(windows, order_of(result), windows.size)
+  claim carries_on(windows, order_of(result))
+  claim if can_fit(windows) {
+    keeps_windows(windows, order_of(result), windows.size)
+      and is_best_first(windows, order_of(result))
+  }
+
   claim every index, pick in result { has_right_reason(windows, order_of(result)[..index], pick) }
 
   var agenda = Agenda(windows), openings = Openings(windows)
@@ -46,6 +55,7 @@ internal fn place_all(windows: [Window]) -> List<Pick> {
       agenda.is_open(other) == is_ready(windows, order, other)
     }
 
+    proof some_item_is_left(order, windows.size)
     while is_placed[best_waiting] {
       invariant best_waiting < windows.size
         and every better in 0..best_waiting { is_placed[better] }
@@ -80,6 +90,7 @@ internal fn place_all(windows: [Window]) -> List<Pick> {
     spec order = order + [item]
   }
 
+  proof if can_fit(windows) { none_goes_early(windows, order) }
   picks
 }
 
@@ -107,6 +118,16 @@ pub spec fn is_best_next(windows: [Window], order: [Int], item: Int) -> Bool {
 
 pub spec fn is_best_first(windows: [Window], order: [Int]) -> Bool {
   every index, item in order { is_best_next(windows, order[..index], item) }
+}
+
+// Whether it's the best item that can go next, or the best of all if none is ready.
+pub spec fn goes_next(windows: [Window], order: [Int], item: Int) -> Bool {
+  is_best_next(windows, order, item)
+    or (is_stuck(windows, order) and 0 <= item < windows.size and is_best_left(order, item))
+}
+
+pub spec fn carries_on(windows: [Window], order: [Int]) -> Bool {
+  every index, item in order { goes_next(windows, order[..index], item) }
 }
 
 pub spec fn has_right_reason(windows: [Window], above: [Int], pick: Pick) -> Bool {

@@ -13,14 +13,17 @@ import ./counting {
 
 // Whether `order` fills the first `depth` places, with no item early and none late.
 pub spec fn keeps_windows(windows: [Window], order: [Int], depth: Int) -> Bool {
-  is_selection(order, windows.size)
-    and 0 <= depth <= order.size
-    and (every index in 0..depth { windows[order[index]].earliest <= index + 1 })
-    and every item, window in windows {
-      if window.is_due(depth) {
-        any index in 0..window.latest { order[index] == item }
-      }
+  keeps_deadlines(windows, order, depth)
+    and every index in 0..depth { windows[order[index]].earliest <= index + 1 }
+}
+
+// Whether `order` fills the first `depth` places, with no item late.
+pub spec fn keeps_deadlines(windows: [Window], order: [Int], depth: Int) -> Bool {
+  is_selection(order, windows.size) and 0 <= depth <= order.size and every item, window in windows {
+    if window.is_due(depth) {
+      any index in 0..window.latest { order[index] == item }
     }
+  }
 }
 
 pub spec fn has_opened(windows: [Window], item: Int, place: Int) -> Bool {
@@ -52,11 +55,14 @@ pub spec fn are_in_list(windows: [Window]) -> Bool {
 
 // Whether no run of places has too many windows or too few.
 pub spec fn can_fit(windows: [Window]) -> Bool {
-  are_in_list(windows)
-    and (every depth in 0..windows.size + 1 { not is_underbooked(windows, depth) })
-    and every depth in 0..windows.size + 1 {
-      every start in 1..depth + 2 { not is_overbooked(windows, start, depth) }
-    }
+  is_never_overbooked(windows)
+    and every depth in 0..windows.size + 1 { not is_underbooked(windows, depth) }
+}
+
+pub spec fn is_never_overbooked(windows: [Window]) -> Bool {
+  are_in_list(windows) and every depth in 0..windows.size + 1 {
+    every start in 1..depth + 2 { not is_overbooked(windows, start, depth) }
+  }
 }
 
 // Whether every item that's open for the next place has been placed already.

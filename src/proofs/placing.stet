@@ -16,19 +16,19 @@ spec fn is_in_step(
     and agenda.removed() == is_placed
     and every item, window in windows {
       agenda.is_open(item) == (openings.has_given(item) and not is_placed[item])
-        and if openings.has_given(item) { window.earliest <= place } else { not is_placed[item] }
+        and if openings.has_given(item) { window.earliest <= place }
     }
 }
 
 // Whether `order` is a right start, and has left time for the other items.
 spec fn is_on_course(windows: [Window], order: [Int]) -> Bool {
-  keeps_windows(windows, order, order.size)
-    and is_best_first(windows, order)
+  keeps_deadlines(windows, order, order.size)
+    and carries_on(windows, order)
     and has_time(windows, placed_in(order, windows.size), order.size + 1)
 }
 
 proof fn start_is_on_course(windows: [Window]) {
-  require can_fit(windows), windows.size <= 1 << 56
+  require is_never_overbooked(windows), windows.size <= 1 << 56
   claim is_on_course(windows, [])
 
   placed = placed_in([], windows.size)
@@ -38,7 +38,7 @@ proof fn start_is_on_course(windows: [Window]) {
 }
 
 proof fn unopened_have_room(windows: [Window], placed: [Bool], start: Int, depth: Int) {
-  require can_fit(windows), 1 <= start <= depth + 1, depth < windows.size
+  require is_never_overbooked(windows), 1 <= start <= depth + 1, depth < windows.size
   require every item, window in windows {
     if is_needed(windows, placed, item, depth) { window.earliest >= start }
   }
@@ -48,20 +48,26 @@ proof fn unopened_have_room(windows: [Window], placed: [Bool], start: Int, depth
   prove not is_overbooked(windows, start, depth)
 }
 
+proof fn some_item_is_left(order: [Int], size: Int) {
+  require is_selection(order, size), order.size < size
+  claim any item in 0..size { not order.has(item) }
+
+  count_selected(order, size)
+}
+
 proof fn some_item_can_go(windows: [Window], order: [Int]) {
-  require can_fit(windows), is_on_course(windows, order), order.size < windows.size
-  claim any item in 0..windows.size { can_go_next(windows, order, item) }
+  require is_never_overbooked(windows), is_on_course(windows, order), order.size < windows.size
+  claim is_stuck(windows, order)
+    or any item in 0..windows.size { can_go_next(windows, order, item) }
 
   if range_list(0, windows.size).find_where(item => is_ready(windows, order, item)) is some(item) {
     soonest_can_go(windows, order, item)
-  } else {
-    stuck_is_underbooked(windows, order)
   }
 }
 
 // Whatever is needed sooner than every ready item hasn't opened, so it had room from the start.
 proof fn soonest_can_go(windows: [Window], order: [Int], ready: Int) {
-  require can_fit(windows), is_ready(windows, order, ready)
+  require is_never_overbooked(windows), is_ready(windows, order, ready)
   require has_time(windows, placed_in(order, windows.size), order.size + 1)
   decreases windows[ready].latest
   claim any item in 0..windows.size { can_go_next(windows, order, item) }
@@ -81,11 +87,19 @@ proof fn soonest_can_go(windows: [Window], order: [Int], ready: Int) {
 }
 
 proof fn best_stays_on_course(windows: [Window], order: [Int], next: Int) {
-  require is_on_course(windows, order), is_best_next(windows, order, next)
+  require is_never_overbooked(windows),
+    is_on_course(windows, order),
+    goes_next(windows, order, next)
   claim is_on_course(windows, order + [next])
 
   place = order.size + 1
   (earlier, later) = (placed_in(order, windows.size), placed_in(order + [next], windows.size))
+  prove every depth in 0..windows[next].latest { has_room(windows, earlier, place + 1, depth) } by {
+    if is_stuck(windows, order) and depth >= place {
+      unopened_have_room(windows, earlier, place + 1, depth)
+    }
+  }
+
   prove every depth: Size { has_room(windows, later, place + 1, depth) } by {
     prove has_room(windows, earlier, place, depth)
     count_differs_at(
@@ -103,6 +117,15 @@ proof fn best_stays_on_course(windows: [Window], order: [Int], next: Int) {
     prove not is_needed(windows, later, item, window.latest)
   }
 
-  prove keeps_windows(windows, order + [next], place)
+  prove keeps_deadlines(windows, order + [next], place)
   prove every index in 0..place { (order + [next])[..index] == order[..index] }
+}
+
+proof fn none_goes_early(windows: [Window], order: [Int]) {
+  require can_fit(windows), order.size == windows.size, is_on_course(windows, order)
+  claim keeps_windows(windows, order, windows.size), is_best_first(windows, order)
+
+  prove every index, item in order { is_best_next(windows, order[..index], item) } by {
+    if is_stuck(windows, order[..index]) { stuck_is_underbooked(windows, order[..index]) }
+  }
 }
