@@ -1,6 +1,6 @@
 // A generic function is proved for the types and closures that it's given, so these calls are here
-// to have `rerank` proved for the two commonest kinds of category. Users can't import this file.
-import ./variety { Limit, Placement, rerank }
+// to have both calls proved for the two commonest kinds of category. Users can't import this file.
+import ./variety { BestEffort, Limit, Placement, rerank, rerank_best_effort }
 
 pub data Record { number: Int, name: Text }
 
@@ -26,7 +26,29 @@ pub fn by_name(
   rerank(items, item => item.name, limits, through)
 }
 
-// The README's advice for a refusal always works.
+pub fn best_effort_by_number(
+  items: [Record],
+  limits: [Limit<Int>],
+  through: Size?,
+) -> BestEffort<Record, Int> {
+  claim terminates
+  claim never panics
+
+  rerank_best_effort(items, item => item.number, limits, through)
+}
+
+pub fn best_effort_by_name(
+  items: [Record],
+  limits: [Limit<Text>],
+  through: Size?,
+) -> BestEffort<Record, Text> {
+  claim terminates
+  claim never panics
+
+  rerank_best_effort(items, item => item.name, limits, through)
+}
+
+// As the README says, a call that stops just above a refusal always succeeds.
 pub fn as_deep_as_possible(
   items: [Record],
   limits: [Limit<Int>],

@@ -1,11 +1,21 @@
 // Finds where limits conflict, whatever list they're used on. It tries them on a made-up stock of
 // items, which has all that the minimums call for, and spare ones that no limit applies to.
 
+part proofs/stock
+
 import ./blame
 import ./feasibility { Unmet, chosen }
 import ./jam { first_jam }
 import ./limits { Limit }
-import ./windows { windows_for }
+import ./proofs/fitting { has_opened, is_inside, keeps_windows }
+import ./proofs/renaming {
+  Numbering, alike_can_hold, alike_conflict, are_alike, can_hold_with_spare, is_spare,
+}
+import ./rules {
+  Lineup, Order, are_some_of, can_hold, can_meet, count_in, has_spare_category, is_conflict, meets,
+  rank_of, runs_short,
+}
+import ./windows { Window, are_windows_for, windows_for }
 
 // These limits can't all hold through `depth`, even with an endless supply of items. Without any
 // one of them, the others can.
@@ -13,6 +23,15 @@ pub data Conflict<Category: Owned> { depth: Size, limits: List<Limit<Category>> 
 
 pub Conflict<Category: Owned + Shown> is Shown {
   fn text(self) -> Text { feasibility.conflict_text(@depth, @limits) }
+}
+
+// Whether this is the first depth at which the limits conflict, and names the right ones of them.
+pub spec fn Conflict.is_first_of<Category: Key + Owned>(self, limits: [Limit<Category>]) -> Bool {
+  @depth >= 1
+    and not can_hold(limits, @depth)
+    and (if has_spare_category(limits) { can_hold(limits, @depth - 1) })
+    and are_some_of(@limits, limits)
+    and is_conflict(limits, @limits, @depth)
 }
 
 // The stock's categories are numbers, since the caller's type may have no value to spare.
@@ -23,35 +42,76 @@ pub fn first_conflict<Category: Key + Copy + Owned>(
   limits: [Limit<Category>],
   through: Size,
 ) -> Conflict<Category>? {
+  claim if result is some(conflict) {
+    conflict.depth <= through and conflict.is_first_of(limits) and not can_hold(limits, through)
+  } else {
+    can_hold_with_spare(limits, through)
+      and if has_spare_category(limits) { can_hold(limits, through) }
+  }
+
   numbered = number_categories(limits)
+  prove is_spare(numbered, spare) and has_spare_category(numbered)
+  prove renaming.can_hold_as(Numbering<Int> { limits: numbered, spare }, limits, through)
+    == can_hold(numbered, through)
+  proof alike_can_hold(numbered, limits, through)
 
   // Many large minimums could call for far more items by `through` than memory holds. There's no
   // need to look past a depth that they overfill, so the stock is grown only until they do.
   var horizon: Size = 0, stock = List<Int>()
   while horizon < through and stock.size <= horizon {
+    invariant horizon <= through and is_called_stock(stock, numbered, horizon)
+    decreases through - horizon
+
     horizon = min(2 * horizon + 1, through)
     stock = called_for(numbered, horizon)
   }
 
   // Limits that can hold need only enough spare items to fill the places, and more would slow every
   // call. Others may use those up before they get to their conflict, and are then given plenty.
+  spec called = stock
   stock.grow_to(horizon, spare)
   var windows = windows_for(stock, numbered, horizon)
+  proof stock_tells_what_holds(called, stock, numbered, horizon, through, windows)
   var jam = try first_jam(windows, horizon)
   if not jam.is_late {
     stock.grow_by(horizon, spare)
     windows = windows_for(stock, numbered, horizon)
+    proof stock_tells_what_holds(called, stock, numbered, horizon, through, windows)
     jam = try first_jam(windows, horizon)
+    proof count_at_least(
+      windows.size,
+      windows.size - horizon,
+      windows.size,
+      item => has_opened(windows, item, jam.depth),
+    )
   }
 
   blamed = blame.conflicting_limits(stock, numbered, jam.depth, windows, proof_only(horizon))
+  proof {
+    alike_conflict(numbered, limits, blamed, jam.depth)
+    alike_can_hold(numbered, limits, jam.depth - 1)
+    conflict_cannot_hold(limits, blamed.map(index => limits[index]), jam.depth, jam.depth)
+    conflict_cannot_hold(limits, blamed.map(index => limits[index]), jam.depth, through)
+  }
+
   Conflict { depth: jam.depth, limits: chosen(limits, blamed) }
 }
 
 // Replaces each category with the index of its first limit.
 fn number_categories<Category: Key + Copy + Owned>(limits: [Limit<Category>]) -> List<Limit<Int>> {
+  claim are_alike(limits, result) and are_numbered(result)
+
   var numbers = Map<Category, Int>(), numbered = List<Limit<Int>>()
   for index, limit in limits {
+    invariant are_alike(limits[..index], numbered) and are_numbered(numbered)
+    invariant every done in 0..index {
+      numbers.get(limits[done].category) == numbered[done].category
+    }
+
+    invariant every other, number in numbers {
+      0 <= number < index and limits[number].category == other
+    }
+
     category = numbers.get_or_insert(limit.category, index)
     numbered.push(Limit {
       category,
@@ -66,12 +126,25 @@ fn number_categories<Category: Key + Copy + Owned>(limits: [Limit<Category>]) ->
 
 // The category of each item that the minimums call for by `depth`.
 fn called_for(numbered: [Limit<Int>], depth: Size) -> List<Int> {
+  proved require are_numbered(numbered)
+  claim is_called_stock(result, numbered, depth)
+
   var stock = List<Int>(), counts = List.filled(numbered.size, 0)
-  for limit in numbered {
+  for index, limit in numbered {
+    invariant counts.size == numbered.size
+    invariant every other in numbered {
+      counts[other.category] == count_in(stock, other.category, stock.size)
+    }
+
+    invariant every done in 0..index { not runs_short(stock, numbered[done], depth) }
+    invariant every item in 0..stock.size { is_called_for(stock, numbered, item, depth) }
+
     if limit.bound is not :minimum { continue }
     lacking = limit.quota(depth) - counts[limit.category]
     if lacking > 0 {
+      spec before = stock
       stock.grow_by(lacking, limit.category)
+      proof topped_up(before, stock, numbered, limit, depth)
       counts[limit.category] += lacking
     }
   }

@@ -225,6 +225,41 @@ pub proof fn each_place_is_one_turn<Category: Key + Owned>(
   }
 }
 
+// A place may be nobody's turn, if `shown` has more of a category than there are.
+pub proof fn each_place_is_one_turn_at_most<Category: Key + Owned>(
+  categories: [Category],
+  shown: [Category],
+  above: Int,
+  depth: Int,
+) {
+  spec items = range_list(0, categories.size)
+
+  require 0 <= above <= depth <= shown.size
+
+  claim items.count(item => has_turn_between(categories, shown, item, above, depth))
+    <= depth - above
+
+  if depth > above {
+    each_place_is_one_turn_at_most(categories, shown, above, depth - 1)
+    if items.find_where(item => has_turn_between(categories, shown, item, depth - 1, depth))
+        is some(next) {
+      only_one_has_this_turn(categories, shown, next, depth - 1)
+      count_differs_at(
+        items,
+        next,
+        item => has_turn_between(categories, shown, item, above, depth),
+        item => has_turn_between(categories, shown, item, above, depth - 1),
+      )
+    } else {
+      count_at_most(
+        categories.size,
+        item => has_turn_between(categories, shown, item, above, depth),
+        item => has_turn_between(categories, shown, item, above, depth - 1),
+      )
+    }
+  }
+}
+
 // The category's item that has this rank, among the first `size`.
 pub spec fn item_with_rank<Category: Key + Owned>(
   categories: [Category],

@@ -3,12 +3,13 @@
 
 import ../limits { Limit }
 import ../rules {
-  Order, can_meet, categories_in, holds_at, is_selection, meets, rank_of, runs_short,
+  Lineup, Order, can_hold, can_meet, categories_in, complies, holds_at, is_selection, meets,
+  rank_of, runs_short,
 }
 import ../windows { Window, are_windows_for }
 import ./counting {
-  count_against_best, count_at_most, count_selected, each_place_is_one_turn, has_turn,
-  has_turn_between, never_more_than_supply,
+  count_against_best, count_at_most, count_selected, each_place_is_one_turn,
+  each_place_is_one_turn_at_most, has_turn, has_turn_between, never_more_than_supply,
 }
 
 // Whether `order` fills the first `depth` places, with no item early and none late.
@@ -159,6 +160,62 @@ pub proof fn turn_is_in_window<Category: Key + Owned>(
   }
 }
 
+pub proof fn shown_can_hold<Category: Key + Owned>(
+  shown: [Category],
+  limits: [Limit<Category>],
+  depth: Int,
+) {
+  require 0 <= depth <= shown.size, complies(shown, limits, depth)
+  claim can_hold(limits, depth)
+
+  prove Lineup<Category> { shown: shown[..depth] }.meets(limits, depth)
+}
+
+pub proof fn met_can_hold<Category: Key + Owned>(
+  categories: [Category],
+  limits: [Limit<Category>],
+  depth: Int,
+) {
+  require can_meet(categories, limits, depth)
+  claim can_hold(limits, depth)
+
+  prove every order: Order {
+    if meets(categories, limits, order.items, depth) { can_hold(limits, depth) }
+  } by {
+    shown_can_hold(categories_in(categories, order.items), limits, depth)
+  }
+}
+
+proof fn overbooked_cannot_hold<Category: Key + Owned>(
+  categories: [Category],
+  limits: [Limit<Category>],
+  through: Int,
+  windows: [Window],
+  start: Int,
+  depth: Int,
+  deeper: Int,
+) {
+  require are_windows_for(categories, limits, through, windows), 0 <= depth <= min(through, deeper)
+  require is_overbooked(windows, start, depth)
+  claim not can_hold(limits, deeper)
+
+  prove every lineup: Lineup<Category> { not lineup.meets(limits, deeper) } by {
+    shown = lineup.shown
+
+    // An item inside the run has had no turn above it.
+    turn_is_in_window(categories, limits, through, windows, shown, start - 1)
+
+    // It has had one by the run's end.
+    turn_is_in_window(categories, limits, through, windows, shown, depth)
+    each_place_is_one_turn_at_most(categories, shown, start - 1, depth)
+    count_at_most(
+      windows.size,
+      item => is_inside(windows, item, start, depth),
+      item => has_turn_between(categories, shown, item, start - 1, depth),
+    )
+  }
+}
+
 pub proof fn overbooked_is_unmet<Category: Key + Owned>(
   categories: [Category],
   limits: [Limit<Category>],
@@ -171,21 +228,8 @@ pub proof fn overbooked_is_unmet<Category: Key + Owned>(
   require is_overbooked(windows, start, depth)
   claim not can_meet(categories, limits, depth)
 
-  prove every order: Order { not meets(categories, limits, order.items, depth) } by {
-    shown = categories_in(categories, order.items)
-
-    // An item inside the run has had no turn above it.
-    turn_is_in_window(categories, limits, through, windows, shown, start - 1)
-
-    // It has had one by the run's end.
-    turn_is_in_window(categories, limits, through, windows, shown, depth)
-    each_place_is_one_turn(categories, order.items, start - 1, depth)
-    count_at_most(
-      windows.size,
-      item => is_inside(windows, item, start, depth),
-      item => has_turn_between(categories, shown, item, start - 1, depth),
-    )
-  }
+  overbooked_cannot_hold(categories, limits, through, windows, start, depth, depth)
+  if can_meet(categories, limits, depth) { met_can_hold(categories, limits, depth) }
 }
 
 pub proof fn underbooked_is_unmet<Category: Key + Owned>(
@@ -242,6 +286,19 @@ pub proof fn windows_can_fit<Category: Key + Owned>(
     }
   }
 
+  met_can_hold(categories, limits, through)
+  held_is_never_overbooked(categories, limits, through, windows)
+}
+
+pub proof fn held_is_never_overbooked<Category: Key + Owned>(
+  categories: [Category],
+  limits: [Limit<Category>],
+  through: Int,
+  windows: [Window],
+) {
+  require are_windows_for(categories, limits, through, windows), can_hold(limits, through)
+  claim is_never_overbooked(windows)
+
   prove every depth in 0..windows.size + 1 {
     every start in 1..depth + 2 { not is_overbooked(windows, start, depth) }
   } by {
@@ -251,6 +308,6 @@ pub proof fn windows_can_fit<Category: Key + Owned>(
       item => is_inside(windows, item, start, depth),
       item => is_inside(windows, item, first, last),
     )
-    overbooked_is_unmet(categories, limits, through, windows, first, last)
+    overbooked_cannot_hold(categories, limits, through, windows, first, last, through)
   }
 }
