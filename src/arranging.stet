@@ -10,7 +10,11 @@ import ./limits { Limit }
 import ./placing { Pick, order_of }
 import ./proofs/fitting
 import ./proofs/merit
-import ./rules { Order, can_meet, categories_in, complies, is_best_order, is_stable, meets }
+import ./proofs/renaming
+import ./rules {
+  Order, can_hold, can_meet, categories_in, complies, does_what_it_can, has_spare_category,
+  is_best_effort, is_best_order, is_stable, meets,
+}
 import ./windows { windows_for }
 
 pub fn arrange<Category: Key + Copy + Owned>(
@@ -79,13 +83,46 @@ pub fn arrange_best_effort<Category: Key + Copy + Owned>(
   through: Size,
 ) -> List<Pick> fails Conflict<Category> {
   require through <= categories.size
+  claim terminates
+  claim never panics
+  claim if succeeds {
+    result.size == categories.size
+      and does_what_it_can(categories, limits, order_of(result), through)
+      and is_stable(categories, order_of(result))
+      and is_best_effort(categories, limits, order_of(result), through)
+      and every index, pick in result {
+        merit.is_explained(categories, limits, through, order_of(result)[..index], pick)
+      }
+  }
+
+  claim if arrange(categories, limits, through) returns strict { succeeds and result == strict }
+  claim if succeeds and has_spare_category(limits) { can_hold(limits, through) }
+  claim if fails conflict {
+    conflict.depth <= through and conflict.is_first_of(limits) and not can_hold(limits, through)
+  }
+
+  claim if succeeds {
+    confirm<Category>(categories, limits, 0, result) returned _
+      or audit.meets_limits<Category>(categories, limits, through) returned true
+  }
 
   if audit.meets_limits(categories, limits, through) {
+    prove categories_in(categories, range_list(0, categories.size)) == categories
+    proof fitting.shown_can_hold(categories, limits, through)
+    proof merit.meeting_is_enough(categories, limits, range_list(0, categories.size), through)
     return List.filled_by(categories.size, item => Pick { item, reason: none })
   }
 
   if first_conflict(limits, through) is some(conflict) { fail conflict }
-  picks = placing.place_all(windows_for(categories, limits, through))
+  windows = windows_for(categories, limits, through)
+  proof renaming.no_conflict_is_never_overbooked(categories, limits, through, windows)
+  picks = placing.place_all(windows)
+  proof merit.carrying_on_is_best(categories, limits, through, windows, order_of(picks))
+  prove every index, pick in picks {
+    merit.is_explained(categories, limits, through, order_of(picks)[..index], pick)
+  } by {
+    merit.right_reason_explains(categories, limits, through, windows, order_of(picks), index, pick)
+  }
 
   // A broken limit is for the report to find, so this only checks the items.
   confirm(categories, limits, 0, picks)

@@ -63,6 +63,82 @@ pub spec fn is_best_order<Category: Key + Owned>(
   }
 }
 
+// Whether `order` has every item once, and breaks a limit only where a best effort may.
+pub spec fn does_what_it_can<Category: Key + Owned>(
+  categories: [Category],
+  limits: [Limit<Category>],
+  order: [Int],
+  through: Int,
+) -> Bool {
+  is_selection(order, categories.size)
+    and order.size == categories.size
+    and through <= order.size
+    and is_short_only_when_out(categories, categories_in(categories, order), limits, through)
+    and is_over_only_when_forced(categories, limits, order, through)
+}
+
+// Whether a minimum is missed only where every item of its category has already been shown.
+pub spec fn is_short_only_when_out<Category: Key + Owned>(
+  categories: [Category],
+  shown: [Category],
+  limits: [Limit<Category>],
+  through: Int,
+) -> Bool {
+  every limit in limits {
+    every depth in 0..through + 1 {
+      if limit.bound is :minimum and not holds_at(shown, limit, depth) {
+        count_in(shown, limit.category, depth)
+          == count_in(categories, limit.category, categories.size)
+      }
+    }
+  }
+}
+
+// Whether an item goes over a maximum only when every remaining item would.
+pub spec fn is_over_only_when_forced<Category: Key + Owned>(
+  categories: [Category],
+  limits: [Limit<Category>],
+  order: [Int],
+  through: Int,
+) -> Bool {
+  require is_selection(order, categories.size), through <= order.size
+
+  shown = categories_in(categories, order)
+  every index in 0..through {
+    if is_capped(shown, limits, shown[index], index + 1) {
+      every item, category in categories {
+        order[..index].has(item) or is_capped(shown, limits, category, index + 1)
+      }
+    }
+  }
+}
+
+// Whether the category would be over a maximum if it had this place, after those shown above it.
+pub spec fn is_capped<Category: Key + Owned>(
+  shown: [Category],
+  limits: [Limit<Category>],
+  category: Category,
+  place: Int,
+) -> Bool {
+  any limit in limits {
+    limit.bars(category, count_in(shown, category, place - 1), place)
+  }
+}
+
+// Whether no order that does what it can is closer to merit order than this one.
+pub spec fn is_best_effort<Category: Key + Owned>(
+  categories: [Category],
+  limits: [Limit<Category>],
+  order: [Int],
+  through: Int,
+) -> Bool {
+  every rival: Order {
+    if does_what_it_can(categories, limits, rival.items, through) {
+      every index in 0..order.size { not is_closer(rival.items, order, index) }
+    }
+  }
+}
+
 // Whether this is the best of the items that aren't `above`.
 pub spec fn is_best_left(above: [Int], item: Int) -> Bool {
   not above.has(item) and every better in 0..item { above.has(better) }

@@ -1,19 +1,25 @@
 // Why the order that's placed keeps each category's, why no other is closer to merit order, and why
 // its promotions name the right limits.
 
+part effort
+
 import ../agenda { has_room, is_needed }
 import ../limits { Limit }
-import ../placing { Pick, can_go_next, has_right_reason, is_best_first, is_best_next, placed_in }
+import ../placing {
+  Pick, can_go_next, carries_on, goes_next, has_right_reason, is_best_first, is_best_next, is_ready,
+  placed_in,
+}
 import ../rules {
-  Order, categories_in, count_in, is_behind_promotion, is_best_left, is_best_order, is_closer,
-  is_selection, is_stable, meets, rank_of,
+  Order, categories_in, count_in, does_what_it_can, holds_at, is_behind_promotion, is_best_effort,
+  is_best_left, is_best_order, is_capped, is_closer, is_over_only_when_forced, is_selection,
+  is_short_only_when_out, is_stable, meets, rank_of,
 }
 import ../windows { Window, are_windows_for }
 import ./counting {
   count_against_best, count_at_most, each_place_is_one_turn, has_turn, has_turn_between,
-  item_with_rank,
+  item_with_rank, never_more_than_supply,
 }
-import ./fitting { keeps_windows, turn_is_in_window }
+import ./fitting { is_stuck, keeps_deadlines, window_at }
 
 proof fn better_item_is_sooner<Category: Key + Owned>(
   categories: [Category],
@@ -66,6 +72,24 @@ proof fn turns_are_places<Category: Key + Owned>(
   }
 }
 
+proof fn due_items_have_turns<Category: Key + Owned>(
+  categories: [Category],
+  limits: [Limit<Category>],
+  through: Int,
+  windows: [Window],
+  shown: [Category],
+  depth: Int,
+) {
+  require are_windows_for(categories, limits, through, windows), 0 <= depth <= through
+  require is_short_only_when_out(categories, shown, limits, through)
+  claim every item, window in windows {
+    if window.is_due(depth) { has_turn(categories, shown, item, depth) }
+  } by {
+    window_at(categories, limits, through, windows, item, depth)
+    prove rank_of(categories, item) < count_in(categories, categories[item], item + 1)
+  }
+}
+
 // Whatever item another order has at `index`, that one or a better one could have gone there.
 proof fn rival_could_go_next<Category: Key + Owned>(
   categories: [Category],
@@ -76,8 +100,13 @@ proof fn rival_could_go_next<Category: Key + Owned>(
   index: Int,
 ) {
   require are_windows_for(categories, limits, through, windows),
-    meets(categories, limits, rival, through)
+    is_selection(rival, categories.size)
+  require through <= rival.size,
+    is_short_only_when_out(categories, categories_in(categories, rival), limits, through)
   require 0 <= index < rival.size, skips_none(categories, rival[..index])
+  require index >= through
+    or not is_capped(categories_in(categories, rival), limits, categories[rival[index]], index + 1)
+
   claim any item in 0..rival[index] + 1 { can_go_next(windows, rival[..index], item) }
 
   size = categories.size
@@ -91,11 +120,11 @@ proof fn rival_could_go_next<Category: Key + Owned>(
   next =
     item_with_rank(categories, shown[index], count_in(shown, shown[index], index), rival[index] + 1)
   if index < through {
-    turn_is_in_window(categories, limits, through, windows, shown, index + 1)
+    window_at(categories, limits, through, windows, next, index + 1)
   }
 
   prove every depth in 0..windows[next].latest { has_room(windows, placed, index + 2, depth) } by {
-    turn_is_in_window(categories, limits, through, windows, shown, min(depth, through))
+    due_items_have_turns(categories, limits, through, windows, shown, min(depth, through))
     last = max(min(depth, through), index + 1)
     each_place_is_one_turn(categories, rival, index + 1, last)
     count_at_most(
@@ -109,6 +138,28 @@ proof fn rival_could_go_next<Category: Key + Owned>(
   prove can_go_next(windows, rival[..index], next)
 }
 
+proof fn none_is_skipped<Category: Key + Owned>(
+  categories: [Category],
+  limits: [Limit<Category>],
+  through: Int,
+  windows: [Window],
+  order: [Int],
+) {
+  require are_windows_for(categories, limits, through, windows), carries_on(windows, order)
+  require is_selection(order, categories.size)
+  claim is_stable(categories, order)
+  claim every index in 0..order.size { skips_none(categories, order[..index]) }
+
+  prove every index, item in order {
+    every better in 0..item {
+      if categories[better] == categories[item] { order[..index].has(better) }
+    }
+  } by {
+    // Wherever an item can go, so can a better one of its category.
+    better_item_is_sooner(categories, limits, through, windows, better, item)
+  }
+}
+
 pub proof fn best_first_is_best<Category: Key + Owned>(
   categories: [Category],
   limits: [Limit<Category>],
@@ -120,21 +171,15 @@ pub proof fn best_first_is_best<Category: Key + Owned>(
   require order.size == categories.size, meets(categories, limits, order, through)
   claim is_stable(categories, order), is_best_order(categories, limits, order, through)
 
-  prove every index, item in order {
-    every better in 0..item {
-      if categories[better] == categories[item] { order[..index].has(better) }
-    }
-  } by {
-    // Wherever an item can go, so can a better one of its category.
-    better_item_is_sooner(categories, limits, through, windows, better, item)
-  }
-
+  none_is_skipped(categories, limits, through, windows, order)
   prove every rival: Order {
     every index in 0..order.size {
       not (meets(categories, limits, rival.items, through) and is_closer(rival.items, order, index))
     }
   } by {
     prove is_best_next(windows, order[..index], order[index])
+    shown = categories_in(categories, rival.items)
+    prove every limit in limits { index >= through or holds_at(shown, limit, index + 1) }
     rival_could_go_next(categories, limits, through, windows, rival.items, index)
   }
 }
@@ -171,7 +216,7 @@ pub proof fn right_reason_explains<Category: Key + Owned>(
   pick: Pick,
 ) {
   require are_windows_for(categories, limits, through, windows),
-    keeps_windows(windows, order, windows.size)
+    keeps_deadlines(windows, order, windows.size)
   require order.get(index) == Int(pick.item), has_right_reason(windows, order[..index], pick)
   claim is_explained(categories, limits, through, order[..index], pick)
 }
