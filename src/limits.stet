@@ -130,6 +130,11 @@ pub spec fn Limit.is_met(self, count: Int, depth: Int) -> Bool {
   if @bound is :minimum { count >= @exact_quota(depth) } else { count <= @exact_quota(depth) }
 }
 
+// How many items `count` is short or over by, which is 0 if the limit is met.
+pub spec fn Limit.missed_by(self, count: Int, depth: Int) -> Int {
+  if @is_met(count, depth) { 0 } else { (count - @exact_quota(depth)).abs() }
+}
+
 // Whether this is a minimum that needs more than `count` of the category in the first `depth`.
 pub spec fn Limit.calls_for(self, category: Category, count: Int, depth: Int) -> Bool {
   @category == category and @bound is :minimum and count < @exact_quota(depth)

@@ -1,6 +1,9 @@
 // Measures how an order misses its limits, without trusting how it was made.
 
+part proofs/report
+
 import ./limits { Limit, first_depth_with_quota }
+import ./rules { Order, count_broken, count_in, holds, holds_at, missed_at, rank_of }
 import ./windows { indexes_by_category }
 
 // A limit that's broken at one or more of the covered depths.
@@ -25,36 +28,120 @@ pub Miss<Category: Owned + Shown> is Shown {
   }
 }
 
+// Whether its limit is broken in `shown`, and its numbers are right.
+pub spec fn Miss.is_true_of<Category: Key + Owned>(self, shown: [Category]) -> Bool {
+  opaque
+
+  @first_depth <= shown.size
+    and not holds_at(shown, @limit, @first_depth)
+    and holds(shown, @limit, @first_depth - 1)
+    and @depths_broken == count_broken(shown, @limit, shown.size + 1)
+    and (every depth in 0..shown.size + 1 { missed_at(shown, @limit, depth) <= @most_missed })
+    and any depth in 0..shown.size + 1 { missed_at(shown, @limit, depth) == @most_missed }
+}
+
+// Whether there's one true miss for each limit that's broken, by first depth and then as given.
+pub spec fn is_report<Category: Key + Owned>(
+  misses: [Miss<Category>],
+  shown: [Category],
+  limits: [Limit<Category>],
+) -> Bool {
+  any indexes: Order { is_report_on(misses, shown, limits, indexes.items) }
+}
+
+// `indexes` says which of the limits each miss is for.
+pub spec fn is_report_on<Category: Key + Owned>(
+  misses: [Miss<Category>],
+  shown: [Category],
+  limits: [Limit<Category>],
+  indexes: [Int],
+) -> Bool {
+  indexes.size == misses.size
+    and (every index, limit in limits { holds(shown, limit, shown.size) or indexes.has(index) })
+    and every j, miss in misses {
+      limits.get(indexes[j]) == miss.limit and miss.is_true_of(shown) and every i in 0..j {
+        misses[i].first_depth < miss.first_depth
+          or (misses[i].first_depth == miss.first_depth and indexes[i] < indexes[j])
+      }
+    }
+}
+
+// A miss, and the index of its limit.
+data Entry<Category: Owned> { index: Int, miss: Miss<Category> }
+
 // Takes the categories at the covered places. The misses are sorted by their first depths, and ties
 // stay in the order of the limits.
 pub fn misses_in<Category: Key + Copy + Owned>(
   shown: [Category],
   limits: [Limit<Category>],
 ) -> List<Miss<Category>> {
-  indexes = indexes_by_category(shown)
-  var misses = List<Miss<Category>>()
-  for limit in limits {
-    if miss_of(limit, indexes.get(limit.category) else [], shown.size) is some(miss) {
-      misses.push(miss)
+  claim is_report(result, shown, limits)
+
+  members = indexes_by_category(shown)
+  var entries = List<Entry<Category>>()
+  for index, limit in limits {
+    invariant every done in 0..index {
+      holds(shown, limits[done], shown.size) or any entry in entries { entry.index == done }
     }
+
+    invariant entries.all_distinct(entry => entry.index) and every entry in entries {
+      entry.index < index
+        and limits.get(entry.index) == entry.miss.limit
+        and entry.miss.is_true_of(shown)
+    }
+
+    indexes = members.get(limit.category) else []
+    miss = miss_of(limit, indexes, shown) else continue
+    entries.push(Entry { index, miss })
   }
 
-  misses.sort_by_int(miss => miss.first_depth)
+  entries.sort_by(entry => (entry.miss.first_depth, entry.index))
+  misses = entries.map(entry => entry.miss)
+  prove is_report_on(
+    misses,
+    shown,
+    limits,
+    Order { items: entries.map(entry => entry.index) }.items,
+  )
   misses
 }
 
-// `indexes` says where the category's items are. Its count stands still between two of them, so
-// each such run of depths is measured in one step, however long it is.
+// `indexes` says where the category's items are in `shown`. Its count stands still between two of
+// them, so each such run of depths is measured in one step, however long it is.
 fn miss_of<Category: Key + Copy + Owned>(
   limit: Limit<Category>,
   indexes: [Size],
-  through: Size,
+  shown: [Category],
 ) -> Miss<Category>? {
+  proved require are_indexes_of(indexes, shown, limit.category)
+  claim never panics
+  claim if result is some(miss) {
+    miss.limit == limit and miss.is_true_of(shown)
+  } else {
+    holds(shown, limit, shown.size)
+  }
+
   var first_depth: Size? = none, depths_broken: Size = 0, most_missed: Size = 0
   for count in 0..indexes.size + 1 {
+    invariant measures(
+      shown,
+      limit,
+      run_start(indexes, count, shown.size),
+      first_depth,
+      depths_broken,
+      most_missed,
+    )
+
+    proof count_stands_still(indexes, shown, limit.category, count)
     top: Size = if count == 0 { 0 } else { indexes[count - 1] + 1 }
-    bottom = indexes.get(count) else through
-    run = miss_in_run(limit, count, top, bottom) else continue
+    bottom = indexes.get(count) else shown.size
+    run = miss_in_run(limit, count, top, bottom) else {
+      proof run_adds_broken(shown, limit, top, bottom + 1, top, 0)
+      continue
+    }
+
+    proof run_adds_broken(shown, limit, top, bottom + 1, run.first_depth, run.depths_broken)
+    prove run.most_missed == max(missed_at(shown, limit, top), missed_at(shown, limit, bottom))
     first_depth = first_depth else run.first_depth
     depths_broken += run.depths_broken
     most_missed = max(most_missed, run.most_missed)
@@ -73,6 +160,20 @@ fn miss_in_run<Category: Owned>(
   top: Size,
   bottom: Size,
 ) -> RunMiss? {
+  proved require count <= top <= bottom
+  claim never panics
+  claim if result is some(run) {
+    top <= run.first_depth < run.first_depth + run.depths_broken <= bottom + 1
+      and run.most_missed == max(limit.missed_by(count, top), limit.missed_by(count, bottom))
+      and every depth in top..bottom + 1 {
+        limit.is_met(count, depth)
+            != (run.first_depth <= depth < run.first_depth + run.depths_broken)
+          and limit.missed_by(count, depth) <= run.most_missed
+      }
+  } else {
+    every depth in top..bottom + 1 { limit.is_met(count, depth) }
+  }
+
   match limit.bound {
     :minimum => {
       first_depth = max(top, try first_depth_with_quota(limit, count + 1, bottom))

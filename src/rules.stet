@@ -318,6 +318,24 @@ pub spec fn holds_at<Category: Key + Owned>(
   limit.is_met(count_in(categories, limit.category, depth), depth)
 }
 
+// How many items the limit is short or over by in the first `depth`.
+pub spec fn missed_at<Category: Key + Owned>(
+  categories: [Category],
+  limit: Limit<Category>,
+  depth: Int,
+) -> Int {
+  limit.missed_by(count_in(categories, limit.category, depth), depth)
+}
+
+// How many of the depths above `end` the limit is broken at.
+pub spec fn count_broken<Category: Key + Owned>(
+  categories: [Category],
+  limit: Limit<Category>,
+  end: Int,
+) -> Int {
+  range_list(0, end).count(depth => not holds_at(categories, limit, depth))
+}
+
 // How many of the first `depth` items are in the category.
 pub spec fn count_in<Category: Key + Owned>(
   categories: [Category],
