@@ -34,6 +34,11 @@ pub fn best_effort_by_number(
   claim terminates
   claim never panics
 
+  // Whenever the strict call succeeds, this gives the very same placements and an empty report.
+  claim if by_number(items, limits, through) returns strict {
+    succeeds and identical(result.placements, strict) and result.misses.is_empty()
+  }
+
   rerank_best_effort(items, item => item.number, limits, through)
 }
 
@@ -44,6 +49,11 @@ pub fn best_effort_by_name(
 ) -> BestEffort<Record, Text> {
   claim terminates
   claim never panics
+
+  // Whenever the strict call succeeds, this gives the very same placements and an empty report.
+  claim if by_name(items, limits, through) returns strict {
+    succeeds and identical(result.placements, strict) and result.misses.is_empty()
+  }
 
   rerank_best_effort(items, item => item.name, limits, through)
 }

@@ -8,9 +8,10 @@ import ./src/conflicts
 import ./src/feasibility { has_right_cause }
 import ./src/limits as shares
 import ./src/placing { Pick, order_of }
-import ./src/report { misses_in }
+import ./src/report { is_report, misses_in }
 import ./src/rules {
-  can_meet, categories_in, complies, is_behind_promotion, is_best_left, is_best_order,
+  can_hold, can_meet, categories_in, complies, does_what_it_can, has_spare_category,
+  is_behind_promotion, is_best_effort, is_best_left, is_best_order, is_stable,
 }
 
 pub type Share = shares.Share
@@ -94,16 +95,7 @@ pub fn rerank<Item: Copy, Category: Key + Copy + Owned>(
   claim if succeeds { is_best_order(ranked, limits, origins(result), deepest) }
 
   // An item has a promotion just if it's ahead of a better one, and that names the limit behind it.
-  claim if succeeds {
-    every i, placed in result {
-      above = origins(result)[..i]
-      (placed.promotion is none) == is_best_left(above, origin(result, i))
-        and if placed.promotion is some(Promotion { limit, depth }) {
-          depth <= deepest
-            and is_behind_promotion(ranked, limits, above, origin(result, i), limit, depth)
-        }
-    }
-  }
+  claim if succeeds { has_right_promotions(result, ranked, limits, deepest) }
 
   // It fails only if no order would work, and gives the first depth that none can reach.
   claim succeeds == can_meet(ranked, limits, deepest)
@@ -145,11 +137,78 @@ pub fn rerank_best_effort<Item: Copy, Category: Key + Copy + Owned>(
   limits: [Limit<Category>],
   through: Size? = none,
 ) -> BestEffort<Item, Category> fails Conflict<Category> {
+  spec ranked = items.map(item => category_of(item))
+  spec deepest = min(through else items.size, items.size)
+
+  // A list that can meet the limits isn't refused, and an order that meets them has no misses.
+  // proved.stet claims that the placements are then those of `rerank`.
+  claim if can_meet(ranked, limits, deepest) { succeeds }
+  claim if succeeds
+      and complies(result.placements.map(placed => category_of(placed.item)), limits, deepest) {
+    result.misses.is_empty()
+  }
+
+  // Each item came from where its displacement says.
+  claim if succeeds {
+    every i, placed in result.placements {
+      0 <= origin(result.placements, i) < items.size
+        and identical(placed.item, items[origin(result.placements, i)])
+    }
+  }
+
+  // No item is lost or repeated. A minimum is missed only where its category has run out, and an
+  // item goes over a maximum only when every remaining item would.
+  claim if succeeds {
+    does_what_it_can(ranked, limits, origins(result.placements), deepest)
+  }
+
+  // The items of a category keep their order.
+  claim if succeeds { is_stable(ranked, origins(result.placements)) }
+
+  // Each place has the best item that those rules allow.
+  claim if succeeds {
+    is_best_effort(ranked, limits, origins(result.placements), deepest)
+  }
+
+  // An item has a promotion just if it's ahead of a better one, and that names the limit behind it.
+  claim if succeeds {
+    has_right_promotions(result.placements, ranked, limits, deepest)
+  }
+
+  // No broken limit is left out of the report, no kept one is in it, and its numbers are right.
+  claim if succeeds {
+    is_report(
+      result.misses,
+      result.placements[..deepest].map(placed => category_of(placed.item)),
+      limits,
+    )
+  }
+
+  // It fails just when the limits conflict. It gives the first such depth, and names limits that
+  // are each to blame.
+  claim if fails { not can_hold(limits, deepest) }
+  claim if succeeds and has_spare_category(limits) { can_hold(limits, deepest) }
+  claim if fails conflict { conflict.depth <= deepest and conflict.is_first_of(limits) }
+
   categories = items.map(item => category_of(item))
   covered = min(through else items.size, items.size)
   picks = arrange_best_effort(categories, limits, covered)
-  misses = misses_in(picks[..covered].map(pick => categories[pick.item]), limits)
-  BestEffort { placements: placements_for(items, limits, picks), misses }
+  shown = picks[..covered].map(pick => categories[pick.item])
+  misses = misses_in(shown, limits)
+
+  placements = placements_for(items, limits, picks)
+  prove origins(placements) == order_of(picks)
+  prove placements[..covered].map(placed => category_of(placed.item)) == shown
+  prove shown == categories_in(categories, order_of(picks))[..covered]
+  prove placements.map(placed => category_of(placed.item))
+    == categories_in(categories, order_of(picks))
+  proof report.complying_misses_nothing(
+    misses,
+    categories_in(categories, order_of(picks)),
+    limits,
+    covered,
+  )
+  BestEffort { placements, misses }
 }
 
 fn placements_for<Item: Copy, Category: Key + Copy + Owned>(
@@ -163,6 +222,22 @@ fn placements_for<Item: Copy, Category: Key + Copy + Owned>(
       pick.reason.map(reason => Promotion { limit: limits[reason.limit], depth: reason.depth })
     Placement { item: items[pick.item], displacement: pick.item - index, promotion }
   })
+}
+
+spec fn has_right_promotions<Item: Any, Category: Key + Owned>(
+  placements: [Placement<Item, Category>],
+  ranked: [Category],
+  limits: [Limit<Category>],
+  deepest: Int,
+) -> Bool {
+  every i, placed in placements {
+    above = origins(placements)[..i]
+    (placed.promotion is none) == is_best_left(above, origin(placements, i))
+      and if placed.promotion is some(Promotion { limit, depth }) {
+        depth <= deepest
+          and is_behind_promotion(ranked, limits, above, origin(placements, i), limit, depth)
+      }
+  }
 }
 
 spec fn origins<Item: Any, Category: Owned>(placements: [Placement<Item, Category>]) -> [Int] {

@@ -95,7 +95,7 @@ pub fn arrange_best_effort<Category: Key + Copy + Owned>(
       }
   }
 
-  claim if arrange(categories, limits, through) returns strict { succeeds and result == strict }
+  claim if can_meet(categories, limits, through) { succeeds }
   claim if succeeds and has_spare_category(limits) { can_hold(limits, through) }
   claim if fails conflict {
     conflict.depth <= through and conflict.is_first_of(limits) and not can_hold(limits, through)
@@ -111,6 +111,10 @@ pub fn arrange_best_effort<Category: Key + Copy + Owned>(
     proof fitting.shown_can_hold(categories, limits, through)
     proof merit.meeting_is_enough(categories, limits, range_list(0, categories.size), through)
     return List.filled_by(categories.size, item => Pick { item, reason: none })
+  }
+
+  proof if can_meet(categories, limits, through) {
+    fitting.met_can_hold(categories, limits, through)
   }
 
   if first_conflict(limits, through) is some(conflict) { fail conflict }

@@ -47,6 +47,7 @@ internal fn place_all(windows: [Window]) -> List<Pick> {
 
     while openings.next_by(place) is some(opened) {
       invariant is_in_step(windows, agenda, openings, is_placed, place)
+      decreases openings.count_left()
 
       if not is_placed[opened] { agenda.open(opened) }
     }

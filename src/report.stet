@@ -3,7 +3,7 @@
 part proofs/report
 
 import ./limits { Limit, first_depth_with_quota }
-import ./rules { Order, count_broken, count_in, holds, holds_at, missed_at, rank_of }
+import ./rules { Order, complies, count_broken, count_in, holds, holds_at, missed_at, rank_of }
 import ./windows { indexes_by_category }
 
 // A limit that's broken at one or more of the covered depths.

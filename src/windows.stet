@@ -174,6 +174,8 @@ pub spec fn Openings.has_given(self, item: Int) -> Bool {
   every other in @unopened { other != item }
 }
 
+pub spec fn Openings.count_left(self) -> Int { @unopened.size }
+
 pub fn Openings.new(windows: [Window]) -> Openings {
   claim result.windows == windows and every item in 0..windows.size { not result.has_given(item) }
 
@@ -185,6 +187,7 @@ pub fn Openings.new(windows: [Window]) -> Openings {
 // Returns another item whose window has opened by this place, if there is one.
 pub fn Openings.next_by(edit self, place: Int) -> Size? {
   claim @windows == old @windows
+  claim result is none or @count_left() < (old self).count_left()
   claim every item in 0..@windows.size {
     @has_given(item) == ((old self).has_given(item) or result == item)
   }

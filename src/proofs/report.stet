@@ -74,3 +74,18 @@ proof fn run_adds_broken<Category: Key + Owned>(
 
   if end > top { run_adds_broken(shown, limit, top, end - 1, first, broken) }
 }
+
+pub proof fn complying_misses_nothing<Category: Key + Owned>(
+  misses: [Miss<Category>],
+  shown: [Category],
+  limits: [Limit<Category>],
+  through: Int,
+) {
+  require 0 <= through <= shown.size, is_report(misses, shown[..through], limits)
+  claim if complies(shown, limits, through) { misses.is_empty() }
+
+  if misses.first() is some(miss) {
+    prove limits.has(miss.limit) and miss.is_true_of(shown[..through])
+    prove not holds_at(shown, miss.limit, miss.first_depth)
+  }
+}
