@@ -200,8 +200,6 @@ pub fn rerank_best_effort<Item: Copy, Category: Key + Copy + Owned>(
   prove origins(placements) == order_of(picks)
   prove placements[..covered].map(placed => category_of(placed.item)) == shown
   prove shown == categories_in(categories, order_of(picks))[..covered]
-  prove placements.map(placed => category_of(placed.item))
-    == categories_in(categories, order_of(picks))
   proof report.complying_misses_nothing(
     misses,
     categories_in(categories, order_of(picks)),

@@ -4,12 +4,12 @@
 part proofs/stock
 
 import ./blame
-import ./feasibility { Unmet, chosen }
+import ./feasibility { chosen }
 import ./jam { first_jam }
 import ./limits { Limit }
 import ./proofs/fitting { has_opened, is_inside, keeps_windows }
 import ./proofs/renaming {
-  Numbering, alike_can_hold, alike_conflict, are_alike, can_hold_with_spare, is_spare,
+  alike_can_hold, alike_conflict, are_alike, can_hold_with_spare, is_spare,
 }
 import ./rules {
   Lineup, Order, are_some_of, can_hold, can_meet, count_in, has_spare_category, is_conflict, meets,
@@ -51,14 +51,13 @@ pub fn first_conflict<Category: Key + Copy + Owned>(
 
   numbered = number_categories(limits)
   prove is_spare(numbered, spare) and has_spare_category(numbered)
-  prove renaming.can_hold_as(Numbering<Int> { limits: numbered, spare }, limits, through)
-    == can_hold(numbered, through)
   proof alike_can_hold(numbered, limits, through)
 
   // Many large minimums could call for far more items by `through` than memory holds. There's no
   // need to look past a depth that they overfill, so the stock is grown only until they do.
   var horizon: Size = 0, stock = List<Int>()
   while horizon < through and stock.size <= horizon {
+    // Every item is due by the horizon, which is why more items than places must be a conflict.
     invariant horizon <= through and is_called_stock(stock, numbered, horizon)
     decreases through - horizon
 
@@ -89,9 +88,7 @@ pub fn first_conflict<Category: Key + Copy + Owned>(
   blamed = blame.conflicting_limits(stock, numbered, jam.depth, windows, proof_only(horizon))
   proof {
     alike_conflict(numbered, limits, blamed, jam.depth)
-    alike_can_hold(numbered, limits, jam.depth - 1)
     conflict_cannot_hold(limits, blamed.map(index => limits[index]), jam.depth, jam.depth)
-    conflict_cannot_hold(limits, blamed.map(index => limits[index]), jam.depth, through)
   }
 
   Conflict { depth: jam.depth, limits: chosen(limits, blamed) }
@@ -103,7 +100,6 @@ fn number_categories<Category: Key + Copy + Owned>(limits: [Limit<Category>]) ->
 
   var numbers = Map<Category, Int>(), numbered = List<Limit<Int>>()
   for index, limit in limits {
-    invariant are_alike(limits[..index], numbered) and are_numbered(numbered)
     invariant every done in 0..index {
       numbers.get(limits[done].category) == numbered[done].category
     }
@@ -131,13 +127,11 @@ fn called_for(numbered: [Limit<Int>], depth: Size) -> List<Int> {
 
   var stock = List<Int>(), counts = List.filled(numbered.size, 0)
   for index, limit in numbered {
-    invariant counts.size == numbered.size
     invariant every other in numbered {
       counts[other.category] == count_in(stock, other.category, stock.size)
     }
 
     invariant every done in 0..index { not runs_short(stock, numbered[done], depth) }
-    invariant every item in 0..stock.size { is_called_for(stock, numbered, item, depth) }
 
     if limit.bound is not :minimum { continue }
     lacking = limit.quota(depth) - counts[limit.category]

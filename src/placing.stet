@@ -3,7 +3,7 @@
 part proofs/placing
 
 import ./agenda { Agenda, has_room, has_time, is_needed, leaves_time }
-import ./proofs/counting { count_at_most, count_selected }
+import ./proofs/counting { count_selected }
 import ./proofs/fitting {
   can_fit, has_opened, is_never_overbooked, is_overbooked, is_stuck, keeps_deadlines, keeps_windows,
   stuck_is_underbooked,

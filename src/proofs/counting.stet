@@ -244,18 +244,6 @@ pub proof fn each_place_is_one_turn_at_most<Category: Key + Owned>(
     if items.find_where(item => has_turn_between(categories, shown, item, depth - 1, depth))
         is some(next) {
       only_one_has_this_turn(categories, shown, next, depth - 1)
-      count_differs_at(
-        items,
-        next,
-        item => has_turn_between(categories, shown, item, above, depth),
-        item => has_turn_between(categories, shown, item, above, depth - 1),
-      )
-    } else {
-      count_at_most(
-        categories.size,
-        item => has_turn_between(categories, shown, item, above, depth),
-        item => has_turn_between(categories, shown, item, above, depth - 1),
-      )
     }
   }
 }

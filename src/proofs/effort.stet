@@ -52,7 +52,6 @@ proof fn deadlines_use_up_category<Category: Key + Owned>(
     }
   } by {
     count_against_best(categories, limit.category, order, depth, limit.exact_quota(depth))
-    never_more_than_supply(categories, limit.category, order, depth)
   }
 }
 
@@ -76,7 +75,6 @@ proof fn early_only_when_all_capped<Category: Key + Owned>(
       }
     }
   } by {
-    prove goes_next(windows, order[..index], order[index])
     capped_is_shut(categories, limits, through, windows, order, index, order[index])
     capped_is_shut(categories, limits, through, windows, order, index, item)
   }
@@ -97,8 +95,6 @@ proof fn rival_is_no_closer<Category: Key + Owned>(
     skips_none(categories, rival[..index]),
     goes_next(windows, rival[..index], item)
   claim item <= rival[index]
-
-  prove not rival[..index].has(rival[index])
 
   if is_best_next(windows, rival[..index], item) {
     if index < through {
@@ -142,9 +138,4 @@ pub proof fn meeting_is_enough<Category: Key + Owned>(
 ) {
   require order.size == categories.size, meets(categories, limits, order, through)
   claim does_what_it_can(categories, limits, order, through)
-
-  shown = categories_in(categories, order)
-  prove every index in 0..through { not is_capped(shown, limits, shown[index], index + 1) } by {
-    prove every limit in limits { holds_at(shown, limit, index + 1) }
-  }
 }

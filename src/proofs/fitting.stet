@@ -303,11 +303,6 @@ pub proof fn held_is_never_overbooked<Category: Key + Owned>(
     every start in 1..depth + 2 { not is_overbooked(windows, start, depth) }
   } by {
     (first, last) = (min(start, through + 1), min(depth, through))
-    count_at_most(
-      windows.size,
-      item => is_inside(windows, item, start, depth),
-      item => is_inside(windows, item, first, last),
-    )
     overbooked_cannot_hold(categories, limits, through, windows, first, last, through)
   }
 }

@@ -17,7 +17,7 @@ import ../rules {
 import ../windows { Window, are_windows_for }
 import ./counting {
   count_against_best, count_at_most, each_place_is_one_turn, has_turn, has_turn_between,
-  item_with_rank, never_more_than_supply,
+  item_with_rank,
 }
 import ./fitting { is_stuck, keeps_deadlines, window_at }
 
@@ -85,7 +85,6 @@ proof fn due_items_have_turns<Category: Key + Owned>(
   claim every item, window in windows {
     if window.is_due(depth) { has_turn(categories, shown, item, depth) }
   } by {
-    window_at(categories, limits, through, windows, item, depth)
     prove rank_of(categories, item) < count_in(categories, categories[item], item + 1)
   }
 }
@@ -177,7 +176,6 @@ pub proof fn best_first_is_best<Category: Key + Owned>(
       not (meets(categories, limits, rival.items, through) and is_closer(rival.items, order, index))
     }
   } by {
-    prove is_best_next(windows, order[..index], order[index])
     shown = categories_in(categories, rival.items)
     prove every limit in limits { index >= through or holds_at(shown, limit, index + 1) }
     rival_could_go_next(categories, limits, through, windows, rival.items, index)

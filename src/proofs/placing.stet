@@ -114,11 +114,7 @@ proof fn best_stays_on_course(windows: [Window], order: [Int], next: Int) {
     if window.latest <= place { later[item] }
   } by {
     prove has_room(windows, later, place + 1, window.latest)
-    prove not is_needed(windows, later, item, window.latest)
   }
-
-  prove keeps_deadlines(windows, order + [next], place)
-  prove every index in 0..place { (order + [next])[..index] == order[..index] }
 }
 
 proof fn none_goes_early(windows: [Window], order: [Int]) {

@@ -130,12 +130,10 @@ pub proof fn alike_conflict<From: Key + Owned, To: Key + Owned>(
   claim is_conflict(others, blamed.map(index => others[index]), depth)
 
   (named, twins) = (blamed.map(index => limits[index]), blamed.map(index => others[index]))
-  prove has_spare_category(named)
   alike_can_hold(twins, named, depth)
   prove every index in 0..twins.size {
     if has_spare_category(others) { can_hold(twins.without(index), depth) }
   } by {
-    prove has_spare_category(twins.without(index))
     alike_can_hold(named.without(index), twins.without(index), depth)
   }
 }
@@ -165,9 +163,6 @@ proof fn renamed_has_same_windows<From: Key + Owned, To: Key + Owned>(
           and other.calls_for(names[item], rank_of(names, item), depth)
             == limits[i].calls_for(category, rank, depth)
       }
-    } by {
-      counts_agree(categories, limits[i].category, names, other.category, item)
-      quotas_agree(limits[i], other, depth)
     }
   }
 }

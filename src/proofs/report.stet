@@ -32,7 +32,6 @@ proof fn count_stands_still<Category: Key + Owned>(
   claim top < end and every depth in top..end { count_in(shown, category, depth) == count }
 
   prove count_in(shown, category, top) == count
-  prove count_in(shown, category, end - 1) == count
 }
 
 // Whether these are the limit's numbers for the depths above `end`.
@@ -86,6 +85,5 @@ pub proof fn complying_misses_nothing<Category: Key + Owned>(
 
   if misses.first() is some(miss) {
     prove limits.has(miss.limit) and miss.is_true_of(shown[..through])
-    prove not holds_at(shown, miss.limit, miss.first_depth)
   }
 }

@@ -41,18 +41,6 @@ spec fn is_stocked<Category: Key + Owned>(
         and every item in 0..horizon + 1 { is_called_for(stock, limits, item, horizon) }))
 }
 
-proof fn prefix_counts<Category: Key + Owned>(
-  stock: [Category],
-  longer: [Category],
-  category: Category,
-  depth: Int,
-) {
-  require stock.is_prefix_of(longer), 0 <= depth <= stock.size
-  claim count_in(longer, category, depth) == count_in(stock, category, depth)
-
-  if depth > 0 { prefix_counts(stock, longer, category, depth - 1) }
-}
-
 proof fn added_counts<Category: Key + Owned>(
   stock: [Category],
   longer: [Category],
@@ -66,11 +54,7 @@ proof fn added_counts<Category: Key + Owned>(
     == count_in(stock, category, min(depth, stock.size))
       + if category == added { max(depth - stock.size, 0) } else { 0 }
 
-  if depth > stock.size {
-    added_counts(stock, longer, added, category, depth - 1)
-  } else {
-    prefix_counts(stock, longer, category, depth)
-  }
+  if depth > stock.size { added_counts(stock, longer, added, category, depth - 1) }
 }
 
 proof fn topped_up<Category: Key + Owned>(
@@ -98,7 +82,6 @@ proof fn topped_up<Category: Key + Owned>(
 
   claim every item in 0..longer.size { is_called_for(longer, limits, item, depth) } by {
     added_counts(stock, longer, limit.category, longer[item], item)
-    if item < stock.size { prove is_called_for(stock, limits, item, depth) }
   }
 }
 
@@ -111,16 +94,6 @@ proof fn more_is_stocked<Category: Key + Owned>(
 ) {
   require is_stocked(stock, limits, horizon, through), stock.is_prefix_of(longer)
   claim is_stocked(longer, limits, horizon, through)
-
-  prove every limit in limits { not runs_short(longer, limit, horizon) } by {
-    prefix_counts(stock, longer, limit.category, stock.size)
-  }
-
-  prove every item, category in stock {
-    longer[item] == category and rank_of(longer, item) == rank_of(stock, item)
-  } by {
-    prefix_counts(stock, longer, category, item)
-  }
 }
 
 proof fn kept_windows_hold<Category: Key + Owned>(
@@ -145,11 +118,6 @@ proof fn kept_windows_hold<Category: Key + Owned>(
 
   fitting.met_can_hold(stock, limits, depth)
   if horizon < through {
-    prove every item in 0..horizon + 1 { is_inside(windows, item, 1, horizon) } by {
-      prove is_called_for(stock, limits, item, horizon)
-      fitting.window_at(stock, limits, horizon, windows, item, horizon)
-    }
-
     count_at_least(windows.size, 0, horizon + 1, item => is_inside(windows, item, 1, horizon))
     fitting.overbooked_is_unmet(stock, limits, horizon, windows, 1, horizon)
   }
