@@ -420,7 +420,12 @@ fn check_best_effort(problem: Problem) -> Effort {
     expect plenty.answer() == :fails_at(conflict.depth)
     check_blame(plenty, conflict.limits, conflict.depth)
     check_conflict(conflict.limits, conflict.depth)
-    return :refused
+    _ = rerank_best_effort(items, _ => unlimited, problem.limits, problem.through) catch other {
+      expect other == conflict
+      return :refused
+    }
+
+    panic("a conflict is refused whichever categories the list holds")
   }
 
   expect plenty.answer() is :order(_)
