@@ -23,7 +23,7 @@ Of `rerank_best_effort`:
 10. A minimum is missed only where every item of its category has already been shown, and an item goes over a maximum only when every remaining item would.
 11. The report is exact: no broken limit is left out, no kept limit is in it, and its numbers are right.
 12. I'm refused just when the limits can't all hold through the covered depths, given plenty of items of every category, including one with no limit. I'm told the first such depth, whichever categories the list holds. So maximums alone are never a conflict, even if they cover every possible category.
-13. A large list takes about as long as it does with `rerank`, whether its limits are met, missed or in conflict.
+13. A large list takes about as long as `rerank` takes to reorder one, whether its limits are met, missed or in conflict.
 
 ## Other rules
 - "As close to merit order" means the best possible first item, then the best possible second, and so on. Total displacement isn't what's minimized.

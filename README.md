@@ -112,9 +112,11 @@ A miss prints as `at least 1/3 local (rounded down) is broken at 4 depths, first
 
 It takes O(n log n) time for n items, with a few limits on each category. A million items took 0.4 s with 4 categories and 0.7 s with 100,000, in about 160 MB. Refusing a million took 0.1 to 0.4 s, in up to 170 MB. Each limit costs one pass over its category's items, so 1,000 limits on a category of 500,000 took 4 s.
 
+`rerank_best_effort` takes about as long as a reordering does. With 4 categories or 100,000, a million items took 0.3 to 0.8 s with the limits met or missed, and up to 0.6 s in conflict, in up to 220 MB. Each limit also costs a pass over the items that its category's minimums call for, whether or not the list has them.
+
 ## What's proved, checked and tested
 
-**Proved,** for any list, limits and `through`, with categories that are `Int` or `Text`:
+**Proved of `rerank`,** for any list, limits and `through`, with categories that are `Int` or `Text`:
 - Every prefix, as far as `through`, meets every limit.
 - A quota is exactly the fraction that you wrote of the depth, rounded as "Limits" shows. `Share.checked` accepts just the fractions from 0 to 1 with a positive denominator, and doesn't alter them.
 - No item is lost or repeated, the items of a category keep their order, and each displacement leads back to where its item was.
@@ -125,12 +127,22 @@ It takes O(n log n) time for n items, with a few limits on each category. A mill
 - Its cause is the first in the table that applies, and means what the table says. So the limits that it names are enough to cause it, each of them is needed, and they're in the order that you gave them.
 - `rerank` finishes and doesn't panic.
 
-**Where the proofs stop.** They're for the calls in [proved.stet](proved.stet), whose category function just reads a field. They assume that Stet's standard library works as it says, and that memory doesn't run out. That each limit of a conflict is needed, and that `:all_capped` hides no conflict, are proved given that some category has no limit, as one always does for `Int` and `Text`. The claims are at the top of `rerank`, most of their terms are defined in [src/rules.stet](src/rules.stet), and the lemmas are in src/proofs/.
+**Proved of `rerank_best_effort`,** for the same inputs:
+- Whenever `rerank` succeeds, it gives the very same placements and no misses.
+- No item is lost or repeated, and the items of a category keep their order. Displacements and promotions mean what they do for `rerank`.
+- A minimum is missed only where every item of its category has already been shown, and an item goes over a maximum only when every remaining item would.
+- Each place has the best item that it can. No order that keeps the rule above has the same items above a place and a better one in it.
+- The report is exact. No broken limit is left out, no kept limit is in it, and its numbers and its sorting are as "Carrying on" says.
+- It fails just when the limits can't all hold through the covered depths, and gives the first such depth. The limits that it names are enough to cause that, each of them is needed, and they're in the order that you gave them.
+- It finishes and doesn't panic.
 
-**Checked on every call,** whatever the types are: the first rule above, and that no item is lost, repeated or out of its category's order. A bug would panic, and not return an order that breaks one of those. The check sees the order, and not the last step, which copies the items into it.
+**Where the proofs stop.** They're for the calls in [proved.stet](proved.stet), whose category function just reads a field. They assume that Stet's standard library works as it says, and that memory doesn't run out. That each limit of a conflict is needed, that `:all_capped` hides no conflict, and that `rerank_best_effort` overlooks none, are proved given that some category has no limit, as one always does for `Int` and `Text`. The claims are at the top of the two functions and in proved.stet, most of their terms are defined in [src/rules.stet](src/rules.stet), and the lemmas are in src/proofs/.
+
+**Checked on every call,** whatever the types are: that no item is lost, repeated or out of its category's order, and for `rerank`, that every prefix meets every limit. A bug would panic, and not return an order that breaks one of those. The check sees the order, and not the last step, which copies the items into it.
 
 **Only tested:**
-- Which limit a promotion names, if several of one category could be behind it. This and the rules above are compared with a search over every order, on 13,000 lists of up to 24 items, on the first 12 places of 1,000 longer ones, and on generated ones.
+- Which limit a promotion names, if several of one category could be behind it. This and the rules above are compared with a search over every order, on 13,000 lists of up to 24 items, on the first 12 places of 1,000 longer ones, and on generated ones. For `rerank_best_effort` it's 6,000 lists of up to 24 items, and generated ones.
+- That `rerank_best_effort` names the same one of several conflicts, whichever categories the list holds.
 - That `category_of` is called once for each item.
 - The wording of messages.
-- Speed, on a million items. A reordering only has to finish, and a refusal has to take no more than three times as long as one.
+- Speed, on a million items. A strict reordering only has to finish, and a refusal or a best-effort call has to take no more than three times as long as one.
