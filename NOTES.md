@@ -1,7 +1,7 @@
 # Notes
 
 ## Open questions
-- **Where the limits have several conflicts at one depth, should both calls name the same one?** They may not. `rerank`'s choice follows the order of the items, and has to stay as it is. `rerank_best_effort`'s mustn't depend on which categories the list holds. Each names limits that are enough and all needed, at the same depth.
+None.
 
 ## Rules that must always hold
 Of both calls:
@@ -24,6 +24,12 @@ Of `rerank_best_effort`:
 11. The report is exact: no broken limit is left out, no kept limit is in it, and its numbers are right.
 12. I'm refused just when the limits can't all hold through the covered depths, given plenty of items of every category, including one with no limit. I'm told the first such depth, whichever categories the list holds. So maximums alone are never a conflict, even if they cover every possible category.
 13. A large list takes about as long as `rerank` takes to reorder one, whether its limits are met, missed or in conflict.
+
+Of the general cap, whose maximums count as limits in all the rules above:
+
+14. However far down I read within the covered depths, a category with no maximum of its own is within the general cap, unless the best-effort report says that it isn't.
+15. Calls without a general cap needn't mention it, and it costs them nothing: not their answers, their speed or anything that's proved of them.
+16. A large list takes about as long as it does with the maximums written out.
 
 ## Other rules
 - "As close to merit order" means the best possible first item, then the best possible second, and so on. Total displacement isn't what's minimized.
