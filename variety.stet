@@ -6,6 +6,7 @@ pub module
 import ./src/arranging { arrange, arrange_best_effort }
 import ./src/conflicts
 import ./src/feasibility { has_right_cause }
+import ./src/general_cap { with_general_cap }
 import ./src/limits as shares
 import ./src/placing { Pick, order_of }
 import ./src/report { is_report, misses_in }
@@ -47,11 +48,15 @@ pub Promotion<Category: Owned + Shown> is Shown {
 //
 // With `through`, the limits hold for prefixes of up to that many items, and the rest follow in
 // merit order. `category_of` is called once for each item.
+//
+// With `general_cap`, every category that has no maximum among `limits` gets that share as its
+// maximum, rounded up, as if it were listed after them.
 pub fn rerank<Item: Copy, Category: Key + Copy + Owned>(
   items: [Item],
   category_of: fn(Item) -> Category,
   limits: [Limit<Category>],
   through: Size? = none,
+  general_cap: Share? = none,
 ) -> List<Placement<Item, Category>> fails Unmet<Category> {
   spec ranked = items.map(item => category_of(item))
   spec deepest = min(through else items.size, items.size)
@@ -109,9 +114,15 @@ pub fn rerank<Item: Copy, Category: Key + Copy + Owned>(
   claim if fails unmet { has_right_cause(ranked, limits, unmet) }
 
   categories = items.map(item => category_of(item))
-  picks = arrange(categories, limits, min(through else items.size, items.size))
+  in_force: [Limit<Category>] = if general_cap is some(share) {
+    with_general_cap(categories, limits, share)
+  } else {
+    limits
+  }
 
-  placements = placements_for(items, limits, picks)
+  picks = arrange(categories, in_force, min(through else items.size, items.size))
+
+  placements = placements_for(items, in_force, picks)
   prove origins(placements) == order_of(picks)
   prove placements.map(placed => category_of(placed.item))
     == categories_in(categories, order_of(picks))
@@ -136,6 +147,7 @@ pub fn rerank_best_effort<Item: Copy, Category: Key + Copy + Owned>(
   category_of: fn(Item) -> Category,
   limits: [Limit<Category>],
   through: Size? = none,
+  general_cap: Share? = none,
 ) -> BestEffort<Item, Category> fails Conflict<Category> {
   spec ranked = items.map(item => category_of(item))
   spec deepest = min(through else items.size, items.size)
@@ -191,19 +203,25 @@ pub fn rerank_best_effort<Item: Copy, Category: Key + Copy + Owned>(
   claim if fails conflict { conflict.depth <= deepest and conflict.is_first_of(limits) }
 
   categories = items.map(item => category_of(item))
-  covered = min(through else items.size, items.size)
-  picks = arrange_best_effort(categories, limits, covered)
-  shown = picks[..covered].map(pick => categories[pick.item])
-  misses = misses_in(shown, limits)
+  in_force: [Limit<Category>] = if general_cap is some(share) {
+    with_general_cap(categories, limits, share)
+  } else {
+    limits
+  }
 
-  placements = placements_for(items, limits, picks)
+  covered = min(through else items.size, items.size)
+  picks = arrange_best_effort(categories, in_force, covered)
+  shown = picks[..covered].map(pick => categories[pick.item])
+  misses = misses_in(shown, in_force)
+
+  placements = placements_for(items, in_force, picks)
   prove origins(placements) == order_of(picks)
   prove placements[..covered].map(placed => category_of(placed.item)) == shown
   prove shown == categories_in(categories, order_of(picks))[..covered]
   proof report.complying_misses_nothing(
     misses,
     categories_in(categories, order_of(picks)),
-    limits,
+    in_force,
     covered,
   )
   BestEffort { placements, misses }
