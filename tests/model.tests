@@ -1,7 +1,9 @@
 // Compares the package with a search that's written from the spec's words. The search knows nothing
 // of windows, and calls none of the package's functions.
 import random
-import variety { Limit, Miss, Placement, Share, Unmet, rerank, rerank_best_effort }
+import variety {
+  BestEffort, Conflict, Limit, Miss, Placement, Share, Unmet, rerank, rerank_best_effort,
+}
 
 // An item is its index in merit order, and a category is a number below this.
 const category_count = 6
@@ -483,4 +485,86 @@ test "best effort gives the search's answer, and every outcome comes up often" {
 test "best effort gives the search's answer from any seed" (seed: u32) {
   var rng = random.new(seed)
   for problem in best_effort_problems(edit rng) { _ = check_best_effort(problem) }
+}
+
+// Lists the cap after the limits for every category that has no maximum, whether or not the list or
+// the limits have it, in the order that the README gives.
+fn Problem.with_cap_listed(self, cap: Share) -> Problem {
+  caps = List
+    .filled_by(unlimited, category => Int(category))
+    .filter(
+      category => not @limits.any(limit => limit.category == category and limit.bound == :maximum)
+    )
+    .sorted_by(
+      category => (
+        @limits.find_where(limit => limit.category == category) else @limits.size,
+        @categories.find(category) else @categories.size,
+      )
+    )
+    .map(category => Limit { category, bound: :maximum, share: cap, rounding: :up })
+  Problem { ..self, limits: @limits + caps }
+}
+
+type Reply =
+  | placed(List<Placement<Int, Int>>)
+  | unmet(Unmet<Int>)
+  | page(BestEffort<Int, Int>)
+  | conflict(Conflict<Int>)
+
+fn Problem.strict(self, cap: Share?) -> Reply {
+  placements = rerank(@categories, category => category, @limits, @through, cap) catch unmet {
+    return :unmet(unmet)
+  }
+
+  :placed(placements)
+}
+
+fn Problem.best_effort(self, cap: Share?) -> Reply {
+  page = rerank_best_effort(@categories, category => category, @limits, @through, cap) catch found {
+    return :conflict(found)
+  }
+
+  :page(page)
+}
+
+// Both calls reply just as they do with the cap listed, and that's what the search finds.
+fn check_cap(problem: Problem, cap: Share) -> (Outcome, Effort) {
+  listed = problem.with_cap_listed(cap)
+  expect problem.strict(cap) == listed.strict(none)
+  reply = problem.best_effort(cap)
+  expect reply == listed.best_effort(none)
+  if reply is :conflict(_) {
+    others = Problem { ..problem, categories: problem.categories.map(_ => Int(unlimited)) }
+    expect others.best_effort(cap) == reply
+  }
+
+  (check(listed), check_best_effort(listed))
+}
+
+// The search needs a category with no limit to judge conflicts by, so a capped list has none of it.
+fn problems_to_cap(edit rng: random.Rng) -> List<Problem> {
+  tight = tight_problem(edit rng, 16)
+  others = with_other_items(tight, edit rng).categories.map(category => category % unlimited)
+  [tight, Problem { ..tight, categories: others }]
+}
+
+test "a general cap acts as if it were listed, and every outcome comes up often" {
+  set_time_limit(120s)
+  rounds = 2_000
+  var rng = random.new(1), outcomes = Map<Outcome, Int>(), efforts = Map<Effort, Int>()
+  for _ in 0..rounds {
+    for problem in problems_to_cap(edit rng) {
+      (outcome, effort) = check_cap(problem, Share(rng.below(13), 12))
+      outcomes.increment(outcome)
+      efforts.increment(effort)
+    }
+  }
+
+  expect Outcome.all.all(outcome => (outcomes.get(outcome) else 0) >= rounds / 20)
+  expect Effort.all.all(effort => (efforts.get(effort) else 0) >= rounds / 20)
+}
+
+test "a general cap acts as if it were listed, from any seed" (seed: u32, twelfths: Twelfths) {
+  var rng = random.new(seed)
+  for problem in problems_to_cap(edit rng) { _ = check_cap(problem, Share(twelfths, 12)) }
 }
