@@ -24,6 +24,10 @@ fn main() {
   page = rerank_best_effort(numbers + [8, 10], number => Parity { is_odd: number % 2 == 1 }, limits)
   Console.print(page.placements.map(placed => "{placed.item}").join(" "))
   for miss in page.misses { Console.print("missed at {miss.first_depth}") }
+
+  capped =
+    rerank(numbers, number => Parity { is_odd: number % 2 == 1 }, [], 3, general_cap: Share(1, 2))
+  Console.print(capped.map(placed => "{placed.item}").join(" "))
 }
 END
 
@@ -35,4 +39,5 @@ fi
 
 test "$(out/main)" = "2 4 1 6
 2 4 1 6 8 10
-missed at 6"
+missed at 6
+2 1 4 6"
