@@ -1,6 +1,6 @@
 // A generic function is proved for the types and closures that it's given, so these calls are here
 // to have both calls proved for the two commonest kinds of category. Users can't import this file.
-import ./variety { BestEffort, Limit, Placement, rerank, rerank_best_effort }
+import ./variety { BestEffort, Limit, Placement, Share, rerank, rerank_best_effort }
 
 pub data Record { number: Int, name: Text }
 
@@ -8,54 +8,58 @@ pub fn by_number(
   items: [Record],
   limits: [Limit<Int>],
   through: Size?,
+  general_cap: Share?,
 ) -> List<Placement<Record, Int>> {
   claim terminates
   claim never panics
 
-  rerank(items, item => item.number, limits, through)
+  rerank(items, item => item.number, limits, through, general_cap)
 }
 
 pub fn by_name(
   items: [Record],
   limits: [Limit<Text>],
   through: Size?,
+  general_cap: Share?,
 ) -> List<Placement<Record, Text>> {
   claim terminates
   claim never panics
 
-  rerank(items, item => item.name, limits, through)
+  rerank(items, item => item.name, limits, through, general_cap)
 }
 
 pub fn best_effort_by_number(
   items: [Record],
   limits: [Limit<Int>],
   through: Size?,
+  general_cap: Share?,
 ) -> BestEffort<Record, Int> {
   claim terminates
   claim never panics
 
   // Whenever the strict call succeeds, this gives the very same placements and an empty report.
-  claim if by_number(items, limits, through) returns strict {
+  claim if by_number(items, limits, through, general_cap) returns strict {
     succeeds and identical(result.placements, strict) and result.misses.is_empty()
   }
 
-  rerank_best_effort(items, item => item.number, limits, through)
+  rerank_best_effort(items, item => item.number, limits, through, general_cap)
 }
 
 pub fn best_effort_by_name(
   items: [Record],
   limits: [Limit<Text>],
   through: Size?,
+  general_cap: Share?,
 ) -> BestEffort<Record, Text> {
   claim terminates
   claim never panics
 
   // Whenever the strict call succeeds, this gives the very same placements and an empty report.
-  claim if by_name(items, limits, through) returns strict {
+  claim if by_name(items, limits, through, general_cap) returns strict {
     succeeds and identical(result.placements, strict) and result.misses.is_empty()
   }
 
-  rerank_best_effort(items, item => item.name, limits, through)
+  rerank_best_effort(items, item => item.name, limits, through, general_cap)
 }
 
 // As the README says, a call that stops just above a refusal always succeeds.
@@ -63,8 +67,11 @@ pub fn as_deep_as_possible(
   items: [Record],
   limits: [Limit<Int>],
   through: Size?,
+  general_cap: Share?,
 ) -> List<Placement<Record, Int>> {
   claim succeeds
 
-  by_number(items, limits, through) catch unmet { by_number(items, limits, unmet.depth - 1) }
+  by_number(items, limits, through, general_cap) catch unmet {
+    by_number(items, limits, unmet.depth - 1, general_cap)
+  }
 }

@@ -12,7 +12,7 @@ import ./src/placing { Pick, order_of }
 import ./src/report { is_report, misses_in }
 import ./src/rules {
   can_hold, can_meet, categories_in, complies, does_what_it_can, has_spare_category,
-  is_behind_promotion, is_best_effort, is_best_left, is_best_order, is_stable,
+  is_behind_promotion, is_best_effort, is_best_left, is_best_order, is_stable, limits_in_force,
 }
 
 pub type Share = shares.Share
@@ -60,10 +60,11 @@ pub fn rerank<Item: Copy, Category: Key + Copy + Owned>(
 ) -> List<Placement<Item, Category>> fails Unmet<Category> {
   spec ranked = items.map(item => category_of(item))
   spec deepest = min(through else items.size, items.size)
+  spec all_limits = limits_in_force(ranked, limits, general_cap)
 
   // Every prefix meets every limit.
   claim if succeeds {
-    complies(result.map(placed => category_of(placed.item)), limits, deepest)
+    complies(result.map(placed => category_of(placed.item)), all_limits, deepest)
   }
 
   // Each item came from where its displacement says.
@@ -92,26 +93,26 @@ pub fn rerank<Item: Copy, Category: Key + Copy + Owned>(
   }
 
   // A list that already complies comes back unchanged.
-  claim if complies(ranked, limits, deepest) {
+  claim if complies(ranked, all_limits, deepest) {
     succeeds and every placed in result { placed.displacement == 0 and placed.promotion is none }
   }
 
   // An item is only passed over if giving it that place would break a limit, there or further down.
-  claim if succeeds { is_best_order(ranked, limits, origins(result), deepest) }
+  claim if succeeds { is_best_order(ranked, all_limits, origins(result), deepest) }
 
   // An item has a promotion just if it's ahead of a better one, and that names the limit behind it.
-  claim if succeeds { has_right_promotions(result, ranked, limits, deepest) }
+  claim if succeeds { has_right_promotions(result, ranked, all_limits, deepest) }
 
   // It fails only if no order would work, and gives the first depth that none can reach.
-  claim succeeds == can_meet(ranked, limits, deepest)
+  claim succeeds == can_meet(ranked, all_limits, deepest)
   claim if fails unmet {
     1 <= unmet.depth <= deepest
-      and can_meet(ranked, limits, unmet.depth - 1)
-      and not can_meet(ranked, limits, unmet.depth)
+      and can_meet(ranked, all_limits, unmet.depth - 1)
+      and not can_meet(ranked, all_limits, unmet.depth)
   }
 
   // It says which category ran short, or names limits that are each to blame.
-  claim if fails unmet { has_right_cause(ranked, limits, unmet) }
+  claim if fails unmet { has_right_cause(ranked, all_limits, unmet) }
 
   categories = items.map(item => category_of(item))
   in_force: [Limit<Category>] = if general_cap is some(share) {
@@ -151,12 +152,13 @@ pub fn rerank_best_effort<Item: Copy, Category: Key + Copy + Owned>(
 ) -> BestEffort<Item, Category> fails Conflict<Category> {
   spec ranked = items.map(item => category_of(item))
   spec deepest = min(through else items.size, items.size)
+  spec all_limits = limits_in_force(ranked, limits, general_cap)
 
   // A list that can meet the limits isn't refused, and an order that meets them has no misses.
   // proved.stet claims that the placements are then those of `rerank`.
-  claim if can_meet(ranked, limits, deepest) { succeeds }
+  claim if can_meet(ranked, all_limits, deepest) { succeeds }
   claim if succeeds
-      and complies(result.placements.map(placed => category_of(placed.item)), limits, deepest) {
+      and complies(result.placements.map(placed => category_of(placed.item)), all_limits, deepest) {
     result.misses.is_empty()
   }
 
@@ -171,7 +173,7 @@ pub fn rerank_best_effort<Item: Copy, Category: Key + Copy + Owned>(
   // No item is lost or repeated. A minimum is missed only where its category has run out, and an
   // item goes over a maximum only when every remaining item would.
   claim if succeeds {
-    does_what_it_can(ranked, limits, origins(result.placements), deepest)
+    does_what_it_can(ranked, all_limits, origins(result.placements), deepest)
   }
 
   // The items of a category keep their order.
@@ -179,12 +181,12 @@ pub fn rerank_best_effort<Item: Copy, Category: Key + Copy + Owned>(
 
   // Each place has the best item that those rules allow.
   claim if succeeds {
-    is_best_effort(ranked, limits, origins(result.placements), deepest)
+    is_best_effort(ranked, all_limits, origins(result.placements), deepest)
   }
 
   // An item has a promotion just if it's ahead of a better one, and that names the limit behind it.
   claim if succeeds {
-    has_right_promotions(result.placements, ranked, limits, deepest)
+    has_right_promotions(result.placements, ranked, all_limits, deepest)
   }
 
   // No broken limit is left out of the report, no kept one is in it, and its numbers are right.
@@ -192,15 +194,17 @@ pub fn rerank_best_effort<Item: Copy, Category: Key + Copy + Owned>(
     is_report(
       result.misses,
       result.placements[..deepest].map(placed => category_of(placed.item)),
-      limits,
+      all_limits,
     )
   }
 
   // It fails just when the limits conflict. It gives the first such depth, and names limits that
   // are each to blame.
-  claim if fails { not can_hold(limits, deepest) }
-  claim if succeeds and has_spare_category(limits) { can_hold(limits, deepest) }
-  claim if fails conflict { conflict.depth <= deepest and conflict.is_first_of(limits) }
+  claim if fails { not can_hold(all_limits, deepest) }
+  claim if succeeds and has_spare_category(all_limits) { can_hold(all_limits, deepest) }
+  claim if fails conflict {
+    conflict.depth <= deepest and conflict.is_first_of(all_limits)
+  }
 
   categories = items.map(item => category_of(item))
   in_force: [Limit<Category>] = if general_cap is some(share) {

@@ -1,6 +1,7 @@
 // Writes a general cap out as ordinary maximums, so that nothing else has to know of it.
 
 import ./limits { Limit, Share }
+import ./rules { has_maximum, limits_in_force, with_caps }
 
 // The limits, and then a maximum of `share` for each category that has none.
 //
@@ -11,19 +12,42 @@ pub fn with_general_cap<Category: Key + Copy + Owned>(
   limits: [Limit<Category>],
   share: Share,
 ) -> List<Limit<Category>> {
+  claim result == limits_in_force(categories, limits, share)
+
   var capped = Set<Category>()
-  for limit in limits {
+  for index, limit in limits {
+    invariant lists_capped(capped, limits[..index])
+
     if limit.bound is :maximum { capped.add(limit.category) }
   }
 
   var in_force = copy limits
-  for limit in limits {
-    if capped.add(limit.category) { in_force.push(Limit.at_most(limit.category, share)) }
-  }
-
-  for category in categories {
-    if capped.add(category) { in_force.push(Limit.at_most(category, share)) }
-  }
-
+  add_caps(edit in_force, edit capped, limits.map(limit => limit.category), share)
+  add_caps(edit in_force, edit capped, categories, share)
   in_force
+}
+
+// `capped` has the categories that have a maximum among the limits.
+fn add_caps<Category: Key + Copy + Owned>(
+  edit limits: List<Limit<Category>>,
+  edit capped: Set<Category>,
+  categories: [Category],
+  share: Share,
+) {
+  proved require lists_capped(capped, limits)
+  claim lists_capped(capped, limits) and limits == with_caps(old limits, categories, share)
+
+  for index, category in categories {
+    invariant lists_capped(capped, limits)
+    invariant limits == with_caps(old limits, categories[..index], share)
+
+    if capped.add(category) { limits.push(Limit.at_most(category, share)) }
+  }
+}
+
+spec fn lists_capped<Category: Key + Owned>(
+  capped: Set<Category>,
+  limits: [Limit<Category>],
+) -> Bool {
+  every category: Category { capped.has(category) == has_maximum(limits, category) }
 }

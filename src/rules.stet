@@ -1,6 +1,6 @@
 // The words in which the claims state the rules. None of this is ever run.
 
-import ./limits { Limit }
+import ./limits { Limit, Share }
 
 // Whether `order` has only indexes of a list of this size, and none twice. It needn't have them
 // all.
@@ -282,6 +282,52 @@ pub spec fn has_spare_category<Category: Key + Owned>(limits: [Limit<Category>])
   any spare: Category {
     every limit in limits { limit.category != spare }
   }
+}
+
+// The limits that a call answers to. Without a general cap, they're just the given ones.
+pub spec fn limits_in_force<Category: Key + Owned>(
+  categories: [Category],
+  limits: [Limit<Category>],
+  general_cap: Share?,
+) -> [Limit<Category>] {
+  share = general_cap else return limits
+  with_caps(with_caps(limits, limits.map(limit => limit.category), share), categories, share)
+}
+
+// The limits, and then a cap on each of these categories that has no maximum, as they first appear.
+pub spec fn with_caps<Category: Key + Owned>(
+  limits: [Limit<Category>],
+  categories: [Category],
+  share: Share,
+) -> [Limit<Category>] {
+  claim result.size >= limits.size and every index, limit in limits { result[index] == limit }
+  claim every category in categories { has_maximum(result, category) }
+  claim every index in limits.size..result.size {
+    result[index] == cap_on(result[index].category, share)
+      and every earlier in 0..index { not is_maximum_on(result[earlier], result[index].category) }
+  }
+
+  last = categories.last() else return limits
+  before = with_caps(limits, categories[..categories.size - 1], share)
+  if has_maximum(before, last) { before } else { before + [cap_on(last, share)] }
+}
+
+pub spec fn cap_on<Category: Key + Owned>(category: Category, share: Share) -> Limit<Category> {
+  Limit { category, bound: :maximum, share, rounding: :up }
+}
+
+pub spec fn has_maximum<Category: Key + Owned>(
+  limits: [Limit<Category>],
+  category: Category,
+) -> Bool {
+  any limit in limits { is_maximum_on(limit, category) }
+}
+
+pub spec fn is_maximum_on<Category: Key + Owned>(
+  limit: Limit<Category>,
+  category: Category,
+) -> Bool {
+  limit.category == category and limit.bound is :maximum
 }
 
 // Whether `order` holds only indexes of `categories`, and those of each category ascend.
