@@ -9,10 +9,12 @@ import ./src/feasibility { has_right_cause }
 import ./src/general_cap { with_general_cap }
 import ./src/limits as shares
 import ./src/placing { Pick, order_of }
+import ./src/proofs/unlisted
 import ./src/report { is_report, misses_in }
 import ./src/rules {
-  can_hold, can_meet, categories_in, complies, does_what_it_can, has_spare_category,
-  is_behind_promotion, is_best_effort, is_best_left, is_best_order, is_stable, limits_in_force,
+  can_hold, can_meet, cap_on, categories_in, complies, does_what_it_can, has_maximum,
+  has_spare_category, holds, is_behind_promotion, is_best_effort, is_best_left, is_best_order,
+  is_stable, limits_in_force,
 }
 
 pub type Share = shares.Share
@@ -65,6 +67,14 @@ pub fn rerank<Item: Copy, Category: Key + Copy + Owned>(
   // Every prefix meets every limit.
   claim if succeeds {
     complies(result.map(placed => category_of(placed.item)), all_limits, deepest)
+  }
+
+  // A category with no maximum of its own is never over the general cap.
+  claim if succeeds and general_cap is some(share) {
+    every category: Category {
+      has_maximum(limits, category)
+        or holds(result.map(placed => category_of(placed.item)), cap_on(category, share), deepest)
+    }
   }
 
   // Each item came from where its displacement says.
@@ -127,6 +137,16 @@ pub fn rerank<Item: Copy, Category: Key + Copy + Owned>(
   prove origins(placements) == order_of(picks)
   prove placements.map(placed => category_of(placed.item))
     == categories_in(categories, order_of(picks))
+  proof if general_cap is some(share) {
+    unlisted.no_category_is_overlooked(
+      categories,
+      limits,
+      share,
+      categories_in(categories, order_of(picks)),
+      deepest,
+    )
+  }
+
   placements
 }
 
@@ -198,6 +218,19 @@ pub fn rerank_best_effort<Item: Copy, Category: Key + Copy + Owned>(
     )
   }
 
+  // A category with no maximum of its own is only over the general cap if the report says so.
+  claim if succeeds and general_cap is some(share) {
+    every category: Category {
+      has_maximum(limits, category)
+        or holds(
+          result.placements[..deepest].map(placed => category_of(placed.item)),
+          cap_on(category, share),
+          deepest,
+        )
+        or any miss in result.misses { miss.limit == cap_on(category, share) }
+    }
+  }
+
   // It fails just when the limits conflict. It gives the first such depth, and names limits that
   // are each to blame.
   claim if fails { not can_hold(all_limits, deepest) }
@@ -228,6 +261,11 @@ pub fn rerank_best_effort<Item: Copy, Category: Key + Copy + Owned>(
     in_force,
     covered,
   )
+  proof if general_cap is some(share) {
+    unlisted.no_category_is_overlooked(categories, limits, share, shown, covered)
+    report.broken_is_reported(misses, shown, in_force)
+  }
+
   BestEffort { placements, misses }
 }
 

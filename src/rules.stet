@@ -290,6 +290,14 @@ pub spec fn limits_in_force<Category: Key + Owned>(
   limits: [Limit<Category>],
   general_cap: Share?,
 ) -> [Limit<Category>] {
+  claim if general_cap is some(share) {
+    adds_only_caps(result, limits, share)
+      and (every limit in limits { has_maximum(result, limit.category) })
+      and every category in categories { has_maximum(result, category) }
+  } else {
+    result == limits
+  }
+
   share = general_cap else return limits
   with_caps(with_caps(limits, limits.map(limit => limit.category), share), categories, share)
 }
@@ -300,16 +308,26 @@ pub spec fn with_caps<Category: Key + Owned>(
   categories: [Category],
   share: Share,
 ) -> [Limit<Category>] {
-  claim result.size >= limits.size and every index, limit in limits { result[index] == limit }
+  claim adds_only_caps(result, limits, share)
   claim every category in categories { has_maximum(result, category) }
-  claim every index in limits.size..result.size {
-    result[index] == cap_on(result[index].category, share)
-      and every earlier in 0..index { not is_maximum_on(result[earlier], result[index].category) }
-  }
 
   last = categories.last() else return limits
   before = with_caps(limits, categories[..categories.size - 1], share)
   if has_maximum(before, last) { before } else { before + [cap_on(last, share)] }
+}
+
+// Whether `all` is the limits and then only caps, none on a category that already has a maximum.
+pub spec fn adds_only_caps<Category: Key + Owned>(
+  all: [Limit<Category>],
+  limits: [Limit<Category>],
+  share: Share,
+) -> Bool {
+  all.size >= limits.size
+    and (every index, limit in limits { all[index] == limit })
+    and every index in limits.size..all.size {
+      all[index] == cap_on(all[index].category, share)
+        and every earlier in 0..index { not is_maximum_on(all[earlier], all[index].category) }
+    }
 }
 
 pub spec fn cap_on<Category: Key + Owned>(category: Category, share: Share) -> Limit<Category> {

@@ -87,3 +87,14 @@ pub proof fn complying_misses_nothing<Category: Key + Owned>(
     prove limits.has(miss.limit) and miss.is_true_of(shown[..through])
   }
 }
+
+pub proof fn broken_is_reported<Category: Key + Owned>(
+  misses: [Miss<Category>],
+  shown: [Category],
+  limits: [Limit<Category>],
+) {
+  require is_report(misses, shown, limits)
+  claim every limit in limits {
+    holds(shown, limit, shown.size) or any miss in misses { miss.limit == limit }
+  }
+}
