@@ -247,6 +247,7 @@ pub fn rerank_best_effort<Item: Copy, Category: Key + Copy + Owned>(
   }
 
   covered = min(through else items.size, items.size)
+  proof unlisted.list_adds_no_conflict(categories, limits, general_cap)
   picks = arrange_best_effort(categories, in_force, covered)
   shown = picks[..covered].map(pick => categories[pick.item])
   misses = misses_in(shown, in_force)

@@ -69,7 +69,7 @@ spec fn renamed<From: Key + Owned, To: Key + Owned>(
   })
 }
 
-proof fn counts_agree<From: Key + Owned, To: Key + Owned>(
+pub proof fn counts_agree<From: Key + Owned, To: Key + Owned>(
   shown: [From],
   category: From,
   others: [To],
