@@ -15,9 +15,7 @@ pub fn with_general_cap<Category: Key + Copy + Owned>(
   claim result == limits_in_force(categories, limits, share)
 
   var capped = Set<Category>()
-  for index, limit in limits {
-    invariant lists_capped(capped, limits[..index])
-
+  for limit in limits {
     if limit.bound is :maximum { capped.add(limit.category) }
   }
 

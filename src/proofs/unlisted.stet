@@ -55,10 +55,6 @@ proof fn other_caps_can_hold<Category: Key + Owned>(
   claim can_hold(all, depth) == can_hold(limits, depth)
 
   prove every lineup: Lineup<Category> {
-    if lineup.meets(all, depth) { lineup.meets(limits, depth) }
-  }
-
-  prove every lineup: Lineup<Category> {
     every spare: Category {
       if lineup.meets(limits, depth) and is_spare(all, spare) { can_hold(all, depth) }
     }
@@ -68,15 +64,8 @@ proof fn other_caps_can_hold<Category: Key + Owned>(
       every place in 0..depth + 1 { holds_at(shown, limit, place) }
     } by {
       if index < limits.size {
-        prove holds_at(lineup.shown, limits[index], place)
         counts_agree(lineup.shown, limit.category, shown, limit.category, place)
-      } else {
-        prove is_spare(limits, limit.category)
-        prove not shown.has(limit.category)
-        prove count_in(shown, limit.category, place) == 0
       }
     }
-
-    prove Lineup<Category> { shown }.meets(all, depth)
   }
 }
