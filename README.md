@@ -57,6 +57,29 @@ Both take the same inputs, and give the same placements whenever the limits can 
 
 **You'll usually want `through`.** Without it the limits hold to the end of the list, and no reordering can give a category a larger or smaller share of the whole. With `through: 100` they hold for every prefix of up to 100 items, and the rest follow in merit order.
 
+## One cap for every category
+
+Both calls take an optional `general_cap`. Here no seller gets more than a fifth, apart from one that's exempt.
+
+```stet
+limits: List<Limit<Text>> = [Limit.at_most("our shop", Share(1, 1))]
+page = rerank_best_effort(
+  ranked,
+  listing => listing.seller,
+  limits,
+  through: 100,
+  general_cap: Share(1, 5),
+)
+```
+
+Every category that has no maximum among your limits gets that share as its maximum, rounded up, just as if you had listed it after them. It holds as deep as they do, and the limits may be `[]`. Wherever this page speaks of limits, these count too.
+
+- A category's own maximum replaces the cap, whether it's tighter or looser.
+- A category with only minimums is still capped, even if the list has none of it. So **if a minimum is above the cap, give that category its own maximum,** or the two will conflict, which both calls refuse.
+- A promotion, a refusal or the report names the cap as an ordinary maximum, such as `at most 1/5 acme (rounded up)`. The report has an entry for each category that breaks it.
+- A refusal names your own limits first. Next come the caps on categories that have minimums, in the order of their first minimums. The other caps come last, in the order of their categories' best items.
+- A conflict is still judged as if some category had no limit. So a cap that's too tight for the categories in the list, even a cap of zero, isn't by itself a conflict. It gives `:all_capped`, or misses.
+
 ## The result
 
 Each place goes to the best item that leaves the limits achievable. `rerank` returns a `Placement` for every item, in the new order.
@@ -114,10 +137,13 @@ It takes O(n log n) time for n items, with a few limits on each category. A mill
 
 `rerank_best_effort` takes about as long as a reordering does. With 4 categories or 100,000, a million items took 0.3 to 0.8 s with the limits met or missed, and up to 0.6 s in conflict, in up to 220 MB. Each limit also costs a pass over the items that its category's minimums call for, whether or not the list has them.
 
+A general cap costs one more pass over the whole list, whatever `through` is, to find its categories. For a million items from 100,000 sellers with `Text` names, that's about 0.1 s. A reordering took 1.1 to 1.5 s, against 1.0 to 1.3 s with the maximums already written out. It shows most when there's little else to do: a list that complied through 100 took 0.15 to 0.25 s, against 0.1 s.
+
 ## What's proved, checked and tested
 
-**Proved of `rerank`,** for any list, limits and `through`, with categories that are `Int` or `Text`:
+**Proved of `rerank`,** for any list, limits and `through`, with or without a general cap, and with categories that are `Int` or `Text`:
 - Every prefix, as far as `through`, meets every limit.
+- Every category with no maximum of its own is within the general cap in each of those prefixes. The cap leaves your limits as they are, and adds no maximum to a category that has one.
 - A quota is exactly the fraction that you wrote of the depth, rounded as "Limits" shows. `Share.checked` accepts just the fractions from 0 to 1 with a positive denominator, and doesn't alter them.
 - No item is lost or repeated, the items of a category keep their order, and each displacement leads back to where its item was.
 - A list that already complies comes back unchanged.
@@ -133,16 +159,18 @@ It takes O(n log n) time for n items, with a few limits on each category. A mill
 - A minimum is missed only where every item of its category has already been shown, and an item goes over a maximum only when every remaining item would.
 - Each place has the best item that it can. No order that keeps the rule above has the same items above a place and a better one in it.
 - The report is exact. No broken limit is left out, no kept limit is in it, and its numbers and its sorting are as "Carrying on" says.
-- It fails just when the limits can't all hold through the covered depths, and gives the first such depth. The limits that it names are enough to cause that, each of them is needed, and they're in the order that you gave them.
+- Every category with no maximum of its own is within the general cap at every covered depth, unless the report has an entry for it.
+- It fails just when the limits can't all hold through the covered depths, and gives the first such depth. Neither depends on which categories the list holds, even with a general cap. The limits that it names are enough to cause that, each of them is needed, and they're in the order that you gave them.
 - It finishes and doesn't panic.
 
-**Where the proofs stop.** They're for the calls in [proved.stet](proved.stet), whose category function just reads a field. They assume that Stet's standard library works as it says, and that memory doesn't run out. That each limit of a conflict is needed, that `:all_capped` hides no conflict, and that `rerank_best_effort` overlooks none, are proved given that some category has no limit, as one always does for `Int` and `Text`. The claims are at the top of the two functions and in proved.stet, most of their terms are defined in [src/rules.stet](src/rules.stet), and the lemmas are in src/proofs/.
+**Where the proofs stop.** They're for the calls in [proved.stet](proved.stet), whose category function just reads a field. They assume that Stet's standard library works as it says, and that memory doesn't run out. That each limit of a conflict is needed, that `:all_capped` hides no conflict, and that `rerank_best_effort` overlooks none and finds one at the same depth whatever the list holds, are proved given that some category has no limit (or with a general cap, is in neither the limits nor the list), as is always so for `Int` and `Text`. The claims are at the top of the two functions and in proved.stet, most of their terms are defined in [src/rules.stet](src/rules.stet), and the lemmas are in src/proofs/.
 
 **Checked on every call,** whatever the types are: that no item is lost, repeated or out of its category's order, and for `rerank`, that every prefix meets every limit. A bug would panic, and not return an order that breaks one of those. The check sees the order, and not the last step, which copies the items into it.
 
 **Only tested:**
 - Which limit a promotion names, if several of one category could be behind it. This and the rules above are compared with a search over every order, on 13,000 lists of up to 24 items, on the first 12 places of 1,000 longer ones, and on generated ones. For `rerank_best_effort` it's 6,000 lists of up to 24 items, and generated ones.
+- That both calls give the very same answer with a general cap as with its maximums written out for every category, in the order given above. That's compared, and checked by the search, on 4,000 lists of up to 16 items and on generated ones.
 - That `rerank_best_effort` names the same one of several conflicts, whichever categories the list holds.
 - That `category_of` is called once for each item.
 - The wording of messages.
-- Speed, on a million items. A strict reordering only has to finish, and a refusal or a best-effort call has to take no more than three times as long as one.
+- Speed, on a million items. A strict reordering only has to finish, and a refusal or a best-effort call has to take no more than three times as long as one. A call with a general cap has to take no more than three times as long as with the maximums written out.
