@@ -75,7 +75,7 @@ page = rerank_best_effort(
 Every category that has no maximum among your limits gets that share as its maximum, rounded up, just as if you had listed it after them. It holds as deep as they do, and the limits may be `[]`. Wherever this page speaks of limits, these count too.
 
 - A category's own maximum replaces the cap, whether it's tighter or looser.
-- A category with only minimums is still capped, even if the list has none of it. So **if a minimum is above the cap, give that category its own maximum,** or the two will conflict, which both calls refuse.
+- A category with only minimums is still capped, even if the list has none of it. So **if a minimum is above the cap, give that category its own maximum,** or the two will conflict at some depth, and a call that covers it is refused.
 - A promotion, a refusal or the report names the cap as an ordinary maximum, such as `at most 1/5 acme (rounded up)`. The report has an entry for each category that breaks it.
 - A refusal names your own limits first. Next come the caps on categories that have minimums, in the order of their first minimums. The other caps come last, in the order of their categories' best items.
 - A conflict is still judged as if some category had no limit. So a cap that's too tight for the categories in the list, even a cap of zero, isn't by itself a conflict. It gives `:all_capped`, or misses.
