@@ -156,21 +156,26 @@ A general cap costs one more pass over the whole list, whatever `through` is, to
 **Proved of `rerank_best_effort`,** for the same inputs:
 - Whenever `rerank` succeeds, it gives the very same placements and no misses.
 - No item is lost or repeated, and the items of a category keep their order. Displacements and promotions mean what they do for `rerank`.
-- A minimum is missed only where every item of its category has already been shown, and an item goes over a maximum only when every remaining item would.
+- A minimum is missed only where every item of its category has already been shown, and an item goes over a maximum only when every remaining item would. That doesn't limit how far over it goes, and another order may miss by less.
 - Each place has the best item that it can. No order that keeps the rule above has the same items above a place and a better one in it.
 - The report is exact. No broken limit is left out, no kept limit is in it, and its numbers and its sorting are as "Carrying on" says.
 - Every category with no maximum of its own is within the general cap at every covered depth, unless the report has an entry for it.
-- It fails just when the limits can't all hold through the covered depths, and gives the first such depth. Neither depends on which categories the list holds, even with a general cap. The limits that it names are enough to cause that, each of them is needed, and they're in the order that you gave them.
+- It fails just when the limits can't all hold through the covered depths, even with plenty of items of every category, and gives the first such depth. Whether and where it fails don't depend on which categories the list holds, even with a general cap. But a short list may end above the conflict, and so succeed.
+- The limits that a conflict names are enough to cause it, each of them is needed, and they're in the order that you gave them.
 - It finishes and doesn't panic.
 
-**Where the proofs stop.** They're for the calls in [proved.stet](proved.stet), whose category function just reads a field. They assume that Stet's standard library works as it says, and that memory doesn't run out. That each limit of a conflict is needed, that `:all_capped` hides no conflict, and that `rerank_best_effort` overlooks none and finds one at the same depth whatever the list holds, are proved given that some category has no limit (or with a general cap, is in neither the limits nor the list), as is always so for `Int` and `Text`. The claims are at the top of the two functions and in proved.stet, most of their terms are defined in [src/rules.stet](src/rules.stet), and the lemmas are in src/proofs/.
+**Where the proofs stop.** Nothing is proved for other types of category, such as a variant or a record, although they run the same code. The proofs are for the calls in [proved.stet](proved.stet), whose category function just reads a field. They assume that Stet's standard library works as it says, and that memory doesn't run out. Those about conflicts also assume that some possible category is in neither the limits nor the list, as is always so for `Int` and `Text`.
 
-**Checked on every call,** whatever the types are: that no item is lost, repeated or out of its category's order, and for `rerank`, that every prefix meets every limit. A bug would panic, and not return an order that breaks one of those. The check sees the order, and not the last step, which copies the items into it.
+The claims are at the top of the two functions and in proved.stet, most of their terms are defined in [src/rules.stet](src/rules.stet), and the lemmas are in src/proofs/.
+
+**Checked on every call,** whatever the types are: that no item is lost, repeated or out of its category's order, and for `rerank`, that every prefix meets every limit. If that check fails, the call panics. It doesn't cover turning a general cap into maximums, copying the items into the new order, displacements, promotions, refusals or the report. So for categories other than `Int` and `Text`, those are at most tested.
 
 **Only tested:**
-- Which limit a promotion names, if several of one category could be behind it. This and the rules above are compared with a search over every order, on 13,000 lists of up to 24 items, on the first 12 places of 1,000 longer ones, and on generated ones. For `rerank_best_effort` it's 6,000 lists of up to 24 items, and generated ones.
-- That both calls give the very same answer with a general cap as with its maximums written out for every category, in the order given above. That's compared, and checked by the search, on 4,000 lists of up to 16 items and on generated ones.
+- Which limit a promotion names, if several of one category could be behind it.
+- That a general cap gives the very same answer as its maximums written out for every category, in the order that "One cap for every category" gives.
 - That `rerank_best_effort` names the same one of several conflicts, whichever categories the list holds.
 - That `category_of` is called once for each item.
 - The wording of messages.
 - Speed, on a million items. A strict reordering only has to finish, and a refusal or a best-effort call has to take no more than three times as long as one. A call with a general cap has to take no more than three times as long as with the maximums written out.
+
+The tests also compare the answers with a search over every order. For `rerank` that's on 13,000 lists of up to 24 items, and the first 12 places of 1,000 longer ones. For `rerank_best_effort` it's on 6,000 lists of up to 24 items, and for a general cap on 4,000 of up to 16. Each is tried on generated lists too.
