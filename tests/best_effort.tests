@@ -61,13 +61,41 @@ test "a minimum goes on holding after another category has run out" {
   expect page.misses == [miss(a, 6, 2, 1)]
 }
 
-test "when every item is barred, the best gets the place and counts toward its category" {
+test "when every item is barred, one gets the place and counts toward its category" {
   (a, b) = (Limit.at_most('a', third), Limit.at_most('b', third))
   page = best_effort("a1 a2 a3 a4 b1 b2 b3 b4", [b, a])
-  expect order(page) == "a1 b1 a2 b2 a3 a4 b3 b4"
+  expect order(page) == "a1 b1 a2 b2 a3 b3 a4 b4"
   promoted = page.placements.filter(placed => placed.promotion is not none)
-  expect promoted.map(placed => placed.item) == ["b1", "b2"]
-  expect page.misses == [miss(a, 3, 5, 2), miss(b, 8, 1, 1)]
+  expect promoted.map(placed => placed.item) == ["b1", "b2", "b3"]
+  expect page.misses == [miss(a, 3, 5, 1), miss(b, 6, 2, 1)]
+}
+
+test "a barred place goes to the item that would have room soonest, and a tie to the better" {
+  (a, b) = (Limit.at_most('a', Share(1, 4)), Limit.at_most('b', half))
+  page = best_effort("a1 a2 a3 a4 b1 b2 b3 b4", [a, b], through: 6)
+  expect order(page) == "a1 b1 b2 a2 b3 b4 a3 a4"
+  expect page.misses == [miss(a, 4, 1, 1), miss(b, 6, 1, 1)]
+}
+
+test "room is found however far past the covered depths it lies" {
+  (a, b) = (Share(1, 9223372036854775807), Share(1, 9223372036854775806))
+  page = best_effort("a1 a2 a3 b1 b2 b3", [Limit.at_most('a', a), Limit.at_most('b', b)], 4)
+  expect order(page) == "a1 b1 b2 a2 a3 b3"
+}
+
+test "a maximum of zero never has room, so its items come after all that would" {
+  (z, a) = (Limit.at_most('z', Share(0, 1)), Limit.at_most('a', Share(1, 4)))
+  page = best_effort("z1 z2 a1 a2 a3", [z, a], through: 4)
+  expect order(page) == "a1 a2 a3 z1 z2"
+  expect page.misses == [miss(a, 2, 3, 2), miss(z, 4, 1, 1)]
+}
+
+test "room is judged by all of a category's maximums, but a promotion looks only to `through`" {
+  (loose, tight) = (Limit.at_most('a', Share(1, 10)), Limit.at_most('a', Share(1, 30)))
+  limits = [loose, tight, Limit.at_most('b', Share(1, 20))]
+  page = best_effort("a1 a2 b1 b2", limits, through: 3)
+  expect order(page) == "a1 b1 b2 a2"
+  expect promotion_of(page, "b2") == Promotion { limit: loose, depth: 3 }
 }
 
 test "misses are sorted by first depth and then as given, and end at `through`" {

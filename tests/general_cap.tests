@@ -101,6 +101,46 @@ test "with too few categories, the strict call is refused and best effort report
   expect page.misses == [Miss { limit: a, first_depth: 3, depths_broken: 2, most_missed: 1 }]
 }
 
+// Twenty items of a, then of b, then of c.
+fn three_sellers(cap: Share) -> Call {
+  items = "abc".char_list().flat_map(seller => List.filled_by(20, rank => "{seller}{rank + 1}"))
+  Call { items: items.join(" "), through: 20, cap }
+}
+
+test "too few sellers take turns, however tight the cap is" {
+  call = three_sellers(each(third, Share(1, 5), Share(1, 20)))
+  top = "a1 b1 c1 a2 b2 c2 a3 b3 c3 a4 b4 c4 a5 b5 c5 a6 b6 c6 a7 b7"
+  rest = call.words().filter(item => not top.words().has(item))
+  expect order(call.best_effort().placements) == "{top} {rest.join(" ")}"
+}
+
+test "sellers that take turns over the cap are each reported" {
+  call = three_sellers(Share(1, 5))
+  expect call.best_effort().misses == [
+    Miss { limit: Limit.at_most('a', call.cap), first_depth: 4, depths_broken: 16, most_missed: 3 },
+    Miss { limit: Limit.at_most('b', call.cap), first_depth: 5, depths_broken: 14, most_missed: 3 },
+    Miss { limit: Limit.at_most('c', call.cap), first_depth: 9, depths_broken: 11, most_missed: 2 },
+  ]
+}
+
+test "a barred item that passes a better one names the maximum that barred the best" {
+  call = Call { items: "a1 a2 a3 b1 b2 b3", through: 4, cap: Share(1, 10) }
+  (a, b) = (Limit.at_most('a', call.cap), Limit.at_most('b', call.cap))
+  expect call.unmet() == Unmet { depth: 3, cause: :all_capped([a, b]) }
+
+  page = call.best_effort()
+  expect order(page.placements) == "a1 b1 a2 b2 a3 b3" and page.placements[3].displacement == 1
+  expect promotions(page.placements) == [
+    "b1: at most 1/10 a (rounded up) in the first 2",
+    "b2: at most 1/10 a (rounded up) in the first 4",
+  ]
+
+  expect page.misses == [
+    Miss { limit: a, first_depth: 3, depths_broken: 2, most_missed: 1 },
+    Miss { limit: b, first_depth: 4, depths_broken: 1, most_missed: 1 },
+  ]
+}
+
 test "the report has the cap after a given limit that breaks at the same depth" {
   local = Limit.at_least('l', half)
   call = Call { items: "a1 a2 a3 l1", limits: [local], cap: half }
