@@ -20,10 +20,10 @@ Of `rerank`:
 Of `rerank_best_effort`:
 
 9. Whenever `rerank` succeeds, I get the very same placements and an empty report.
-10. A minimum is missed only where every item of its category has already been shown, and an item goes over a maximum only when every remaining item would.
+10. A minimum is missed only where every item of its category has already been shown, and an item goes over a maximum only when every remaining item would. That place goes to the best of those that would have room soonest, however far past the covered depths that is. A maximum of zero never has room, so its items come after all that would.
 11. The report is exact: no broken limit is left out, no kept limit is in it, and its numbers are right.
 12. I'm refused just when the limits can't all hold through the covered depths, given plenty of items of every category, including one with no limit. I'm told the first such depth, whichever categories the list holds. So maximums alone are never a conflict, even if they cover every possible category.
-13. A large list takes about as long as `rerank` takes to reorder one, whether its limits are met, missed or in conflict.
+13. A large list takes about as long as `rerank` takes to reorder one, whether its limits are met, missed or in conflict, and even with 100,000 sellers all over their caps.
 
 Of the general cap, whose maximums count as limits in all the rules above:
 

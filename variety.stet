@@ -12,9 +12,9 @@ import ./src/placing { Pick, order_of }
 import ./src/proofs/unlisted
 import ./src/report { is_report, misses_in }
 import ./src/rules {
-  can_hold, can_meet, cap_on, categories_in, complies, does_what_it_can, has_maximum,
-  has_spare_category, holds, is_behind_promotion, is_best_effort, is_best_left, is_best_order,
-  is_stable, limits_in_force,
+  can_hold, can_meet, cap_on, categories_in, complies, does_what_it_can, favors_soonest_room,
+  has_maximum, has_spare_category, holds, is_behind_promotion, is_best_effort, is_best_left,
+  is_best_order, is_stable, limits_in_force,
 }
 
 pub type Share = shares.Share
@@ -199,7 +199,13 @@ pub fn rerank_best_effort<Item: Copy, Category: Key + Copy + Owned>(
   // The items of a category keep their order.
   claim if succeeds { is_stable(ranked, origins(result.placements)) }
 
-  // Each place has the best item that those rules allow.
+  // A place that every remaining item is barred from goes to the best of those that would have room
+  // soonest.
+  claim if succeeds {
+    favors_soonest_room(ranked, all_limits, origins(result.placements), deepest)
+  }
+
+  // Every other place has the best item that those rules allow.
   claim if succeeds {
     is_best_effort(ranked, all_limits, origins(result.placements), deepest)
   }

@@ -12,8 +12,8 @@ import ./proofs/fitting
 import ./proofs/merit
 import ./proofs/renaming
 import ./rules {
-  Order, can_hold, can_meet, categories_in, complies, does_what_it_can, has_spare_category,
-  is_best_effort, is_best_order, is_stable, meets,
+  Order, can_hold, can_meet, categories_in, complies, does_what_it_can, favors_soonest_room,
+  has_spare_category, is_best_effort, is_best_order, is_stable, meets,
 }
 import ./windows { windows_for }
 
@@ -89,6 +89,7 @@ pub fn arrange_best_effort<Category: Key + Copy + Owned>(
     result.size == categories.size
       and does_what_it_can(categories, limits, order_of(result), through)
       and is_stable(categories, order_of(result))
+      and favors_soonest_room(categories, limits, order_of(result), through)
       and is_best_effort(categories, limits, order_of(result), through)
       and every index, pick in result {
         merit.is_explained(categories, limits, through, order_of(result)[..index], pick)

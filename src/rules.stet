@@ -125,16 +125,75 @@ pub spec fn is_capped<Category: Key + Owned>(
   }
 }
 
-// Whether no order that does what it can is closer to merit order than this one.
+// Whether the item at `index` is barred from its place.
+pub spec fn goes_over<Category: Key + Owned>(
+  shown: [Category],
+  limits: [Limit<Category>],
+  through: Int,
+  index: Int,
+) -> Bool {
+  0 <= index < min(through, shown.size) and is_capped(shown, limits, shown[index], index + 1)
+}
+
+// Whether each place that goes over a maximum has the best of the remaining items that would have
+// room soonest.
+pub spec fn favors_soonest_room<Category: Key + Owned>(
+  categories: [Category],
+  limits: [Limit<Category>],
+  order: [Int],
+  through: Int,
+) -> Bool {
+  if not is_selection(order, categories.size) { return false }
+  shown = categories_in(categories, order)
+  every index, chosen in order {
+    every item, category in categories {
+      if goes_over(shown, limits, through, index) and not order[..index].has(item) {
+        not has_room_sooner(shown, limits, index, category, shown[index])
+          and (chosen <= item or has_room_sooner(shown, limits, index, shown[index], category))
+      }
+    }
+  }
+}
+
+// Whether there's a depth, however far down, with room for another item of `category` but not of
+// `other`, besides those that they have in the first `size`.
+pub spec fn has_room_sooner<Category: Key + Owned>(
+  shown: [Category],
+  limits: [Limit<Category>],
+  size: Int,
+  category: Category,
+  other: Category,
+) -> Bool {
+  any depth: Int {
+    has_room_at(limits, category, count_in(shown, category, size), depth)
+      and not has_room_at(limits, other, count_in(shown, other, size), depth)
+  }
+}
+
+// Whether a category that has `count` items would be within all its maximums with one more.
+pub spec fn has_room_at<Category: Key + Owned>(
+  limits: [Limit<Category>],
+  category: Category,
+  count: Int,
+  depth: Int,
+) -> Bool {
+  every limit in limits { not limit.bars(category, count, depth) }
+}
+
+// Whether no order that does what it can is closer to merit order than this one, except at a place
+// that goes over a maximum, which `favors_soonest_room` decides.
 pub spec fn is_best_effort<Category: Key + Owned>(
   categories: [Category],
   limits: [Limit<Category>],
   order: [Int],
   through: Int,
 ) -> Bool {
-  every rival: Order {
+  is_selection(order, categories.size) and every rival: Order {
     if does_what_it_can(categories, limits, rival.items, through) {
-      every index in 0..order.size { not is_closer(rival.items, order, index) }
+      every index in 0..order.size {
+        goes_over(categories_in(categories, order), limits, through, index)
+          or not is_closer(rival.items, order, index)
+      }
     }
   }
 }

@@ -350,8 +350,28 @@ test "a long list that runs short far down gives the search's answer" {
   expect check(Problem { categories, limits, through: 211 }) == :runs_short
 }
 
+// The smallest depth where the item's category, with it added, is within all its maximums.
+fn Problem.room_for(self, prefix: [Int], item: Int) -> Int? {
+  category = @categories[item]
+  caps = @limits.filter(limit => limit.bound == :maximum and limit.category == category)
+  if caps.any(limit => limit.share.numerator == 0) { return none }
+  count = @count(prefix, category) + 1
+  var depth = 1
+  while not caps.all(limit => allows(limit, count, depth)) { depth += 1 }
+  depth
+}
+
+// The items by how soon they'd have room, with those that never would last, and then by merit.
+fn Problem.by_room(self, prefix: [Int], items: [Int]) -> List<Int> {
+  items.sorted_by(item => {
+    room = @room_for(prefix, item)
+    (room is none, room else 0, item)
+  })
+}
+
 // The same search by the rules of the best-effort call. A barred item is only tried if all are
-// barred, and then only the best. It backs up when a minimum breaks while its category has items.
+// barred, and then only the best of those that would have room soonest. It backs up when a minimum
+// breaks while its category has items.
 fn Search.carry_on(edit self, problem: Problem) -> Bool {
   depth = @prefix.size
   if @tried.has(@counts) { return false }
@@ -364,7 +384,8 @@ fn Search.carry_on(edit self, problem: Problem) -> Bool {
 
   left = @candidates()
   free = left.filter(item => depth >= problem.through or not problem.is_capped(@prefix, item))
-  for item in if free.is_empty() { left.first_items(1) } else { free[..] } {
+  choices = if free.is_empty() { copy problem.by_room(@prefix, left).first_items(1) } else { free }
+  for item in choices {
     @prefix.push(item)
     @counts[problem.categories[item]] += 1
     if @carry_on(problem) { return true }
@@ -567,4 +588,26 @@ test "a general cap acts as if it were listed, and every outcome comes up often"
 test "a general cap acts as if it were listed, from any seed" (seed: u32, twelfths: Twelfths) {
   var rng = random.new(seed)
   for problem in problems_to_cap(edit rng) { _ = check_cap(problem, Share(twelfths, 12)) }
+}
+
+// The most items that any one category has, at each depth of the page.
+fn largest_counts(categories: [Int], cap: Share) -> List<Int> {
+  var counts = [0; category_count], largest = List<Int>()
+  for placed in rerank_best_effort(categories, category => category, [], none, cap).placements {
+    counts[placed.item] += 1
+    largest.push(max(counts[placed.item], largest.last() else 0))
+  }
+
+  largest
+}
+
+// This is the harm, whatever the rule is. A cap of zero is left out, since no item ever has room
+// under it, and so they all tie and stay in merit order.
+test "tightening a general cap never gives the largest seller more of any prefix" (seed: u32) {
+  var rng = random.new(seed)
+  categories = tight_problem(edit rng, 40).categories
+  by_cap = List.filled_by(24, index => largest_counts(categories, Share(index + 1, 24)))
+  for looser in 1..by_cap.size {
+    for index, largest in by_cap[looser - 1] { expect largest <= by_cap[looser][index] }
+  }
 }
