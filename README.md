@@ -115,7 +115,9 @@ for miss in page.misses { Log.line("{miss}") }
 The *covered* depths are those down to `through` or the end of the list, whichever comes first. Past them, the rest follow in merit order.
 
 - A minimum never calls for more items than its category has. Those that it does have are due as early as ever, and the other limits go on holding.
-- An item is *barred* from a place if its category would then be over a maximum. It only gets the place if every remaining item is barred and it's the best of them. It counts like any other, so its category then waits until the maximum has room again.
+- An item is *barred* from a place if its category would then be over a maximum. It only gets the place if every remaining item is barred. It counts like any other, so its category then waits until the maximum has room again.
+- A place that every remaining item is barred from goes to the one that would have room soonest: at the smallest depth where its category, with that item added, is within all its maximums. That depth may be any distance past the covered ones. So under one cap, too few sellers take turns.
+- A maximum of zero never has room, so its items come after all that would. A tie goes to the better item, even between two that never have room. So a general cap of zero, by itself, leaves the list in merit order.
 - Every other place goes to the best item that isn't barred and leaves the coming minimums achievable.
 
 `page.placements` are as in "The result". `page.misses` has a `Miss` for each given limit that the order breaks at any covered depth, sorted by `first_depth`, with ties in the order that you gave them.
@@ -157,7 +159,8 @@ A general cap costs one more pass over the whole list, whatever `through` is, to
 - Whenever `rerank` succeeds, it gives the very same placements and no misses.
 - No item is lost or repeated, and the items of a category keep their order. Displacements and promotions mean what they do for `rerank`.
 - A minimum is missed only where every item of its category has already been shown, and an item goes over a maximum only when every remaining item would. That doesn't limit how far over it goes, and another order may miss by less.
-- Each place has the best item that it can. No order that keeps the rule above has the same items above a place and a better one in it.
+- A place that every remaining item is barred from has the best of those that would have room soonest, however far down that is.
+- Every other place has the best item that it can. No order that breaks limits only as allowed above has the same items above that place and a better one in it.
 - The report is exact. No broken limit is left out, no kept limit is in it, and its numbers and its sorting are as "Carrying on" says.
 - Every category with no maximum of its own is within the general cap at every covered depth, unless the report has an entry for it.
 - It fails just when the limits can't all hold through the covered depths, even with plenty of items of every category, and gives the first such depth. Whether and where it fails don't depend on which categories the list holds, even with a general cap. But a short list may end above the conflict, and so succeed.
@@ -174,6 +177,7 @@ The claims are at the top of the two functions and in proved.stet, most of their
 - Which limit a promotion names, if several of one category could be behind it.
 - That a general cap gives the very same answer as its maximums written out for every category, in the order that "One cap for every category" gives.
 - That `rerank_best_effort` names the same one of several conflicts, whichever categories the list holds.
+- That with a general cap alone, tightening it never gives the largest category more of any prefix, so long as it stays above zero.
 - That `category_of` is called once for each item.
 - The wording of messages.
 - Speed, on a million items. A strict reordering only has to finish, and a refusal or a best-effort call has to take no more than three times as long as one. A call with a general cap has to take no more than three times as long as with the maximums written out.

@@ -159,7 +159,7 @@ pub data BestEffort<Item: Any, Category: Owned> {
 
 // Like `rerank`, but carries on when the items can't meet the limits, and reports what was missed.
 // A minimum is only missed once its category has run out. An item only goes over a maximum when
-// every remaining item would, and then it's the best of them.
+// every remaining item would, and then it's the best of those that would have room soonest.
 //
 // It fails only if the limits conflict within the covered depths, which are those down to `through`
 // or the end of the list. Which categories the list holds makes no difference to that.

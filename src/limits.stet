@@ -107,11 +107,26 @@ pub fn first_depth_with_quota<Category: Owned>(
   }
 
   if limit.quota(through) < count { return none }
+  Size(depth_with_quota(limit, count))
+}
+
+// Where a share of zero gets its first item. It's deeper than any other share's depth for a count.
+pub const no_depth = i128.max_value()
+
+// The first depth at which the quota is `count` or more, however far past any list that is.
+pub fn depth_with_quota<Category: Owned>(limit: Limit<Category>, count: Int) -> i128 {
+  require count >= 1
+  claim result >= 1
+  claim every depth: i128 {
+    (limit.exact_quota(depth) >= count) == (result != no_depth and depth >= result)
+  }
+
   numerator = i128(limit.share.numerator)
   denominator = i128(limit.share.denominator)
+  if numerator == 0 { return no_depth }
   match limit.rounding {
-    :down => Size((i128(count) * denominator + numerator - 1) / numerator)
-    :up => Size(i128(count - 1) * denominator / numerator + 1)
+    :down => (i128(count) * denominator + numerator - 1) / numerator
+    :up => i128(count - 1) * denominator / numerator + 1
   }
 }
 

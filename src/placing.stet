@@ -20,8 +20,8 @@ pub data Reason { limit: Size, depth: Size }
 // Only latest places need any looking ahead. Whichever open item gets a place, as many are left
 // open for each later one, so no choice can leave a later place with nothing to fill it.
 //
-// If no window is open, the best remaining item goes early. A window follows from the item's rank
-// in its category, so the next of that category still waits until its maximum has room.
+// If no window is open, the item that would have room soonest goes early. A window follows from the
+// item's rank in its category, so the next of that category still waits until its maximum has room.
 internal fn place_all(windows: [Window]) -> List<Pick> {
   proved require is_never_overbooked(windows)
   claim never panics
@@ -36,6 +36,7 @@ internal fn place_all(windows: [Window]) -> List<Pick> {
 
   var agenda = Agenda(windows), openings = Openings(windows)
   var picks = List<Pick>(), is_placed = List.filled(windows.size, false), best_waiting: Size = 0
+  var by_room = List<Size>(), soonest: Size = 0
   spec var order: List<Int> = []
   proof start_is_on_course(windows)
   for place in 1..windows.size + 1 {
@@ -44,6 +45,8 @@ internal fn place_all(windows: [Window]) -> List<Pick> {
     invariant best_waiting <= windows.size and every better in 0..best_waiting { is_placed[better] }
     invariant is_placed == placed_in(order, windows.size)
     invariant is_in_step(windows, agenda, openings, is_placed, place)
+    invariant by_room.is_empty() or is_by_room(windows, by_room)
+    invariant soonest <= by_room.size and every index in 0..soonest { is_placed[by_room[index]] }
 
     while openings.next_by(place) is some(opened) {
       invariant is_in_step(windows, agenda, openings, is_placed, place)
@@ -66,7 +69,16 @@ internal fn place_all(windows: [Window]) -> List<Pick> {
 
     proof some_item_can_go(windows, order)
     item = if agenda.best_open() is none {
-      best_waiting
+      // Most lists never get here, so the sorting waits until one does.
+      if by_room.is_empty() { by_room = sorted_by_room(windows) }
+      while is_placed[by_room[soonest]] {
+        invariant soonest < by_room.size and every index in 0..soonest { is_placed[by_room[index]] }
+
+        soonest += 1
+      }
+
+      prove is_soonest_left(windows, order, by_room[soonest])
+      by_room[soonest]
     } else {
       agenda.best_for(place) else panic("no places are overbooked, so some open item fits")
     }
@@ -74,7 +86,7 @@ internal fn place_all(windows: [Window]) -> List<Pick> {
     proof best_stays_on_course(windows, order, item)
     reason: Reason? = if item == best_waiting {
       none
-    } else if agenda.best_open() == item {
+    } else if agenda.best_open() is none or agenda.best_open() == item {
       limit = windows[best_waiting].held_by else panic("only a maximum keeps a window shut")
       Reason { limit, depth: place }
     } else {
@@ -93,6 +105,15 @@ internal fn place_all(windows: [Window]) -> List<Pick> {
 
   proof if can_fit(windows) { none_goes_early(windows, order) }
   picks
+}
+
+// Every item, by how soon it would have room, and then by merit.
+fn sorted_by_room(windows: [Window]) -> List<Size> {
+  claim is_by_room(windows, result)
+
+  var items = List.filled_by(windows.size, item => Size(item))
+  items.sort_by(item => (windows[item].room_at, item))
+  items
 }
 
 pub spec fn order_of(picks: [Pick]) -> [Int] { picks.map(pick => Int(pick.item)) }
@@ -121,10 +142,24 @@ pub spec fn is_best_first(windows: [Window], order: [Int]) -> Bool {
   every index, item in order { is_best_next(windows, order[..index], item) }
 }
 
-// Whether it's the best item that can go next, or the best of all if none is ready.
+// Whether `item` would have room sooner than `other`, or as soon and is no worse.
+pub spec fn gets_room_first(windows: [Window], item: Int, other: Int) -> Bool {
+  0 <= item < windows.size
+    and 0 <= other < windows.size
+    and (windows[item].room_at < windows[other].room_at
+      or (windows[item].room_at == windows[other].room_at and item <= other))
+}
+
+pub spec fn is_soonest_left(windows: [Window], order: [Int], item: Int) -> Bool {
+  0 <= item < windows.size
+    and not order.has(item)
+    and every other in 0..windows.size { order.has(other) or gets_room_first(windows, item, other) }
+}
+
+// Whether it's the best item that can go next, or the one with room soonest if none is ready.
 pub spec fn goes_next(windows: [Window], order: [Int], item: Int) -> Bool {
   is_best_next(windows, order, item)
-    or (is_stuck(windows, order) and 0 <= item < windows.size and is_best_left(order, item))
+    or (is_stuck(windows, order) and is_soonest_left(windows, order, item))
 }
 
 pub spec fn carries_on(windows: [Window], order: [Int]) -> Bool {

@@ -12,7 +12,7 @@ test "a category that runs short has its items on time, and the other limits go 
   expect placed("aaabcc", limits) == "abacac"
 }
 
-test "the best item goes early if no window is open, and its category then waits for room" {
+test "an item goes early if no window is open, and its category then waits for room" {
   limits = [Limit.at_most('a', Share(1, 3)), Limit.at_most('b', Share(1, 3))]
   expect placed("aaaabb", limits) == "ababaa"
 }

@@ -156,7 +156,8 @@ pub spec fn favors_soonest_room<Category: Key + Owned>(
 }
 
 // Whether there's a depth, however far down, with room for another item of `category` but not of
-// `other`, besides those that they have in the first `size`.
+// `other`, besides those that they have in the first `size`. An Int wouldn't reach far enough, but
+// a share that isn't zero has room for a whole list within an i128.
 pub spec fn has_room_sooner<Category: Key + Owned>(
   shown: [Category],
   limits: [Limit<Category>],
@@ -164,8 +165,9 @@ pub spec fn has_room_sooner<Category: Key + Owned>(
   category: Category,
   other: Category,
 ) -> Bool {
-  any depth: Int {
-    has_room_at(limits, category, count_in(shown, category, size), depth)
+  any depth: i128 {
+    depth >= 1
+      and has_room_at(limits, category, count_in(shown, category, size), depth)
       and not has_room_at(limits, other, count_in(shown, other, size), depth)
   }
 }
@@ -177,6 +179,8 @@ pub spec fn has_room_at<Category: Key + Owned>(
   count: Int,
   depth: Int,
 ) -> Bool {
+  opaque
+
   every limit in limits { not limit.bars(category, count, depth) }
 }
 

@@ -4,8 +4,8 @@
 // there. A minimum therefore gives that item a latest place, and a maximum gives it an earliest
 // one. An order meets the limits exactly when every item is inside its window.
 
-import ./limits { Limit, first_depth_with_quota }
-import ./rules { count_in, rank_of }
+import ./limits { Limit, depth_with_quota, no_depth }
+import ./rules { count_in, has_room_at, rank_of }
 
 pub data Window {
   earliest: Size,
@@ -13,6 +13,9 @@ pub data Window {
   // The indexes of the limits that set `earliest` and `latest`, if any did.
   held_by: Size? = none,
   due_by: Size? = none,
+  // The first depth at which its maximums have room for the item. `earliest` stops just past
+  // `through`, but this doesn't, and is `no_depth` if they never have.
+  room_at: i128 = 1,
 }
 
 pub spec fn Window.is_due(self, depth: Int) -> Bool { @due_by is not none and @latest <= depth }
@@ -30,6 +33,7 @@ pub spec fn are_windows_for<Category: Key + Owned>(
       window.is_within(through, windows.size)
         and opens_right(window, limits, categories[item], rank_of(categories, item), through)
         and closes_right(window, limits, categories[item], rank_of(categories, item), through)
+        and is_room_right(window.room_at, limits, categories[item], rank_of(categories, item))
     }
 }
 
@@ -67,6 +71,22 @@ pub spec fn closes_right<Category: Key + Owned>(
   (if window.due_by is some(index) {
     index < limits.size and limits[index].calls_for(category, rank, window.latest)
   }) and every limit in limits { not limit.calls_for(category, rank, spared) }
+}
+
+// The maximums have room for the item from `room_at` on, and nowhere above it.
+pub spec fn is_room_right<Category: Key + Owned>(
+  room_at: i128,
+  limits: [Limit<Category>],
+  category: Category,
+  rank: Int,
+) -> Bool {
+  opaque
+
+  room_at >= 1 and every depth: i128 {
+    if depth >= 1 {
+      has_room_at(limits, category, rank, depth) == (room_at != no_depth and depth >= room_at)
+    }
+  }
 }
 
 // Whether `indexes` lists each of the first `size` items under its category, at its rank.
@@ -132,13 +152,17 @@ pub fn windows_for<Category: Key + Copy + Owned>(
         its.is_within(through, windows.size)
           and opens_right(its, applied, categories[other], rank, through)
           and closes_right(its, applied, categories[other], rank, through)
+          and is_room_right(its.room_at, applied, categories[other], rank)
       }
 
       edit window = windows[item]
-      depth = first_depth_with_quota(limit, better_count + 1, through)
+      depth = depth_with_quota(limit, better_count + 1)
       match limit.bound {
-        :minimum => if depth is some(place) { window.make_due(place, index) }
-        :maximum => window.hold_until(depth else (through + 1), index)
+        :minimum => if depth <= through { window.make_due(Size(depth), index) }
+        :maximum => {
+          window.hold_until(Size(min(depth, i128(through + 1))), index)
+          window.room_at = max(window.room_at, depth)
+        }
       }
     }
   }

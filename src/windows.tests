@@ -23,5 +23,5 @@ test "the strictest of a category's limits sets each end of a window" {
     Limit.at_most('a', Share(1, 2)),
   ]
   expect windows_for("abbb".char_list(), limits, 4)[0]
-    == Window { earliest: 2, latest: 3, held_by: 2, due_by: 1 }
+    == Window { earliest: 2, latest: 3, held_by: 2, due_by: 1, room_at: 2 }
 }

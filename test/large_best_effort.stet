@@ -83,6 +83,20 @@ fn all_over(count: Size) {
   run("all over", count, equal_categories(count), limits, :missed(misses))
 }
 
+// The maximums have room for half of the list, so the categories take turns at going over. Each is
+// over from its second item on, apart from the places of the third round that are above its turn.
+fn over_in_turn(count: Size) {
+  limits = maximums(count, Share(1, 2 * count), :up)
+  misses = limits.map(limit => Miss {
+    limit,
+    first_depth: count + limit.category + 1,
+    depths_broken: size - count - 2 * limit.category,
+    most_missed: size / count / 2,
+  })
+
+  run("over in turn", count, equal_categories(count), limits, :missed(misses))
+}
+
 // The minimums fill every place, and one more falls due at the very last.
 fn deep_conflict(count: Size) {
   extra = Limit.at_least(Int(count), Share(1, size))
@@ -110,6 +124,7 @@ fn main() {
     run("all met", count, equal_categories(count), equal_shares(count), :missed([]))
     all_short(count)
     all_over(count)
+    over_in_turn(count)
     deep_conflict(count)
     early_conflict(count)
     crowded_bands(count)

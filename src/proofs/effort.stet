@@ -1,5 +1,5 @@
-// Why an order that carries on only breaks a limit where it has to, and why no other such order is
-// closer to merit order.
+// Why an order that carries on only breaks a limit where it has to, why it then takes the item that
+// would have room soonest, and why no other such order is closer to merit order elsewhere.
 
 part of merit
 
@@ -93,15 +93,144 @@ proof fn rival_is_no_closer<Category: Key + Owned>(
     does_what_it_can(categories, limits, rival, through)
   require 0 <= index < rival.size,
     skips_none(categories, rival[..index]),
-    goes_next(windows, rival[..index], item)
+    is_best_next(windows, rival[..index], item)
   claim item <= rival[index]
 
-  if is_best_next(windows, rival[..index], item) {
-    if index < through {
-      capped_is_shut(categories, limits, through, windows, rival, index, item)
-    }
+  if index < through {
+    capped_is_shut(categories, limits, through, windows, rival, index, item)
+  }
 
-    rival_could_go_next(categories, limits, through, windows, rival, index)
+  rival_could_go_next(categories, limits, through, windows, rival, index)
+}
+
+// An item goes over a maximum just where no window is open.
+proof fn over_is_stuck<Category: Key + Owned>(
+  categories: [Category],
+  limits: [Limit<Category>],
+  through: Int,
+  windows: [Window],
+  order: [Int],
+  index: Int,
+) {
+  require are_windows_for(categories, limits, through, windows),
+    is_selection(order, categories.size)
+  require order.size == categories.size, 0 <= index < order.size
+  require skips_none(categories, order[..index]), goes_next(windows, order[..index], order[index])
+  claim if goes_over(categories_in(categories, order), limits, through, index) {
+    is_soonest_left(windows, order[..index], order[index])
+  } else {
+    is_best_next(windows, order[..index], order[index])
+  }
+
+  if index < through {
+    capped_is_shut(categories, limits, through, windows, order, index, order[index])
+  }
+}
+
+// The best item that's left of this one's category, whose window says when the category has room.
+proof fn next_has_right_room<Category: Key + Owned>(
+  categories: [Category],
+  limits: [Limit<Category>],
+  through: Int,
+  windows: [Window],
+  order: [Int],
+  index: Int,
+  item: Int,
+) {
+  spec count = count_in(categories_in(categories, order), categories[item], index)
+  spec next = item_with_rank(categories, categories[item], count, item + 1)
+
+  require are_windows_for(categories, limits, through, windows),
+    is_selection(order, categories.size)
+  require 0 <= index <= order.size, skips_none(categories, order[..index])
+  require 0 <= item < categories.size, not order[..index].has(item)
+
+  claim 0 <= next <= item and not order[..index].has(next)
+  claim windows[next].room_at <= windows[item].room_at
+  claim is_room_right(windows[next].room_at, limits, categories[item], count)
+
+  turns_are_places(categories, order, index, item)
+  turns_are_places(categories, order, index, next)
+  better_item_is_sooner(categories, limits, through, windows, next, item)
+}
+
+proof fn sooner_is_lower<Category: Key + Owned>(
+  shown: [Category],
+  limits: [Limit<Category>],
+  size: Int,
+  category: Category,
+  room_at: i128,
+  other: Category,
+  other_room_at: i128,
+) {
+  spec count = count_in(shown, category, size)
+  spec other_count = count_in(shown, other, size)
+
+  require is_room_right(room_at, limits, category, count)
+  require is_room_right(other_room_at, limits, other, other_count)
+
+  claim has_room_sooner(shown, limits, size, category, other) == (room_at < other_room_at)
+
+  if room_at < other_room_at {
+    prove has_room_at(limits, category, count, room_at)
+      and not has_room_at(limits, other, other_count, room_at)
+  }
+}
+
+proof fn soonest_left_is_favored<Category: Key + Owned>(
+  categories: [Category],
+  limits: [Limit<Category>],
+  through: Int,
+  windows: [Window],
+  order: [Int],
+  index: Int,
+  item: Int,
+) {
+  spec shown = categories_in(categories, order)
+
+  require are_windows_for(categories, limits, through, windows),
+    is_selection(order, categories.size)
+  require 0 <= index < order.size, skips_none(categories, order[..index])
+  require is_soonest_left(windows, order[..index], order[index])
+  require 0 <= item < categories.size, not order[..index].has(item)
+
+  claim not has_room_sooner(shown, limits, index, categories[item], shown[index])
+  claim order[index] <= item
+    or has_room_sooner(shown, limits, index, shown[index], categories[item])
+
+  (chosen, own, other) = (order[index], shown[index], categories[item])
+  next_has_right_room(categories, limits, through, windows, order, index, chosen)
+  next_has_right_room(categories, limits, through, windows, order, index, item)
+  prove item_with_rank(categories, own, count_in(shown, own, index), chosen + 1) == chosen
+  next = item_with_rank(categories, other, count_in(shown, other, index), item + 1)
+  prove gets_room_first(windows, chosen, next)
+  sooner_is_lower(shown, limits, index, own, windows[chosen].room_at, other, windows[next].room_at)
+  sooner_is_lower(shown, limits, index, other, windows[next].room_at, own, windows[chosen].room_at)
+}
+
+proof fn early_has_room_soonest<Category: Key + Owned>(
+  categories: [Category],
+  limits: [Limit<Category>],
+  through: Int,
+  windows: [Window],
+  order: [Int],
+) {
+  require are_windows_for(categories, limits, through, windows), carries_on(windows, order)
+  require order.size == categories.size, is_selection(order, categories.size)
+  claim favors_soonest_room(categories, limits, order, through)
+
+  shown = categories_in(categories, order)
+  none_is_skipped(categories, limits, through, windows, order)
+  prove every index, chosen in order {
+    every item, category in categories {
+      if goes_over(shown, limits, through, index) and not order[..index].has(item) {
+        not has_room_sooner(shown, limits, index, category, shown[index])
+          and (chosen <= item or has_room_sooner(shown, limits, index, shown[index], category))
+      }
+    }
+  } by {
+    over_is_stuck(categories, limits, through, windows, order, index)
+    soonest_left_is_favored(categories, limits, through, windows, order, index, item)
   }
 }
 
@@ -115,17 +244,22 @@ pub proof fn carrying_on_is_best<Category: Key + Owned>(
   require are_windows_for(categories, limits, through, windows), carries_on(windows, order)
   require order.size == categories.size, keeps_deadlines(windows, order, windows.size)
   claim is_stable(categories, order), does_what_it_can(categories, limits, order, through)
+  claim favors_soonest_room(categories, limits, order, through)
   claim is_best_effort(categories, limits, order, through)
 
   none_is_skipped(categories, limits, through, windows, order)
   deadlines_use_up_category(categories, limits, through, windows, order)
   early_only_when_all_capped(categories, limits, through, windows, order)
+  early_has_room_soonest(categories, limits, through, windows, order)
   prove every rival: Order {
     every index in 0..order.size {
-      not (does_what_it_can(categories, limits, rival.items, through)
-        and is_closer(rival.items, order, index))
+      if not goes_over(categories_in(categories, order), limits, through, index) {
+        not (does_what_it_can(categories, limits, rival.items, through)
+          and is_closer(rival.items, order, index))
+      }
     }
   } by {
+    over_is_stuck(categories, limits, through, windows, order, index)
     rival_is_no_closer(categories, limits, through, windows, rival.items, index, order[index])
   }
 }

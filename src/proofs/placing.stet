@@ -20,6 +20,16 @@ spec fn is_in_step(
     }
 }
 
+// Whether `items` has every item, by how soon it would have room and then by merit.
+spec fn is_by_room(windows: [Window], items: [Size]) -> Bool {
+  (every item in 0..windows.size {
+    any listed in items { listed == item }
+  })
+    and every j, later in items {
+      every i in 0..j + 1 { gets_room_first(windows, items[i], later) }
+    }
+}
+
 // Whether `order` is a right start, and has left time for the other items.
 spec fn is_on_course(windows: [Window], order: [Int]) -> Bool {
   keeps_deadlines(windows, order, order.size)

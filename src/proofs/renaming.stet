@@ -1,8 +1,10 @@
 // Why numbering the categories makes no difference to whether their limits conflict.
 
 import ../limits { Limit }
-import ../rules { Lineup, can_hold, count_in, has_spare_category, holds_at, is_conflict, rank_of }
-import ../windows { Window, are_windows_for, closes_right, opens_right }
+import ../rules {
+  Lineup, can_hold, count_in, has_room_at, has_spare_category, holds_at, is_conflict, rank_of,
+}
+import ../windows { Window, are_windows_for, closes_right, is_room_right, opens_right }
 import ./fitting { held_is_never_overbooked, is_never_overbooked }
 
 // Whether the limits are the same, but for what their categories are called.
@@ -154,15 +156,21 @@ proof fn renamed_has_same_windows<From: Key + Owned, To: Key + Owned>(
   prove every item, window in windows {
     opens_right(window, others, names[item], rank_of(names, item), through)
       and closes_right(window, others, names[item], rank_of(names, item), through)
+      and is_room_right(window.room_at, others, names[item], rank_of(names, item))
   } by {
     (category, rank) = (categories[item], rank_of(categories, item))
     prove every i, other in others {
-      every depth in 0..through + 1 {
+      every depth: i128 {
         other.bars(names[item], rank_of(names, item), depth)
             == limits[i].bars(category, rank, depth)
           and other.calls_for(names[item], rank_of(names, item), depth)
             == limits[i].calls_for(category, rank, depth)
       }
+    }
+
+    prove every depth: i128 {
+      has_room_at(others, names[item], rank_of(names, item), depth)
+        == has_room_at(limits, category, rank, depth)
     }
   }
 }
