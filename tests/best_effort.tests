@@ -106,6 +106,13 @@ test "misses are sorted by first depth and then as given, and end at `through`" 
   expect page.misses == [miss(z, 2, 4, 2), miss(l, 4, 2, 1), miss(c, 4, 2, 1)]
 }
 
+test "a broken limit that's given twice is reported twice, each in its place" {
+  (a, l) = (Limit.at_most('a', half), Limit.at_least('l', Share(1, 4)))
+  page = best_effort("a1 a2 a3 b1", [a, l, a])
+  expect order(page) == "a1 b1 a2 a3"
+  expect page.misses == [miss(a, 4, 1, 1), miss(l, 4, 1, 1), miss(a, 4, 1, 1)]
+}
+
 test "a share of zero gives way only when nothing else is left" {
   ban = Limit.at_most('a', Share(0, 1))
   page = best_effort("a1 a2 b1 b2", [ban], through: 3)
