@@ -10,7 +10,7 @@ Of both calls:
 3. An item is only passed over when placing it would break a limit, there or further down.
 4. Every displacement is right, and every promotion names the limit behind it.
 5. Every limit that a refusal names really has a part in it, and together they're enough to cause it.
-6. A refusal of a large list is about as quick as reordering it.
+6. A refusal of a large list is about as quick as reordering it. An exact repeat of a limit, wherever it's listed, costs little more than reading it.
 
 Of `rerank`:
 
@@ -34,4 +34,4 @@ Of the general cap, whose maximums count as limits in all the rules above:
 ## Other rules
 - "As close to merit order" means the best possible first item, then the best possible second, and so on. Total displacement isn't what's minimized.
 - If several of a category's limits could be behind a promotion, it names the minimum that calls for the item soonest, or the maximum that bars the better item longest, looking no deeper than `through`. A tie goes to the one that's listed first.
-- A broken limit that was given twice is in the report twice.
+- A broken limit that was given twice is in the report twice, each in its place.

@@ -590,6 +590,32 @@ test "a general cap acts as if it were listed, from any seed" (seed: u32, twelft
   for problem in problems_to_cap(edit rng) { _ = check_cap(problem, Share(twelfths, 12)) }
 }
 
+// Gives some of the limits again, each anywhere after its first copy.
+fn with_repeats(problem: Problem, edit rng: random.Rng) -> Problem {
+  var limits = copy problem.limits
+  for _ in 0..rng.below(2 * limits.size + 1) {
+    index = rng.below(limits.size)
+    limits.insert(index + 1 + rng.below(limits.size - index), limits[index])
+  }
+
+  Problem { ..problem, limits }
+}
+
+test "repeating limits changes nothing but the report, which is the search's" (seed: u32) {
+  var rng = random.new(seed)
+  for once in best_effort_problems(edit rng) {
+    repeated = with_repeats(once, edit rng)
+    expect repeated.strict(none) == once.strict(none)
+    _ = check_best_effort(repeated)
+    reply = once.best_effort(none)
+    if reply is :page(page) {
+      expect repeated.best_effort(none) is :page(same) and same.placements == page.placements
+    } else {
+      expect repeated.best_effort(none) == reply
+    }
+  }
+}
+
 // The most items that any one category has, at each depth of the page.
 fn largest_counts(categories: [Int], cap: Share) -> List<Int> {
   var counts = [0; category_count], largest = List<Int>()
