@@ -135,7 +135,9 @@ A miss prints as `at least 1/3 local (rounded down) is broken at 4 depths, first
 
 ## Speed
 
-It takes O(n log n) time for n items, with a few limits on each category. A million items took 0.4 s with 4 categories and 0.7 s with 100,000, in about 160 MB. Refusing a million took 0.1 to 0.4 s, in up to 170 MB. Each limit costs one pass over its category's items, so 1,000 limits on a category of 500,000 took 4 s.
+It takes O(n log n) time for n items, with a few limits on each category. A million items took 0.4 s with 4 categories and 0.7 s with 100,000, in about 160 MB. Refusing a million took 0.1 to 0.4 s, in up to 170 MB. Each limit costs one pass over its category's items, so 1,000 different limits on a category of 500,000 took 4 s.
+
+An exact repeat of a limit, wherever it's listed, costs little more than reading it. With a maximum written once for each of a million items, a reordering took about 0.3 s. A repeat changes nothing but the best-effort report, where a broken limit has an entry each time that it's given. `Share(2, 10)` isn't an exact repeat of `Share(1, 5)`.
 
 `rerank_best_effort` takes about as long as a reordering does. With 4 categories or 100,000, a million items took 0.3 to 0.8 s with the limits met or missed, and up to 0.6 s in conflict, in up to 220 MB. Each limit also costs a pass over the items that its category's minimums call for, whether or not the list has them.
 
@@ -171,15 +173,16 @@ A general cap costs one more pass over the whole list, whatever `through` is, to
 
 The claims are at the top of the two functions and in proved.stet, most of their terms are defined in [src/rules.stet](src/rules.stet), and the lemmas are in src/proofs/.
 
-**Checked on every call,** whatever the types are: that no item is lost, repeated or out of its category's order, and for `rerank`, that every prefix meets every limit. If that check fails, the call panics. It doesn't cover turning a general cap into maximums, copying the items into the new order, displacements, promotions, refusals or the report. So for categories other than `Int` and `Text`, those are at most tested.
+**Checked on every call,** whatever the types are: that no item is lost, repeated or out of its category's order, and for `rerank`, that every prefix meets every limit. If that check fails, the call panics. It doesn't cover turning a general cap into maximums, dropping repeated limits, copying the items into the new order, displacements, promotions, refusals or the report. So for categories other than `Int` and `Text`, those are at most tested.
 
 **Only tested:**
 - Which limit a promotion names, if several of one category could be behind it.
 - That a general cap gives the very same answer as its maximums written out for every category, in the order that "One cap for every category" gives.
 - That `rerank_best_effort` names the same one of several conflicts, whichever categories the list holds.
+- That repeating a limit doesn't change which limits a promotion or a refusal names.
 - That with a general cap alone, tightening it never gives the largest category more of any prefix, so long as it stays above zero.
 - That `category_of` is called once for each item.
 - The wording of messages.
-- Speed, on a million items. A strict reordering only has to finish, and a refusal or a best-effort call has to take no more than three times as long as one. A call with a general cap has to take no more than three times as long as with the maximums written out.
+- Speed, on a million items. A strict reordering only has to finish, and a refusal or a best-effort call has to take no more than three times as long as one. A call with a general cap has to take no more than three times as long as with the maximums written out. A call with repeated limits has to take no more than three times as long as making it without them and reading them.
 
 The tests also compare the answers with a search over every order. For `rerank` that's on 13,000 lists of up to 24 items, and the first 12 places of 1,000 longer ones. For `rerank_best_effort` it's on 6,000 lists of up to 24 items, and for a general cap on 4,000 of up to 16. Each is tried on generated lists too.

@@ -5,16 +5,18 @@ pub module
 
 import ./src/arranging { arrange, arrange_best_effort }
 import ./src/conflicts
+import ./src/distinct { without_repeats }
 import ./src/feasibility { has_right_cause }
 import ./src/general_cap { with_general_cap }
 import ./src/limits as shares
 import ./src/placing { Pick, order_of }
+import ./src/proofs/repeats
 import ./src/proofs/unlisted
 import ./src/report { is_report, misses_in }
 import ./src/rules {
   can_hold, can_meet, cap_on, categories_in, complies, does_what_it_can, favors_soonest_room,
-  has_maximum, has_spare_category, holds, is_behind_promotion, is_best_effort, is_best_left,
-  is_best_order, is_stable, limits_in_force,
+  has_maximum, has_spare_category, holds, is_barred, is_behind_promotion, is_best_effort,
+  is_best_left, is_best_order, is_stable, limits_in_force,
 }
 
 pub type Share = shares.Share
@@ -131,10 +133,15 @@ pub fn rerank<Item: Copy, Category: Key + Copy + Owned>(
     limits
   }
 
-  picks = arrange(categories, in_force, min(through else items.size, items.size))
+  distinct = without_repeats(in_force)
+  proof repeats.none_is_dropped(distinct, in_force)
+  proof repeats.same_unmet(categories, distinct, in_force)
+  picks = arrange(categories, distinct, min(through else items.size, items.size))
+  proof repeats.same_best_order(categories, distinct, in_force, order_of(picks), deepest)
 
-  placements = placements_for(items, in_force, picks)
+  placements = placements_for(items, distinct, picks)
   prove origins(placements) == order_of(picks)
+  proof same_promotions(placements, categories, distinct, in_force, deepest)
   prove placements.map(placed => category_of(placed.item))
     == categories_in(categories, order_of(picks))
   proof if general_cap is some(share) {
@@ -254,12 +261,17 @@ pub fn rerank_best_effort<Item: Copy, Category: Key + Copy + Owned>(
 
   covered = min(through else items.size, items.size)
   proof unlisted.list_adds_no_conflict(categories, limits, general_cap)
-  picks = arrange_best_effort(categories, in_force, covered)
+  distinct = without_repeats(in_force)
+  proof repeats.none_is_dropped(distinct, in_force)
+  proof repeats.same_conflict(categories, distinct, in_force, covered)
+  picks = arrange_best_effort(categories, distinct, covered)
+  proof repeats.same_best_effort(categories, distinct, in_force, order_of(picks), covered)
   shown = picks[..covered].map(pick => categories[pick.item])
   misses = misses_in(shown, in_force)
 
-  placements = placements_for(items, in_force, picks)
+  placements = placements_for(items, distinct, picks)
   prove origins(placements) == order_of(picks)
+  proof same_promotions(placements, categories, distinct, in_force, deepest)
   prove placements[..covered].map(placed => category_of(placed.item)) == shown
   prove shown == categories_in(categories, order_of(picks))[..covered]
   proof report.complying_misses_nothing(
@@ -302,6 +314,24 @@ spec fn has_right_promotions<Item: Any, Category: Key + Owned>(
         depth <= deepest
           and is_behind_promotion(ranked, limits, above, origin(placements, i), limit, depth)
       }
+  }
+}
+
+proof fn same_promotions<Item: Any, Category: Key + Owned>(
+  placements: [Placement<Item, Category>],
+  ranked: [Category],
+  distinct: [Limit<Category>],
+  limits: [Limit<Category>],
+  deepest: Int,
+) {
+  require repeats.are_same(distinct, limits)
+  require has_right_promotions(placements, ranked, distinct, deepest)
+  claim has_right_promotions(placements, ranked, limits, deepest)
+
+  prove every item in 0..ranked.size {
+    every place: Int {
+      is_barred(ranked, distinct, item, place) == is_barred(ranked, limits, item, place)
+    }
   }
 }
 

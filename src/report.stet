@@ -70,7 +70,8 @@ pub spec fn is_report_on<Category: Key + Owned>(
 data Entry<Category: Owned> { index: Int, miss: Miss<Category> }
 
 // Takes the categories at the covered places. The misses are sorted by their first depths, and ties
-// stay in the order of the limits.
+// stay in the order of the limits. A limit that's repeated is measured once, and reported each
+// time.
 pub fn misses_in<Category: Key + Copy + Owned>(
   shown: [Category],
   limits: [Limit<Category>],
@@ -78,7 +79,7 @@ pub fn misses_in<Category: Key + Copy + Owned>(
   claim is_report(result, shown, limits)
 
   members = indexes_by_category(shown)
-  var entries = List<Entry<Category>>()
+  var entries = List<Entry<Category>>(), measured = Map<Limit<Category>, Miss<Category>?>()
   for index, limit in limits {
     invariant every done in 0..index {
       holds(shown, limits[done], shown.size) or any entry in entries { entry.index == done }
@@ -90,8 +91,18 @@ pub fn misses_in<Category: Key + Copy + Owned>(
         and entry.miss.is_true_of(shown)
     }
 
-    indexes = members.get(limit.category) else []
-    miss = miss_of(limit, indexes, shown) else continue
+    invariant every other, known in measured {
+      if known is some(miss) {
+        miss.limit == other and miss.is_true_of(shown)
+      } else {
+        holds(shown, other, shown.size)
+      }
+    }
+
+    miss = measured.get_or_insert_by(limit, () => {
+      miss_of(limit, members.get(limit.category) else [], shown)
+    }) else continue
+
     entries.push(Entry { index, miss })
   }
 

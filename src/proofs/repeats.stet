@@ -1,0 +1,267 @@
+// Why an answer that's right for the first copy of each limit is right for all the copies.
+
+import ../conflicts { Conflict }
+import ../distinct { are_first_copies, are_first_copies_at }
+import ../feasibility { Unmet, has_right_cause }
+import ../limits { Limit }
+import ../rules {
+  Lineup, Order, are_at, are_some_of, can_hold, can_meet, categories_in, complies, does_what_it_can,
+  favors_soonest_room, goes_over, has_room_at, has_room_sooner, has_spare_category, is_all_capped,
+  is_best_effort, is_best_order, is_capped, is_conflict, meets, runs_short,
+}
+
+// Whether the lists have the same limits, however often and in whatever order.
+pub spec fn are_same<Category: Key + Owned>(
+  limits: [Limit<Category>],
+  others: [Limit<Category>],
+) -> Bool {
+  (every limit in limits { others.has(limit) }) and every other in others { limits.has(other) }
+}
+
+pub proof fn none_is_dropped<Category: Key + Owned>(
+  distinct: [Limit<Category>],
+  limits: [Limit<Category>],
+) {
+  require are_first_copies(distinct, limits)
+  claim are_same(distinct, limits)
+}
+
+proof fn same_are_met<Category: Key + Owned>(
+  categories: [Category],
+  distinct: [Limit<Category>],
+  limits: [Limit<Category>],
+  depth: Int,
+) {
+  require are_same(distinct, limits)
+  claim every order: Order {
+    meets(categories, distinct, order.items, depth) == meets(categories, limits, order.items, depth)
+  }
+
+  claim can_meet(categories, distinct, depth) == can_meet(categories, limits, depth)
+}
+
+proof fn same_can_hold<Category: Key + Owned>(
+  distinct: [Limit<Category>],
+  limits: [Limit<Category>],
+  depth: Int,
+) {
+  require are_same(distinct, limits)
+  claim can_hold(distinct, depth) == can_hold(limits, depth)
+  claim has_spare_category(distinct) == has_spare_category(limits)
+
+  prove every lineup: Lineup<Category> {
+    lineup.meets(distinct, depth) == lineup.meets(limits, depth)
+  }
+}
+
+proof fn named_are_in_order<Category: Key + Owned>(
+  named: [Limit<Category>],
+  distinct: [Limit<Category>],
+  limits: [Limit<Category>],
+) {
+  require are_first_copies(distinct, limits), are_some_of(named, distinct)
+  claim are_some_of(named, limits)
+
+  prove every firsts: Order {
+    every inner: Order {
+      if are_first_copies_at(distinct, limits, firsts.items)
+          and are_at(named, distinct, inner.items) {
+        are_some_of(named, limits)
+      }
+    }
+  } by {
+    prove every j in 0..firsts.items.size {
+      every i in 0..j { firsts.items[i] < firsts.items[j] }
+    } by {
+      indexes_ascend(distinct, limits, firsts.items, i, j)
+    }
+
+    prove are_at(named, limits, Order { items: inner.items.map(i => firsts.items[i]) }.items)
+  }
+}
+
+proof fn indexes_ascend<Category: Key + Owned>(
+  named: [Limit<Category>],
+  limits: [Limit<Category>],
+  indexes: [Int],
+  i: Int,
+  j: Int,
+) {
+  require are_at(named, limits, indexes), 0 <= i <= j < indexes.size
+  claim indexes[i] + (j - i) <= indexes[j]
+
+  if i < j { indexes_ascend(named, limits, indexes, i, j - 1) }
+}
+
+proof fn same_runs_short_first<Category: Key + Owned>(
+  categories: [Category],
+  distinct: [Limit<Category>],
+  limits: [Limit<Category>],
+  depth: Int,
+) {
+  require are_first_copies(distinct, limits)
+  claim distinct.first_where(limit => runs_short(categories, limit, depth))
+    == limits.first_where(limit => runs_short(categories, limit, depth))
+
+  prove every firsts: Order {
+    if are_first_copies_at(distinct, limits, firsts.items) {
+      distinct.first_where(limit => runs_short(categories, limit, depth))
+        == limits.first_where(limit => runs_short(categories, limit, depth))
+    }
+  } by {
+    prove every j in 0..firsts.items.size {
+      every i in 0..j { firsts.items[i] < firsts.items[j] }
+    } by {
+      indexes_ascend(distinct, limits, firsts.items, i, j)
+    }
+  }
+}
+
+proof fn cause_is_still_right<Category: Key + Owned>(
+  categories: [Category],
+  distinct: [Limit<Category>],
+  limits: [Limit<Category>],
+  unmet: Unmet<Category>,
+) {
+  require are_first_copies(distinct, limits), has_right_cause(categories, distinct, unmet)
+  claim has_right_cause(categories, limits, unmet)
+
+  none_is_dropped(distinct, limits)
+  same_can_hold(distinct, limits, unmet.depth)
+  match unmet.cause {
+    :runs_short(_) => same_runs_short_first(categories, distinct, limits, unmet.depth)
+    :conflict(named) => named_are_in_order(named, distinct, limits)
+    :all_capped(named) => {
+      named_are_in_order(named, distinct, limits)
+      same_are_met(categories, distinct, limits, unmet.depth - 1)
+    }
+  }
+}
+
+pub proof fn same_unmet<Category: Key + Owned>(
+  categories: [Category],
+  distinct: [Limit<Category>],
+  limits: [Limit<Category>],
+) {
+  require are_first_copies(distinct, limits)
+  claim every depth: Int {
+    can_meet(categories, distinct, depth) == can_meet(categories, limits, depth)
+  } by {
+    none_is_dropped(distinct, limits)
+    same_are_met(categories, distinct, limits, depth)
+  }
+
+  claim every unmet: Unmet<Category> {
+    if has_right_cause(categories, distinct, unmet) { has_right_cause(categories, limits, unmet) }
+  } by {
+    cause_is_still_right(categories, distinct, limits, unmet)
+  }
+}
+
+pub proof fn same_conflict<Category: Key + Owned>(
+  categories: [Category],
+  distinct: [Limit<Category>],
+  limits: [Limit<Category>],
+  through: Int,
+) {
+  require are_first_copies(distinct, limits)
+  claim can_meet(categories, distinct, through) == can_meet(categories, limits, through)
+  claim can_hold(distinct, through) == can_hold(limits, through)
+  claim has_spare_category(distinct) == has_spare_category(limits)
+  claim every conflict: Conflict<Category> {
+    if conflict.is_first_of(distinct) { conflict.is_first_of(limits) }
+  } by {
+    same_can_hold(distinct, limits, conflict.depth)
+    same_can_hold(distinct, limits, conflict.depth - 1)
+    named_are_in_order(conflict.limits, distinct, limits)
+  }
+
+  none_is_dropped(distinct, limits)
+  same_are_met(categories, distinct, limits, through)
+  same_can_hold(distinct, limits, through)
+}
+
+pub proof fn same_best_order<Category: Key + Owned>(
+  categories: [Category],
+  distinct: [Limit<Category>],
+  limits: [Limit<Category>],
+  order: [Int],
+  through: Int,
+) {
+  require are_same(distinct, limits), is_best_order(categories, distinct, order, through)
+  claim is_best_order(categories, limits, order, through)
+
+  same_are_met(categories, distinct, limits, through)
+}
+
+proof fn same_do_what_they_can<Category: Key + Owned>(
+  categories: [Category],
+  distinct: [Limit<Category>],
+  limits: [Limit<Category>],
+  order: [Int],
+  through: Int,
+) {
+  require are_same(distinct, limits), does_what_it_can(categories, distinct, order, through)
+  claim does_what_it_can(categories, limits, order, through)
+}
+
+pub proof fn same_best_effort<Category: Key + Owned>(
+  categories: [Category],
+  distinct: [Limit<Category>],
+  limits: [Limit<Category>],
+  order: [Int],
+  through: Int,
+) {
+  require are_same(distinct, limits), does_what_it_can(categories, distinct, order, through)
+  require favors_soonest_room(categories, distinct, order, through)
+  require is_best_effort(categories, distinct, order, through)
+  claim does_what_it_can(categories, limits, order, through)
+  claim favors_soonest_room(categories, limits, order, through)
+  claim is_best_effort(categories, limits, order, through)
+
+  shown = categories_in(categories, order)
+  same_do_what_they_can(categories, distinct, limits, order, through)
+  prove every index in 0..order.size {
+    goes_over(shown, distinct, through, index) == goes_over(shown, limits, through, index)
+  }
+
+  prove every index in 0..order.size {
+    every category: Category {
+      every other: Category {
+        has_room_sooner(shown, distinct, index, category, other)
+          == has_room_sooner(shown, limits, index, category, other)
+      }
+    }
+  } by {
+    same_have_room_sooner(shown, distinct, limits, index, category, other)
+  }
+
+  prove every rival: Order {
+    if does_what_it_can(categories, limits, rival.items, through) {
+      does_what_it_can(categories, distinct, rival.items, through)
+    }
+  } by {
+    same_do_what_they_can(categories, limits, distinct, rival.items, through)
+  }
+}
+
+proof fn same_have_room_sooner<Category: Key + Owned>(
+  shown: [Category],
+  distinct: [Limit<Category>],
+  limits: [Limit<Category>],
+  size: Int,
+  category: Category,
+  other: Category,
+) {
+  require are_same(distinct, limits)
+  claim has_room_sooner(shown, distinct, size, category, other)
+    == has_room_sooner(shown, limits, size, category, other)
+
+  prove every one: Category {
+    every count: Int {
+      every depth: i128 {
+        has_room_at(distinct, one, count, depth) == has_room_at(limits, one, count, depth)
+      }
+    }
+  }
+}
