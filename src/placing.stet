@@ -107,12 +107,12 @@ internal fn place_all(windows: [Window]) -> List<Pick> {
   picks
 }
 
-// Every item, by how soon it would have room, and then by merit.
+// Every item, by how soon it would have room, and then by merit, since the sort is stable.
 fn sorted_by_room(windows: [Window]) -> List<Size> {
   claim is_by_room(windows, result)
 
   var items = List.filled_by(windows.size, item => Size(item))
-  items.sort_by(item => (windows[item].room_at, item))
+  items.sort_by(item => windows[item].room_at)
   items
 }
 
