@@ -53,7 +53,7 @@ Both take the same inputs, and give the same placements whenever the limits can 
 | `Limit.at_least(c, Share(1, 3), :up)` | at least `k/3`, rounded up | 1 1 1 2 2 2 |
 | `Limit.at_most(c, Share(1, 3), :down)` | at most `k/3`, rounded down | 0 0 1 1 1 2 |
 
-`limit.quota(k)` gives those counts. A category may have several limits, which all hold, or none. `Share(n, d)` panics unless it's a fraction from 0 to 1, so for numbers from outside use `Share.checked(n, d)`, which returns none.
+`limit.quota(k)` gives those counts. A category may have several limits, which all hold, or none. `Share(n, d)` panics unless it's a fraction from 0 to 1, so for numbers from outside use `Share.checked(n, d)`, which returns none. Deal with that none yourself, [above all for a general cap](#a-cap-from-outside).
 
 **You'll usually want `through`.** Without it the limits hold to the end of the list, and no reordering can give a category a larger or smaller share of the whole. With `through: 100` they hold for every prefix of up to 100 items, and the rest follow in merit order.
 
@@ -79,6 +79,19 @@ Every category that has no maximum among your limits gets that share as its maxi
 - A promotion, a refusal or the report names the cap as an ordinary maximum, such as `at most 1/5 acme (rounded up)`. The report has an entry for each category that breaks it.
 - A refusal names your own limits first. Next come the caps on categories that have minimums, in the order of their first minimums. The other caps come last, in the order of their categories' best items.
 - A conflict is still judged as if some category had no limit. So a cap that's too tight for the categories in the list, even a cap of zero, isn't by itself a conflict. It gives `:all_capped`, or misses.
+
+### A cap from outside
+
+**Don't pass the result of `Share.checked` straight in as the cap.** It's none for a bad fraction such as 1/0, and a `general_cap` of none means no cap. The call compiles, and the list comes back uncapped, with no warning and no entry in the report. Deal with a bad fraction first:
+
+```stet
+data BadCap { numerator: Int, denominator: Int }
+
+fn capped_page(ranked: [Listing], numerator: Int, denominator: Int) -> BestEffort<Listing, Text> {
+  cap = Share.checked(numerator, denominator) else fail BadCap { numerator, denominator }
+  rerank_best_effort(ranked, listing => listing.seller, [], through: 100, general_cap: cap)
+}
+```
 
 ## The result
 
