@@ -146,6 +146,42 @@ A miss prints as `at least 1/3 local (rounded down) is broken at 4 depths, first
 
 **Conflicts are still refused,** since they're a mistake in the limits. The call fails with a `Conflict` just when the limits can't all hold through the covered depths, given plenty of items of every category, including one with no limit. Its `depth` is the first such, and its `limits` are named by the rules for `:conflict` above. Which categories the list holds makes no difference, even if one runs short sooner. So where there are several conflicts at that depth, the two calls may name different ones.
 
+## In a program that rules out panics
+
+If your program says `must not panic`, `stet release` refuses a plain call of either function, and says that it may panic. Both have guards and a [check on every call](#whats-proved-checked-and-tested), and the proof that those never fail is made for particular types and a particular category function. To have it made for yours, put each call in a function of its own that says `claim never panics`:
+
+```stet
+must not panic
+
+import ranking/variety { BestEffort, Limit, Placement, Share, rerank, rerank_best_effort }
+
+data Listing { title: Text, seller: Text }
+
+fn strict_page(ranked: [Listing], limits: [Limit<Text>]) -> List<Placement<Listing, Text>> {
+  claim never panics
+
+  rerank(ranked, listing => listing.seller, limits, through: 100)
+}
+
+fn best_effort_page(ranked: [Listing], limits: [Limit<Text>]) -> BestEffort<Listing, Text> {
+  claim never panics
+
+  rerank_best_effort(ranked, listing => listing.seller, limits, through: 100)
+}
+
+fn main() {
+  ranked = [
+    Listing { title: "Steel kettle", seller: "chain" },
+    Listing { title: "Glass kettle", seller: "chain" },
+    Listing { title: "Copper kettle", seller: "local" },
+  ]
+
+  limits: List<Limit<Text>> = [Limit.at_most("chain", Share(1, 2))]
+  for placed in strict_page(ranked, limits) { Console.print(placed.item.title) }
+  for placed in best_effort_page(ranked, limits).placements { Console.print(placed.item.title) }
+}
+```
+
 ## Speed
 
 It takes O(n log n) time for n items, with a few limits on each category. A million items took 0.4 s with 4 categories and 0.7 s with 100,000, in about 160 MB. Refusing a million took 0.1 to 0.4 s, in up to 170 MB. Each limit costs one pass over its category's items, so 1,000 different limits on a category of 500,000 took 4 s.
@@ -168,7 +204,7 @@ A general cap costs one more pass over the whole list, whatever `through` is, to
 - An item has a promotion just when it's ahead of a better one, and that names a limit and a depth as "The result" describes.
 - A call fails just when no order would work, and gives the first depth that none can reach.
 - Its cause is the first in the table that applies, and means what the table says. So the limits that it names are enough to cause it, each of them is needed, and they're in the order that you gave them.
-- `rerank` finishes and doesn't panic.
+- `rerank` finishes and doesn't panic. Even so, a program that says `must not panic` [has to wrap the call](#in-a-program-that-rules-out-panics).
 
 **Proved of `rerank_best_effort`,** for the same inputs:
 - Whenever `rerank` succeeds, it gives the very same placements and no misses.
@@ -180,7 +216,7 @@ A general cap costs one more pass over the whole list, whatever `through` is, to
 - Every category with no maximum of its own is within the general cap at every covered depth, unless the report has an entry for it.
 - It fails just when the limits can't all hold through the covered depths, even with plenty of items of every category, and gives the first such depth. Whether and where it fails don't depend on which categories the list holds, even with a general cap. But a short list may end above the conflict, and so succeed.
 - The limits that a conflict names are enough to cause it, each of them is needed, and they're in the order that you gave them.
-- It finishes and doesn't panic.
+- It finishes and doesn't panic. It has to be wrapped in the same way.
 
 **Where the proofs stop.** Nothing is proved for other types of category, such as a variant or a record, although they run the same code. The proofs are for the calls in [proved.stet](proved.stet), whose category function just reads a field. They assume that Stet's standard library works as it says, and that memory doesn't run out. Those about conflicts also assume that some possible category is in neither the limits nor the list, as is always so for `Int` and `Text`.
 
