@@ -75,7 +75,7 @@ page = rerank_best_effort(
 Every category that has no maximum among your limits gets that share as its maximum, rounded up, just as if you had listed it after them. It holds as deep as they do, and the limits may be `[]`. Wherever this page speaks of limits, these count too.
 
 - A category's own maximum replaces the cap, whether it's tighter or looser.
-- A category with only minimums is still capped, even if the list has none of it. So **if a minimum is above the cap, give that category its own maximum,** or the two will conflict at some depth, and a call that covers it is refused.
+- A category with only minimums is still capped, even if the list has none of it. So **if a minimum is above the cap, give that category its own maximum,** or the two will conflict at some depth, and a call that covers it is refused. You can [find that out beforehand](#finding-a-conflict-beforehand).
 - A promotion, a refusal or the report names the cap as an ordinary maximum, such as `at most 1/5 acme (rounded up)`. The report has an entry for each category that breaks it.
 - A refusal names your own limits first. Next come the caps on categories that have minimums, in the order of their first minimums. The other caps come last, in the order of their categories' best items.
 - A conflict is still judged as if some category had no limit. So a cap that's too tight for the categories in the list, even a cap of zero, isn't by itself a conflict. It gives `:all_capped`, or misses.
@@ -146,6 +146,22 @@ A miss prints as `at least 1/3 local (rounded down) is broken at 4 depths, first
 
 **Conflicts are still refused,** since they're a mistake in the limits. The call fails with a `Conflict` just when the limits can't all hold through the covered depths, given plenty of items of every category, including one with no limit. Its `depth` is the first such, and its `limits` are named by the rules for `:conflict` above. Which categories the list holds makes no difference, even if one runs short sooner. So where there are several conflicts at that depth, the two calls may name different ones.
 
+### Finding a conflict beforehand
+
+**A trial on short lists can hide a conflict,** since only covered depths are judged. With at least 1/4 local and a general cap of 1/5, through 100, a list of 19 items gets a page, and a list of 20 is refused. The cap doesn't give way.
+
+One best-effort call settles it for every list. Make it with your real limits, cap and `through`, on any list that has at least `through` items. It doesn't matter what they are.
+
+```stet
+// Fails with the Conflict, if any list would be refused through 100.
+fn check_limits(limits: [Limit<Text>], cap: Share?) {
+  trial: List<Text> = List.filled(100, "anyone")
+  _ = rerank_best_effort(trial, seller => seller, limits, through: 100, general_cap: cap)
+}
+```
+
+If that succeeds, `rerank_best_effort` refuses no list with those settings, however long or short, and the trial's own misses mean nothing. If it fails, every list that reaches the conflict's depth is refused. Calls without `through` are covered to the end of their lists, so make the trial as long as the longest.
+
 ## In a program that rules out panics
 
 If your program says `must not panic`, `stet release` refuses a plain call of either function, and says that it may panic. Both have guards and a [check on every call](#whats-proved-checked-and-tested), and the proof that those never fail is made for particular types and a particular category function. To have it made for yours, put each call in a function of its own that says `claim never panics`:
@@ -215,6 +231,7 @@ A general cap costs one more pass over the whole list, whatever `through` is, to
 - The report is exact. No broken limit is left out, no kept limit is in it, and its numbers and its sorting are as "Carrying on" says.
 - Every category with no maximum of its own is within the general cap at every covered depth, unless the report has an entry for it.
 - It fails just when the limits can't all hold through the covered depths, even with plenty of items of every category, and gives the first such depth. Whether and where it fails don't depend on which categories the list holds, even with a general cap. But a short list may end above the conflict, and so succeed.
+- If it succeeds on one list of at least `through` items, it succeeds on every list, with the same limits, cap and `through`.
 - The limits that a conflict names are enough to cause it, each of them is needed, and they're in the order that you gave them.
 - It finishes and doesn't panic. It has to be wrapped in the same way.
 

@@ -1,5 +1,6 @@
 // A generic function is proved for the types and closures that it's given, so these calls are here
 // to have both calls proved for the two commonest kinds of category. Users can't import this file.
+import ./src/proofs/unlisted
 import ./variety { BestEffort, Limit, Placement, Share, rerank, rerank_best_effort }
 
 pub data Record { number: Int, name: Text }
@@ -74,4 +75,59 @@ pub fn as_deep_as_possible(
   by_number(items, limits, through, general_cap) catch unmet {
     by_number(items, limits, unmet.depth - 1, general_cap)
   }
+}
+
+// As the README says, one call on a list as long as `through` finds any conflict beforehand.
+pub fn trial_by_number(
+  trial: [Record],
+  items: [Record],
+  limits: [Limit<Int>],
+  through: Size,
+  general_cap: Share?,
+) -> BestEffort<Record, Int>? {
+  spec tried = trial.map(item => item.number)
+
+  require trial.size >= through
+
+  claim if unlisted.leaves_a_spare(tried, items.map(item => item.number), limits, general_cap) {
+    succeeds
+  }
+
+  _ = best_effort_by_number(trial, limits, through, general_cap) catch _ { return none }
+  proof unlisted.trial_settles_it(
+    tried,
+    items.map(item => item.number),
+    limits,
+    general_cap,
+    through,
+    min(through, items.size),
+  )
+  best_effort_by_number(items, limits, through, general_cap)
+}
+
+pub fn trial_by_name(
+  trial: [Record],
+  items: [Record],
+  limits: [Limit<Text>],
+  through: Size,
+  general_cap: Share?,
+) -> BestEffort<Record, Text>? {
+  spec tried = trial.map(item => item.name)
+
+  require trial.size >= through
+
+  claim if unlisted.leaves_a_spare(tried, items.map(item => item.name), limits, general_cap) {
+    succeeds
+  }
+
+  _ = best_effort_by_name(trial, limits, through, general_cap) catch _ { return none }
+  proof unlisted.trial_settles_it(
+    tried,
+    items.map(item => item.name),
+    limits,
+    general_cap,
+    through,
+    min(through, items.size),
+  )
+  best_effort_by_name(items, limits, through, general_cap)
 }
