@@ -15,8 +15,8 @@ import ./src/proofs/unlisted
 import ./src/report { is_report, misses_in }
 import ./src/rules {
   can_hold, can_meet, cap_on, categories_in, complies, does_what_it_can, favors_soonest_room,
-  has_maximum, has_spare_category, holds, is_barred, is_behind_promotion, is_best_effort,
-  is_best_left, is_best_order, is_stable, limits_in_force,
+  has_maximum, has_spare_category, holds, is_behind_promotion, is_best_effort, is_best_left,
+  is_best_order, is_stable, limits_in_force,
 }
 
 pub type Share = shares.Share
@@ -327,12 +327,6 @@ proof fn same_promotions<Item: Any, Category: Key + Owned>(
   require repeats.are_same(distinct, limits)
   require has_right_promotions(placements, ranked, distinct, deepest)
   claim has_right_promotions(placements, ranked, limits, deepest)
-
-  prove every item in 0..ranked.size {
-    every place: Int {
-      is_barred(ranked, distinct, item, place) == is_barred(ranked, limits, item, place)
-    }
-  }
 }
 
 spec fn origins<Item: Any, Category: Owned>(placements: [Placement<Item, Category>]) -> [Int] {

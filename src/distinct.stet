@@ -22,7 +22,6 @@ pub fn without_repeats<Category: Key + Copy + Owned>(
     }
   }
 
-  prove are_first_copies_at(distinct, limits, Order { items: indexes }.items)
   distinct
 }
 

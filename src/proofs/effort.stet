@@ -150,7 +150,6 @@ proof fn next_has_right_room<Category: Key + Owned>(
   claim is_room_right(windows[next].room_at, limits, categories[item], count)
 
   turns_are_places(categories, order, index, item)
-  turns_are_places(categories, order, index, next)
   better_item_is_sooner(categories, limits, through, windows, next, item)
 }
 
@@ -170,11 +169,6 @@ proof fn sooner_is_lower<Category: Key + Owned>(
   require is_room_right(other_room_at, limits, other, other_count)
 
   claim has_room_sooner(shown, limits, size, category, other) == (room_at < other_room_at)
-
-  if room_at < other_room_at {
-    prove has_room_at(limits, category, count, room_at)
-      and not has_room_at(limits, other, other_count, room_at)
-  }
 }
 
 proof fn soonest_left_is_favored<Category: Key + Owned>(
@@ -201,11 +195,8 @@ proof fn soonest_left_is_favored<Category: Key + Owned>(
   (chosen, own, other) = (order[index], shown[index], categories[item])
   next_has_right_room(categories, limits, through, windows, order, index, chosen)
   next_has_right_room(categories, limits, through, windows, order, index, item)
-  prove item_with_rank(categories, own, count_in(shown, own, index), chosen + 1) == chosen
   next = item_with_rank(categories, other, count_in(shown, other, index), item + 1)
-  prove gets_room_first(windows, chosen, next)
   sooner_is_lower(shown, limits, index, own, windows[chosen].room_at, other, windows[next].room_at)
-  sooner_is_lower(shown, limits, index, other, windows[next].room_at, own, windows[chosen].room_at)
 }
 
 proof fn early_has_room_soonest<Category: Key + Owned>(

@@ -4,16 +4,15 @@
 part effort
 
 import ../agenda { has_room, is_needed }
-import ../limits { Limit, no_depth }
+import ../limits { Limit }
 import ../placing {
-  Pick, can_go_next, carries_on, gets_room_first, goes_next, has_right_reason, is_best_first,
-  is_best_next, is_ready, is_soonest_left, placed_in,
+  Pick, can_go_next, carries_on, goes_next, has_right_reason, is_best_first, is_best_next, is_ready,
+  is_soonest_left, placed_in,
 }
 import ../rules {
-  Order, categories_in, count_in, does_what_it_can, favors_soonest_room, goes_over, has_room_at,
-  has_room_sooner, holds_at, is_behind_promotion, is_best_effort, is_best_left, is_best_order,
-  is_capped, is_closer, is_over_only_when_forced, is_selection, is_short_only_when_out, is_stable,
-  meets, rank_of,
+  Order, categories_in, count_in, does_what_it_can, favors_soonest_room, goes_over, has_room_sooner,
+  holds_at, is_behind_promotion, is_best_effort, is_best_left, is_best_order, is_capped, is_closer,
+  is_over_only_when_forced, is_selection, is_short_only_when_out, is_stable, meets, rank_of,
 }
 import ../windows { Window, are_windows_for, is_room_right }
 import ./counting {
@@ -35,33 +34,6 @@ proof fn better_item_is_sooner<Category: Key + Owned>(
   claim windows[better].earliest <= windows[worse].earliest
   claim windows[better].latest <= windows[worse].latest
   claim windows[better].room_at <= windows[worse].room_at
-
-  fewer_have_room_sooner(
-    limits,
-    categories[better],
-    rank_of(categories, better),
-    windows[better].room_at,
-    rank_of(categories, worse),
-    windows[worse].room_at,
-  )
-}
-
-proof fn fewer_have_room_sooner<Category: Key + Owned>(
-  limits: [Limit<Category>],
-  category: Category,
-  fewer: Int,
-  fewer_room_at: i128,
-  more: Int,
-  more_room_at: i128,
-) {
-  require is_room_right(fewer_room_at, limits, category, fewer), fewer <= more
-  require is_room_right(more_room_at, limits, category, more)
-  claim fewer_room_at <= more_room_at
-
-  if more_room_at != no_depth {
-    prove has_room_at(limits, category, more, more_room_at)
-    prove has_room_at(limits, category, fewer, more_room_at)
-  }
 }
 
 // Whether `order` has, with each item, all the better ones of its category.

@@ -5,9 +5,9 @@ import ../distinct { are_first_copies, are_first_copies_at }
 import ../feasibility { Unmet, has_right_cause }
 import ../limits { Limit }
 import ../rules {
-  Lineup, Order, are_at, are_some_of, can_hold, can_meet, categories_in, complies, does_what_it_can,
-  favors_soonest_room, goes_over, has_room_at, has_room_sooner, has_spare_category, is_all_capped,
-  is_best_effort, is_best_order, is_capped, is_conflict, meets, runs_short,
+  Order, are_at, are_some_of, can_hold, can_meet, categories_in, does_what_it_can,
+  favors_soonest_room, has_room_sooner, has_spare_category, is_best_effort, is_best_order, meets,
+  runs_short,
 }
 
 // Whether the lists have the same limits, however often and in whatever order.
@@ -48,10 +48,6 @@ proof fn same_can_hold<Category: Key + Owned>(
   require are_same(distinct, limits)
   claim can_hold(distinct, depth) == can_hold(limits, depth)
   claim has_spare_category(distinct) == has_spare_category(limits)
-
-  prove every lineup: Lineup<Category> {
-    lineup.meets(distinct, depth) == lineup.meets(limits, depth)
-  }
 }
 
 proof fn named_are_in_order<Category: Key + Owned>(
@@ -70,27 +66,8 @@ proof fn named_are_in_order<Category: Key + Owned>(
       }
     }
   } by {
-    prove every j in 0..firsts.items.size {
-      every i in 0..j { firsts.items[i] < firsts.items[j] }
-    } by {
-      indexes_ascend(distinct, limits, firsts.items, i, j)
-    }
-
     prove are_at(named, limits, Order { items: inner.items.map(i => firsts.items[i]) }.items)
   }
-}
-
-proof fn indexes_ascend<Category: Key + Owned>(
-  named: [Limit<Category>],
-  limits: [Limit<Category>],
-  indexes: [Int],
-  i: Int,
-  j: Int,
-) {
-  require are_at(named, limits, indexes), 0 <= i <= j < indexes.size
-  claim indexes[i] + (j - i) <= indexes[j]
-
-  if i < j { indexes_ascend(named, limits, indexes, i, j - 1) }
 }
 
 proof fn same_runs_short_first<Category: Key + Owned>(
@@ -111,8 +88,6 @@ proof fn same_runs_short_first<Category: Key + Owned>(
   } by {
     prove every j in 0..firsts.items.size {
       every i in 0..j { firsts.items[i] < firsts.items[j] }
-    } by {
-      indexes_ascend(distinct, limits, firsts.items, i, j)
     }
   }
 }
@@ -126,15 +101,10 @@ proof fn cause_is_still_right<Category: Key + Owned>(
   require are_first_copies(distinct, limits), has_right_cause(categories, distinct, unmet)
   claim has_right_cause(categories, limits, unmet)
 
-  none_is_dropped(distinct, limits)
-  same_can_hold(distinct, limits, unmet.depth)
   match unmet.cause {
     :runs_short(_) => same_runs_short_first(categories, distinct, limits, unmet.depth)
     :conflict(named) => named_are_in_order(named, distinct, limits)
-    :all_capped(named) => {
-      named_are_in_order(named, distinct, limits)
-      same_are_met(categories, distinct, limits, unmet.depth - 1)
-    }
+    :all_capped(named) => same_are_met(categories, distinct, limits, unmet.depth - 1)
   }
 }
 
@@ -146,9 +116,6 @@ pub proof fn same_unmet<Category: Key + Owned>(
   require are_first_copies(distinct, limits)
   claim every depth: Int {
     can_meet(categories, distinct, depth) == can_meet(categories, limits, depth)
-  } by {
-    none_is_dropped(distinct, limits)
-    same_are_met(categories, distinct, limits, depth)
   }
 
   claim every unmet: Unmet<Category> {
@@ -172,13 +139,8 @@ pub proof fn same_conflict<Category: Key + Owned>(
     if conflict.is_first_of(distinct) { conflict.is_first_of(limits) }
   } by {
     same_can_hold(distinct, limits, conflict.depth)
-    same_can_hold(distinct, limits, conflict.depth - 1)
     named_are_in_order(conflict.limits, distinct, limits)
   }
-
-  none_is_dropped(distinct, limits)
-  same_are_met(categories, distinct, limits, through)
-  same_can_hold(distinct, limits, through)
 }
 
 pub proof fn same_best_order<Category: Key + Owned>(
@@ -190,8 +152,6 @@ pub proof fn same_best_order<Category: Key + Owned>(
 ) {
   require are_same(distinct, limits), is_best_order(categories, distinct, order, through)
   claim is_best_order(categories, limits, order, through)
-
-  same_are_met(categories, distinct, limits, through)
 }
 
 proof fn same_do_what_they_can<Category: Key + Owned>(
@@ -221,9 +181,6 @@ pub proof fn same_best_effort<Category: Key + Owned>(
 
   shown = categories_in(categories, order)
   same_do_what_they_can(categories, distinct, limits, order, through)
-  prove every index in 0..order.size {
-    goes_over(shown, distinct, through, index) == goes_over(shown, limits, through, index)
-  }
 
   prove every index in 0..order.size {
     every category: Category {
@@ -234,14 +191,6 @@ pub proof fn same_best_effort<Category: Key + Owned>(
     }
   } by {
     same_have_room_sooner(shown, distinct, limits, index, category, other)
-  }
-
-  prove every rival: Order {
-    if does_what_it_can(categories, limits, rival.items, through) {
-      does_what_it_can(categories, distinct, rival.items, through)
-    }
-  } by {
-    same_do_what_they_can(categories, limits, distinct, rival.items, through)
   }
 }
 
@@ -256,12 +205,4 @@ proof fn same_have_room_sooner<Category: Key + Owned>(
   require are_same(distinct, limits)
   claim has_room_sooner(shown, distinct, size, category, other)
     == has_room_sooner(shown, limits, size, category, other)
-
-  prove every one: Category {
-    every count: Int {
-      every depth: i128 {
-        has_room_at(distinct, one, count, depth) == has_room_at(limits, one, count, depth)
-      }
-    }
-  }
 }
