@@ -200,11 +200,11 @@ fn main() {
 
 ## Speed
 
-It takes O(n log n) time for n items, with a few limits on each category. A million items took 0.4 s with 4 categories and 0.7 s with 100,000, in about 160 MB. Refusing a million took 0.1 to 0.4 s, in up to 170 MB. Each limit costs one pass over its category's items, so 1,000 different limits on a category of 500,000 took 4 s.
+It takes O(n log n) time for n items, with a few limits on each category. A million items took 0.4 s with 4 categories and 0.7 s with 100,000, in about 180 MB. Refusing a million took 0.1 to 0.4 s, in up to 200 MB. Each limit costs one pass over its category's items, so 1,000 different limits on a category of 500,000 took 4 s.
 
-An exact repeat of a limit, wherever it's listed, costs little more than reading it. With a maximum written once for each of a million items, a reordering took about 0.3 s. A repeat changes nothing but the best-effort report, where a broken limit has an entry each time that it's given. `Share(2, 10)` isn't an exact repeat of `Share(1, 5)`.
+An exact repeat of a limit, wherever it's listed, costs little more than reading it. A million items with `Text` sellers took 0.4 to 0.5 s with a maximum written once for each item, against 0.4 s with it once for each seller. A repeat changes nothing but the best-effort report, where a broken limit has an entry each time that it's given. `Share(2, 10)` isn't an exact repeat of `Share(1, 5)`.
 
-`rerank_best_effort` takes about as long as a reordering does. With 4 categories or 100,000, a million items took 0.3 to 0.8 s with the limits met or missed, and up to 0.6 s in conflict, in up to 220 MB. Each limit also costs a pass over the items that its category's minimums call for, whether or not the list has them.
+`rerank_best_effort` takes about as long as a reordering does. With 4 categories or 100,000, a million items took 0.3 to 0.8 s with the limits met or missed, and up to 0.6 s in conflict, in up to 250 MB. Each limit also costs a pass over the items that its category's minimums call for, whether or not the list has them.
 
 A general cap costs one more pass over the whole list, whatever `through` is, to find its categories. For a million items from 100,000 sellers with `Text` names, that's about 0.1 s. A reordering took 1.1 to 1.5 s, against 1.0 to 1.3 s with the maximums already written out. It shows most when there's little else to do: a list that complied through 100 took 0.15 to 0.25 s, against 0.1 s.
 

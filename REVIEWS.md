@@ -1,5 +1,7 @@
 # Reviews
 
+The owner has settled all five of the questions below, and README.md gives the answers.
+
 ## 2027-01-08, at 41532b8
 
 **No bug found.**
