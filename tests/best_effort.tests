@@ -1,70 +1,41 @@
-// Worked examples of the best-effort call. An item such as "b2" is in the category 'b'.
-import variety {
-  BestEffort, Conflict, Limit, Miss, Placement, Promotion, Share, Unmet, rerank, rerank_best_effort,
-}
-
-const half = Share(1, 2)
-const third = Share(1, 3)
-
-fn best_effort(items: Str, limits: [Limit<Char>], through: Size? = none) -> BestEffort<Text, Char> {
-  rerank_best_effort(items.words().map(word => "{word}"), item => Char(item[0]), limits, through)
-}
-
-fn strict(items: Str, limits: [Limit<Char>]) -> List<Placement<Text, Char>> {
-  rerank(items.words().map(word => "{word}"), item => Char(item[0]), limits)
-}
-
-fn order(page: BestEffort<Text, Char>) -> Text {
-  page.placements.map(placed => placed.item).join(" ")
-}
-
-fn promotion_of(page: BestEffort<Text, Char>, item: Str) -> Promotion<Char>? {
-  (try page.placements.first_where(placed => placed.item == item)).promotion
-}
-
-fn miss(
-  limit: Limit<Char>,
-  first_depth: Size,
-  depths_broken: Size,
-  most_missed: Size,
-) -> Miss<Char> {
-  Miss { limit, first_depth, depths_broken, most_missed }
-}
+// Worked examples of the best-effort call.
+import variety { BestEffort, Conflict, Limit, Miss, Promotion, Share, Unmet, rerank_best_effort }
+import ./calls { Call, half, miss, order, promotion_of, third }
 
 test "limits that can be met give the strict call's placements, and no misses" {
   limits = [Limit.at_least('l', third)]
-  page = best_effort("c1 c2 c3 l1", limits)
-  expect order(page) == "c1 c2 l1 c3"
-  expect page.placements == strict("c1 c2 c3 l1", limits) and page.misses == []
+  page = Call("c1 c2 c3 l1", limits).best_effort()
+  expect order(page.placements) == "c1 c2 l1 c3"
+  expect page.placements == Call("c1 c2 c3 l1", limits).strict() and page.misses == []
 }
 
 test "a maximum goes on holding after another category has run out" {
   items = "c1 c2 c3 c4 c5 o1 o2 o3 l1"
   (local, chain) = (Limit.at_least('l', third), Limit.at_most('c', half))
-  page = best_effort(items, [local, chain])
-  expect order(page) == "c1 o1 l1 c2 c3 o2 c4 o3 c5"
+  page = Call(items, [local, chain]).best_effort()
+  expect order(page.placements) == "c1 o1 l1 c2 c3 o2 c4 o3 c5"
   expect page.placements[2].displacement == 6
-  expect promotion_of(page, "l1") == Promotion { limit: local, depth: 3 }
+  expect promotion_of(page.placements, "l1") == Promotion { limit: local, depth: 3 }
   for (item, depth) in [("o1", 2), ("o2", 6), ("o3", 8)] {
-    expect promotion_of(page, item) == Promotion { limit: chain, depth }
+    expect promotion_of(page.placements, item) == Promotion { limit: chain, depth }
   }
 
   expect page.misses == [miss(local, 6, 4, 2)]
-  expect strict(items, [local, chain]) fails Unmet { depth: 6, .. }
+  expect Call(items, [local, chain]).strict() fails Unmet { depth: 6, .. }
 }
 
 test "a minimum goes on holding after another category has run out" {
   (a, b) = (Limit.at_least('a', third), Limit.at_least('b', third))
-  page = best_effort("o1 o2 o3 o4 a1 b1 b2", [a, b])
-  expect order(page) == "o1 a1 b1 o2 o3 b2 o4"
-  expect promotion_of(page, "b2") == Promotion { limit: b, depth: 6 }
+  page = Call("o1 o2 o3 o4 a1 b1 b2", [a, b]).best_effort()
+  expect order(page.placements) == "o1 a1 b1 o2 o3 b2 o4"
+  expect promotion_of(page.placements, "b2") == Promotion { limit: b, depth: 6 }
   expect page.misses == [miss(a, 6, 2, 1)]
 }
 
 test "when every item is barred, one gets the place and counts toward its category" {
   (a, b) = (Limit.at_most('a', third), Limit.at_most('b', third))
-  page = best_effort("a1 a2 a3 a4 b1 b2 b3 b4", [b, a])
-  expect order(page) == "a1 b1 a2 b2 a3 b3 a4 b4"
+  page = Call("a1 a2 a3 a4 b1 b2 b3 b4", [b, a]).best_effort()
+  expect order(page.placements) == "a1 b1 a2 b2 a3 b3 a4 b4"
   promoted = page.placements.filter(placed => placed.promotion is not none)
   expect promoted.map(placed => placed.item) == ["b1", "b2", "b3"]
   expect page.misses == [miss(a, 3, 5, 1), miss(b, 6, 2, 1)]
@@ -72,51 +43,52 @@ test "when every item is barred, one gets the place and counts toward its catego
 
 test "a barred place goes to the item that would have room soonest, and a tie to the better" {
   (a, b) = (Limit.at_most('a', Share(1, 4)), Limit.at_most('b', half))
-  page = best_effort("a1 a2 a3 a4 b1 b2 b3 b4", [a, b], through: 6)
-  expect order(page) == "a1 b1 b2 a2 b3 b4 a3 a4"
+  page = Call("a1 a2 a3 a4 b1 b2 b3 b4", [a, b], through: 6).best_effort()
+  expect order(page.placements) == "a1 b1 b2 a2 b3 b4 a3 a4"
   expect page.misses == [miss(a, 4, 1, 1), miss(b, 6, 1, 1)]
 }
 
 test "room is found however far past the covered depths it lies" {
   (a, b) = (Share(1, 9223372036854775807), Share(1, 9223372036854775806))
-  page = best_effort("a1 a2 a3 b1 b2 b3", [Limit.at_most('a', a), Limit.at_most('b', b)], 4)
-  expect order(page) == "a1 b1 b2 a2 a3 b3"
+  page = Call("a1 a2 a3 b1 b2 b3", [Limit.at_most('a', a), Limit.at_most('b', b)], through: 4)
+    .best_effort()
+  expect order(page.placements) == "a1 b1 b2 a2 a3 b3"
 }
 
 test "a maximum of zero never has room, so its items come after all that would" {
   (z, a) = (Limit.at_most('z', Share(0, 1)), Limit.at_most('a', Share(1, 4)))
-  page = best_effort("z1 z2 a1 a2 a3", [z, a], through: 4)
-  expect order(page) == "a1 a2 a3 z1 z2"
+  page = Call("z1 z2 a1 a2 a3", [z, a], through: 4).best_effort()
+  expect order(page.placements) == "a1 a2 a3 z1 z2"
   expect page.misses == [miss(a, 2, 3, 2), miss(z, 4, 1, 1)]
 }
 
 test "room is judged by all of a category's maximums, but a promotion looks only to `through`" {
   (loose, tight) = (Limit.at_most('a', Share(1, 10)), Limit.at_most('a', Share(1, 30)))
   limits = [loose, tight, Limit.at_most('b', Share(1, 20))]
-  page = best_effort("a1 a2 b1 b2", limits, through: 3)
-  expect order(page) == "a1 b1 b2 a2"
-  expect promotion_of(page, "b2") == Promotion { limit: loose, depth: 3 }
+  page = Call("a1 a2 b1 b2", limits, through: 3).best_effort()
+  expect order(page.placements) == "a1 b1 b2 a2"
+  expect promotion_of(page.placements, "b2") == Promotion { limit: loose, depth: 3 }
 }
 
 test "misses are sorted by first depth and then as given, and end at `through`" {
   (l, c, z) =
     (Limit.at_least('l', Share(1, 4)), Limit.at_most('c', half), Limit.at_least('z', half))
-  page = best_effort("c1 c2 c3 c4 c5 o1", [l, c, z], through: 5)
-  expect order(page) == "c1 o1 c2 c3 c4 c5"
+  page = Call("c1 c2 c3 c4 c5 o1", [l, c, z], through: 5).best_effort()
+  expect order(page.placements) == "c1 o1 c2 c3 c4 c5"
   expect page.misses == [miss(z, 2, 4, 2), miss(l, 4, 2, 1), miss(c, 4, 2, 1)]
 }
 
 test "a broken limit that's given twice is reported twice, each in its place" {
   (a, l) = (Limit.at_most('a', half), Limit.at_least('l', Share(1, 4)))
-  page = best_effort("a1 a2 a3 b1", [a, l, a])
-  expect order(page) == "a1 b1 a2 a3"
+  page = Call("a1 a2 a3 b1", [a, l, a]).best_effort()
+  expect order(page.placements) == "a1 b1 a2 a3"
   expect page.misses == [miss(a, 4, 1, 1), miss(l, 4, 1, 1), miss(a, 4, 1, 1)]
 }
 
 test "a share of zero gives way only when nothing else is left" {
   ban = Limit.at_most('a', Share(0, 1))
-  page = best_effort("a1 a2 b1 b2", [ban], through: 3)
-  expect order(page) == "b1 b2 a1 a2" and page.misses == [miss(ban, 3, 1, 1)]
+  page = Call("a1 a2 b1 b2", [ban], through: 3).best_effort()
+  expect order(page.placements) == "b1 b2 a1 a2" and page.misses == [miss(ban, 3, 1, 1)]
 }
 
 const conflicting: List<Limit<Char>> = [
@@ -126,31 +98,26 @@ const conflicting: List<Limit<Char>> = [
 ]
 
 test "a conflict is refused whatever the list holds, even if a category runs short sooner" {
-  _ = best_effort(each("o1 o2 o3", "b1 a1 o1", "a1 a2 a3 b1 b2 b3"), conflicting) catch conflict {
-    expect conflict == Conflict { depth: 3, limits: [conflicting[0], conflicting[2]] }
-    return
-  }
-
-  panic("the minimums need four of the first three places")
+  call = Call(each("o1 o2 o3", "b1 a1 o1", "a1 a2 a3 b1 b2 b3"), conflicting)
+  expect call.conflict() == Conflict { depth: 3, limits: [conflicting[0], conflicting[2]] }
 }
 
 test "the strict call gives a shortage that comes before a conflict" {
-  _ = strict("o1 o2 o3", conflicting) catch unmet {
-    expect unmet.depth == 2 and unmet.cause is :runs_short(short) and short.limit == conflicting[0]
-    return
-  }
-
-  panic("there's no a for the first two places")
+  expect Call("o1 o2 o3", conflicting).unmet()
+      is some(Unmet { depth: 2, cause: :runs_short(short) })
+    and short.limit == conflicting[0]
 }
 
 test "a conflict below the covered depths isn't refused" {
   (items, through) = each(("o1 o2 o3", 2), ("o1 o2", 100))
-  page = best_effort(items, conflicting, through)
-  expect order(page) == items and page.misses == conflicting.map(limit => miss(limit, 2, 1, 1))
+  page = Call(items, conflicting, through).best_effort()
+  expect order(page.placements) == items
+    and page.misses == conflicting.map(limit => miss(limit, 2, 1, 1))
 }
 
 test "no items give no placements and no misses" {
-  expect best_effort("", conflicting, each(none, 2)) == BestEffort { placements: [], misses: [] }
+  expect Call("", conflicting, through: each(none, 2)).best_effort()
+    == BestEffort { placements: [], misses: [] }
 }
 
 test "maximums that cover every value of the type are carried on with" {

@@ -1,20 +1,10 @@
-// Worked examples, through the public interface. An item such as "b2" is in the category 'b'.
-import variety { Limit, Placement, Promotion, Share, Unmet, rerank }
-
-const half = Share(1, 2)
-const third = Share(1, 3)
-
-fn placed(items: Str, limits: [Limit<Char>], through: Size? = none) -> List<Placement<Text, Char>> {
-  rerank(items.words().map(word => "{word}"), item => Char(item[0]), limits, through)
-}
-
-fn order(items: Str, limits: [Limit<Char>], through: Size? = none) -> Text {
-  placed(items, limits, through).map(placement => placement.item).join(" ")
-}
+// Worked examples of the strict call.
+import variety { Limit, Promotion, Share, Unmet, rerank }
+import ./calls { Call, half, order, third }
 
 test "a minimum promotes an item no further than it has to" {
   limit = Limit.at_least('b', third)
-  result = placed("a1 a2 a3 a4 b1 b2", [limit])
+  result = Call("a1 a2 a3 a4 b1 b2", [limit]).met()
   expect result.map(placement => placement.item) == ["a1", "a2", "b1", "a3", "a4", "b2"]
   expect result.map(placement => placement.displacement) == [0, 0, 2, -1, -1, 0]
   expect result[2].promotion == Promotion { limit, depth: 3 }
@@ -23,20 +13,21 @@ test "a minimum promotes an item no further than it has to" {
 
 test "a maximum promotes whatever comes next" {
   limit = Limit.at_most('a', half)
-  result = placed("a1 a2 b1 c1", [limit])
+  result = Call("a1 a2 b1 c1", [limit]).met()
   expect result.map(placement => placement.item) == ["a1", "b1", "a2", "c1"]
   expect result[1].promotion == Promotion { limit, depth: 2 }
 }
 
 test "minimums that fall due together are started on early" {
   limits = ['b', 'c', 'd'].map(category => Limit.at_least(category, Share(1, 4)))
-  expect order("a1 a2 a3 d1 c1 b1", limits) == "a1 d1 c1 b1 a2 a3"
-  expect placed("a1 a2 a3 d1 c1 b1", limits)[1].promotion.map(promotion => "{promotion}")
+  result = Call("a1 a2 a3 d1 c1 b1", limits).met()
+  expect order(result) == "a1 d1 c1 b1 a2 a3"
+  expect result[1].promotion.map(promotion => "{promotion}")
     == "at least 1/4 d (rounded down) in the first 4"
 }
 
 test "an item that passes a better one has a reason, even if it ends up no higher" {
-  result = placed("a1 b1 c1", [Limit.at_least('c', third, :up), Limit.at_least('b', half)])
+  result = Call("a1 b1 c1", [Limit.at_least('c', third, :up), Limit.at_least('b', half)]).met()
   expect result[1].item == "b1" and result[1].displacement == 0
   expect result[1].promotion == Promotion { limit: Limit.at_least('b', half), depth: 2 }
 }
@@ -44,40 +35,43 @@ test "an item that passes a better one has a reason, even if it ends up no highe
 test "of two minimums that call for an item at the same depth, the first is named" {
   (loose, strict) = (Limit.at_least('a', half), Limit.at_least('a', Share(2, 3)))
   (first, second) = each((loose, strict), (strict, loose))
-  expect placed("b1 b2 a1", [first, second], through: 2)[1].promotion
+  expect Call("b1 b2 a1", [first, second], through: 2).met()[1].promotion
     == Promotion { limit: first, depth: 2 }
 }
 
 test "of two maximums that bar an item for as long, the first is named" {
   (loose, strict) = (Limit.at_most('a', half), Limit.at_most('a', third))
   (first, second) = each((loose, strict), (strict, loose))
-  expect placed("a1 a2 b1", [first, second], through: 2)[1].promotion
+  expect Call("a1 a2 b1", [first, second], through: 2).met()[1].promotion
     == Promotion { limit: first, depth: 2 }
 }
 
 test "stricter rounding acts from the first place" {
-  expect order("a1 a2 b1", [Limit.at_least('b', third, :up)]) == "b1 a1 a2"
-  expect order("a1 b1 b2", [Limit.at_most('a', third, :down)]) == "b1 b2 a1"
+  expect order(Call("a1 a2 b1", [Limit.at_least('b', third, :up)]).met()) == "b1 a1 a2"
+  expect order(Call("a1 b1 b2", [Limit.at_most('a', third, :down)]).met()) == "b1 b2 a1"
 }
 
 test "a list that already complies comes back unchanged" {
-  expect order("b1 a1 a2 b2", [Limit.at_least('b', half), Limit.at_most('a', half)])
+  expect order(Call("b1 a1 a2 b2", [Limit.at_least('b', half), Limit.at_most('a', half)]).met())
     == "b1 a1 a2 b2"
-  expect order("a1 a2 b1", []) == "a1 a2 b1"
-  expect order("a1 a2", [Limit.at_most('z', Share(0, 1)), Limit.at_least('z', third)]) == "a1 a2"
-  expect order("", [Limit.at_least('z', Share(1, 1))]) == ""
+  expect order(Call("a1 a2 b1").met()) == "a1 a2 b1"
+  expect order(Call("a1 a2", [Limit.at_most('z', Share(0, 1)), Limit.at_least('z', third)]).met())
+    == "a1 a2"
+  expect order(Call("", [Limit.at_least('z', Share(1, 1))]).met()) == ""
 }
 
 test "limits that fail further down can still hold at the top" {
   items = "a1 a2 a3 a4 b1"
   limits = [Limit.at_least('b', half)]
-  expect order(items, limits, each(none, 4, 1000)) fails Unmet { depth: 4, cause: :runs_short(_) }
-  expect order(items, limits, through: 3) == "a1 b1 a2 a3 a4"
-  expect order(items, limits, through: 0) == items
+  expect Call(items, limits, through: each(none, 4, 1000)).unmet()
+    is some(Unmet { depth: 4, cause: :runs_short(_) })
+  expect order(Call(items, limits, through: 3).met()) == "a1 b1 a2 a3 a4"
+  expect order(Call(items, limits, through: 0).met()) == items
 }
 
 test "a share of zero keeps a category out of the top, and loses none of it" {
-  expect order("a1 b1 a2 b2 b3", [Limit.at_most('a', Share(0, 1))], through: 2) == "b1 b2 a1 a2 b3"
+  expect order(Call("a1 b1 a2 b2 b3", [Limit.at_most('a', Share(0, 1))], through: 2).met())
+    == "b1 b2 a1 a2 b3"
 }
 
 test "each item is asked for its category once, whatever the outcome" {
