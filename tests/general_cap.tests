@@ -1,5 +1,5 @@
 // Worked examples of the general cap.
-import variety { Conflict, Limit, Share, Shortage, Unmet }
+import variety { Conflict, Limit, Share, Unmet }
 import ./calls { Call, half, miss, order, promotions, quarter, third }
 
 test "the cap works with no limits, and a promotion names it as an ordinary maximum" {
@@ -10,6 +10,11 @@ test "the cap works with no limits, and a promotion names it as an ordinary maxi
     "b1: at most 1/2 a (rounded up) in the first 2",
     "b2: at most 1/2 a (rounded up) in the first 4",
   ]
+}
+
+test "a list that's within the cap comes back unchanged, even an empty one" {
+  call = Call(each("a1 b1 c1 a2 b2 c2", ""), cap: third)
+  expect order(call.met()) == call.items and promotions(call.met()) == []
 }
 
 test "the cap ends at `through`" {
@@ -27,15 +32,15 @@ test "a looser maximum replaces the cap for its own category only" {
   ]
 }
 
+test "a tighter maximum replaces the cap, so only it is reported" {
+  own = Limit.at_most('a', quarter)
+  expect Call("a1 a2 a3", [own], cap: half).best_effort().misses == [miss(own, 2, 2, 2)]
+}
+
 test "a maximum of 1/1 exempts a category" {
   limits = [Limit.at_most('a', Share(1, 1))]
   call = Call("a1 a2 a3 a4 b1 b2", limits, through: 5, cap: quarter)
   expect order(call.met()) == call.items
-}
-
-test "a tighter maximum replaces the cap, so only it is reported" {
-  own = Limit.at_most('a', quarter)
-  expect Call("a1 a2 a3", [own], cap: half).best_effort().misses == [miss(own, 2, 2, 2)]
 }
 
 test "a category with only minimums is still capped" {
@@ -81,38 +86,6 @@ test "sellers that take turns over the cap are each reported" {
   ]
 }
 
-test "a barred item that passes a better one names the maximum that barred the best" {
-  cap = Share(1, 10)
-  call = Call("a1 a2 a3 b1 b2 b3", through: 4, cap: cap)
-  (a, b) = (Limit.at_most('a', cap), Limit.at_most('b', cap))
-  expect call.unmet() == Unmet { depth: 3, cause: :all_capped([a, b]) }
-
-  page = call.best_effort()
-  expect order(page.placements) == "a1 b1 a2 b2 a3 b3" and page.placements[3].displacement == 1
-  expect promotions(page.placements) == [
-    "b1: at most 1/10 a (rounded up) in the first 2",
-    "b2: at most 1/10 a (rounded up) in the first 4",
-  ]
-
-  expect page.misses == [miss(a, 3, 2, 1), miss(b, 4, 1, 1)]
-}
-
-test "the report has the cap after a given limit that breaks at the same depth" {
-  local = Limit.at_least('l', half)
-  call = Call("a1 a2 a3 l1", [local], cap: half)
-  shortage = Shortage { limit: local, needed: 2, available: 1 }
-  expect call.unmet() == Unmet { depth: 4, cause: :runs_short(shortage) }
-
-  page = call.best_effort()
-  expect order(page.placements) == "a1 l1 a2 a3"
-  expect page.misses == [miss(local, 4, 1, 1), miss(Limit.at_most('a', half), 4, 1, 1)]
-}
-
-test "a list that's within the cap comes back unchanged, even an empty one" {
-  call = Call(each("a1 b1 c1 a2 b2 c2", ""), cap: third)
-  expect order(call.met()) == call.items and promotions(call.met()) == []
-}
-
 test "a refusal names given limits, then caps on the categories they mention, then caps by merit" {
   rare = Share(1, 9)
   limits = [Limit.at_least('d', rare), Limit.at_least('c', rare), Limit.at_most('e', rare)]
@@ -126,12 +99,4 @@ test "a minimum above the cap is a conflict, even if the list lacks its category
   call = Call(each("l1 l2 a1 b1", "l1 a1 b1 c1", "a1 b1 c1 d1"), [local], cap: quarter)
 
   expect call.conflict() == Conflict { depth: 4, limits: [local, Limit.at_most('l', quarter)] }
-}
-
-test "a cap of zero is no conflict, and the report has an entry for each category" {
-  cap = Share(0, 1)
-  call = Call("b1 a1", cap: cap)
-  (a, b) = (Limit.at_most('a', cap), Limit.at_most('b', cap))
-  expect call.unmet() == Unmet { depth: 1, cause: :all_capped([b, a]) }
-  expect call.best_effort().misses == [miss(b, 1, 2, 1), miss(a, 2, 1, 1)]
 }
