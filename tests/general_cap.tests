@@ -1,6 +1,6 @@
 // Worked examples of the general cap.
-import variety { Conflict, Limit, Share, Unmet }
-import ./calls { Call, half, miss, order, promotions, quarter, third }
+import variety { Conflict, Limit, Promotion, Share, Shortage, Unmet }
+import ./calls { Call, half, miss, order, promotion_of, promotions, quarter, third }
 
 test "the cap works with no limits, and a promotion names it as an ordinary maximum" {
   placements = Call("a1 a2 a3 b1 b2 c1", cap: half).met()
@@ -99,4 +99,33 @@ test "a minimum above the cap is a conflict, even if the list lacks its category
   call = Call(each("l1 l2 a1 b1", "l1 a1 b1 c1", "a1 b1 c1 d1"), [local], cap: quarter)
 
   expect call.conflict() == Conflict { depth: 4, limits: [local, Limit.at_most('l', quarter)] }
+}
+
+test "a category goes over the cap before any goes over a maximum of zero" {
+  (y, z) = (Limit.at_most('y', Share(0, 1)), Limit.at_most('z', Share(0, 1)))
+  a = Limit.at_most('a', quarter)
+  call = Call("z1 y1 z2 a1 a2", [y, z], through: 4, cap: quarter)
+  expect call.unmet() == Unmet { depth: 2, cause: :all_capped([y, z, a]) }
+
+  page = call.best_effort()
+  expect order(page.placements) == "a1 a2 z1 y1 z2"
+  expect promotions(page.placements) == [
+    "a1: at most 0/1 z (rounded up) in the first 1",
+    "a2: at most 0/1 z (rounded up) in the first 2",
+  ]
+
+  expect page.misses == [miss(a, 2, 3, 1), miss(z, 3, 2, 1), miss(y, 4, 1, 1)]
+}
+
+test "sellers take turns over the cap while an exempt category runs short" {
+  (local, cap) = (Limit.at_least('l', third), Share(1, 6))
+  (a, b) = (Limit.at_most('a', cap), Limit.at_most('b', cap))
+  limits = [local, Limit.at_most('l', Share(1, 1))]
+  call = Call("a1 a2 a3 b1 b2 b3 l1", limits, through: 6, cap: cap)
+  expect call.unmet() == Unmet { depth: 4, cause: :all_capped([a, b]) }
+
+  page = call.best_effort()
+  expect order(page.placements) == "a1 b1 l1 a2 b2 a3 b3" and page.placements[4].displacement == 0
+  expect promotion_of(page.placements, "b2") == Promotion { limit: a, depth: 5 }
+  expect page.misses == [miss(a, 4, 3, 2), miss(b, 5, 2, 1), miss(local, 6, 1, 1)]
 }

@@ -1,6 +1,6 @@
 // Worked examples of the order that both calls give when the limits can be met.
 import variety { Limit, Promotion, Share }
-import ./calls { Call, half, order, third }
+import ./calls { Call, half, order, promotions, third }
 
 test "a list that already complies comes back unchanged" {
   expect order(Call("b1 a1 a2 b2", [Limit.at_least('b', half), Limit.at_most('a', half)]).met())
@@ -50,4 +50,10 @@ test "limits that can be met give the strict call's placements, and no misses" {
   page = Call("c1 c2 c3 l1", limits).best_effort()
   expect order(page.placements) == "c1 c2 l1 c3"
   expect page.placements == Call("c1 c2 c3 l1", limits).strict() and page.misses == []
+}
+
+test "with no depth covered, even limits that conflict leave the list unchanged" {
+  limits = [Limit.at_least('a', Share(1, 1)), Limit.at_most('a', Share(0, 1))]
+  placements = Call("a1 a2 b1", limits, through: 0, cap: Share(0, 1)).met()
+  expect order(placements) == "a1 a2 b1" and promotions(placements) == []
 }

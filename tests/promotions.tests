@@ -45,3 +45,15 @@ test "room is judged by all of a category's maximums, but a promotion looks only
   expect order(page.placements) == "a1 b1 b2 a2"
   expect promotion_of(page.placements, "b2") == Promotion { limit: loose, depth: 3 }
 }
+
+test "an item that's barred from the first place still names the maximum that barred the best" {
+  (a, b) = (Limit.at_most('a', third, :down), Limit.at_most('b', half, :down))
+  page = Call("a1 a2 b1 b2", [a, b]).best_effort()
+  expect order(page.placements) == "b1 a1 b2 a2"
+  expect promotions(page.placements) == [
+    "b1: at most 1/3 a (rounded down) in the first 1",
+    "b2: at most 1/3 a (rounded down) in the first 3",
+  ]
+
+  expect page.misses == [miss(b, 1, 2, 1), miss(a, 2, 2, 1)]
+}

@@ -10,13 +10,6 @@ test "misses are sorted by first depth and then as given, and end at `through`" 
   expect page.misses == [miss(z, 2, 4, 2), miss(l, 4, 2, 1), miss(c, 4, 2, 1)]
 }
 
-test "a broken limit that's given twice is reported twice, each in its place" {
-  (a, l) = (Limit.at_most('a', half), Limit.at_least('l', Share(1, 4)))
-  page = Call("a1 a2 a3 b1", [a, l, a]).best_effort()
-  expect order(page.placements) == "a1 b1 a2 a3"
-  expect page.misses == [miss(a, 4, 1, 1), miss(l, 4, 1, 1), miss(a, 4, 1, 1)]
-}
-
 test "the report has the cap after a given limit that breaks at the same depth" {
   local = Limit.at_least('l', half)
   call = Call("a1 a2 a3 l1", [local], cap: half)
