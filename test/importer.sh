@@ -3,13 +3,8 @@
 # repeat the package's proofs, as they would if a `pub` function had a `proved require`.
 set -eu
 
-package=$PWD
-scratch=$(mktemp -d)
-trap 'rm -rf "$scratch"' EXIT
+. test/helpers/app.sh
 
-stet new "$scratch/app" tool empty
-cd "$scratch/app"
-stet add "$package" ranking/variety
 cat > src/main.stet <<'END'
 import ranking/variety { Limit, Share, rerank, rerank_best_effort }
 
@@ -31,7 +26,7 @@ fn main() {
 }
 END
 
-stet release > "$scratch/report" 2>&1 || { cat "$scratch/report"; exit 1; }
+release
 if grep '^Proved' "$scratch/report"; then
   echo "a program with no claims of its own had to prove the package's"
   exit 1

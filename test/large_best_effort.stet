@@ -1,63 +1,26 @@
 // Gives the best-effort call a million items, with limits that are met, missed and in conflict, and
 // checks that each takes about as long as a strict reordering. Work that grew with the limits times
 // the depths, or with all the items that the minimums call for, wouldn't finish.
-import variety { Conflict, Limit, Miss, Rounding, Share, rerank, rerank_best_effort }
-
-const size = 1_000_000
-const many = 100_000
-
-// This leaves room for noise.
-const max_slowdown = 3
+import variety { Conflict, Limit, Miss, Share }
+import ./helpers/calls { Call }
+import ./helpers/inputs {
+  equal_categories, equal_shares, many, maximums, minimums, size, time_reordering,
+}
+import ./helpers/timing { Attempt, check_attempts, timed }
 
 type Outcome = missed(List<Miss<Int>>) | refused(Conflict<Int>)
 
-data WrongAnswer { name: Text }
-data TooSlow { name: Text }
+fn run(name: Str, count: Size, items: [Int], limits: [Limit<Int>], expected: Outcome) {
+  check_attempts("{count} categories, {name}", "to reorder", () => {
+    baseline = time_reordering(count, equal_shares(count))
+    (answer, taken) = timed(() => Call.best_effort.answer(items, limits))
+    is_right = match expected {
+      :missed(misses) => answer is :page(page) and page.misses == misses
+      :refused(conflict) => answer == :conflict(conflict)
+    }
 
-// A busy machine can stall any one run, so it takes several slow ones in a row to fail.
-fn run(name: Str, category_count: Size, items: [Int], limits: [Limit<Int>], expected: Outcome) {
-  for _ in 0..5 {
-    strict = time_strict(category_count)
-    start = Clock.monotonic()
-    found = outcome(items, limits)
-    taken = Clock.monotonic() - start
-    if found != expected { fail WrongAnswer { name } }
-    Console.print("{category_count} categories, {name}: {taken.ms()} ms, against {strict.ms()} ms")
-    if taken <= strict * max_slowdown { return }
-  }
-
-  fail TooSlow { name }
-}
-
-fn outcome(items: [Int], limits: [Limit<Int>]) -> Outcome {
-  page = rerank_best_effort(items, category => category, limits) catch conflict {
-    return :refused(conflict)
-  }
-
-  :missed(page.misses)
-}
-
-fn time_strict(count: Size) -> Duration {
-  (items, limits) = (equal_categories(count), equal_shares(count))
-  start = Clock.monotonic()
-  _ = rerank(items, category => category, limits)
-  Clock.monotonic() - start
-}
-
-fn equal_categories(count: Size) -> List<Int> {
-  List.filled_by(size, index => Int(index * count / size))
-}
-
-fn minimums(count: Size, share: Share) -> List<Limit<Int>> {
-  List.filled_by(count, category => Limit.at_least(Int(category), share))
-}
-
-fn maximums(count: Size, share: Share, rounding: Rounding) -> List<Limit<Int>> {
-  List.filled_by(count, category => Limit.at_most(Int(category), share, rounding))
-}
-
-fn equal_shares(count: Size) -> List<Limit<Int>> {
-  minimums(count, Share(1, count)) + maximums(count, Share(1, count), :up)
+    Attempt { is_right, taken, baseline }
+  })
 }
 
 // The list has none of the categories that the minimums call for.
@@ -74,7 +37,7 @@ fn all_short(count: Size) {
 
 // Every item is barred from every place.
 fn all_over(count: Size) {
-  limits = maximums(count, Share(0, 1), :up)
+  limits = maximums(count, Share(0, 1))
   misses = limits.map(limit => {
     above = limit.category * size / count
     Miss { limit, first_depth: above + 1, depths_broken: size - above, most_missed: size / count }
@@ -86,7 +49,7 @@ fn all_over(count: Size) {
 // The maximums have room for half of the list, so the categories take turns at going over. Each is
 // over from its second item on, apart from the places of the third round that are above its turn.
 fn over_in_turn(count: Size) {
-  limits = maximums(count, Share(1, 2 * count), :up)
+  limits = maximums(count, Share(1, 2 * count))
   misses = limits.map(limit => Miss {
     limit,
     first_depth: count + limit.category + 1,
