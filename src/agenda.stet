@@ -64,18 +64,19 @@ pub spec fn count_needed(windows: [Window], removed: [Bool], depth: Int) -> Int 
 }
 
 // Whether the places from `place` through `depth` are enough for all that's needed by then.
-pub spec fn has_room(windows: [Window], removed: [Bool], place: Int, depth: Int) -> Bool {
+pub spec fn has_time_through(windows: [Window], removed: [Bool], place: Int, depth: Int) -> Bool {
   count_needed(windows, removed, depth) <= max(depth - place + 1, 0)
 }
 
 pub spec fn has_time(windows: [Window], removed: [Bool], place: Int) -> Bool {
-  every depth: Size { has_room(windows, removed, place, depth) }
+  every depth: Size { has_time_through(windows, removed, place, depth) }
 }
 
-// Whether giving the item this place leaves room for all that's needed sooner than it is.
+// Whether giving the item this place leaves time for all that's needed before it is.
 pub spec fn leaves_time(windows: [Window], removed: [Bool], item: Int, place: Int) -> Bool {
-  0 <= item < windows.size
-    and every depth in 0..windows[item].latest { has_room(windows, removed, place + 1, depth) }
+  0 <= item < windows.size and every depth in 0..windows[item].latest {
+    has_time_through(windows, removed, place + 1, depth)
+  }
 }
 
 // At first every item is waiting, and none is open.

@@ -19,7 +19,7 @@ test "of the items that have to start, the best goes first, and not the most urg
   expect agenda_of([4, 3, 2, 3], [0, 1, 2, 3]).best_for(1) == 1
 }
 
-test "an item that isn't open can't be chosen, but room is kept for it" {
+test "an item that isn't open can't be chosen, but a place is kept for it" {
   expect agenda_of([3, 2, 2], [0, 2]).best_for(1) == 2
   expect agenda_of([2, 2], []).best_for(1) is none
   expect agenda_of([], []).best_open() is none

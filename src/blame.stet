@@ -3,7 +3,7 @@
 
 part proofs/backward, proofs/conflict, proofs/demands
 
-import ./agenda { Agenda, has_room, has_time, is_needed }
+import ./agenda { Agenda, has_time, has_time_through, is_needed }
 import ./limits { Limit, first_depth_with_quota }
 import ./proofs/bands { Band, are_bands, bands_fit, load_of, serve, shown_bands_fit, with_count }
 import ./proofs/counting { count_at_most, count_ranked, count_splits, is_ranked }
@@ -15,7 +15,7 @@ import ./windows { Window, are_windows_for }
 
 // The maximum that bars each category's next item from `depth`. Every item whose window has opened
 // by then has to have been placed, so that the rest are the ones that are left.
-internal fn capping_limits<Category: Key + Copy + Owned>(
+internal fn barring_maximums<Category: Key + Copy + Owned>(
   categories: [Category],
   depth: Size,
   windows: [Window],
@@ -28,27 +28,27 @@ internal fn capping_limits<Category: Key + Copy + Owned>(
     }
   }
 
-  claim names_caps(categories, windows, depth, result) and result.is_sorted()
+  claim names_barring_maximums(categories, windows, depth, result) and result.is_sorted()
 
-  var caps = Map<Category, Size>()
+  var maximums = Map<Category, Size>()
   for item, window in windows {
-    invariant every category, cap in caps {
+    invariant every category, maximum in maximums {
       any done in 0..item {
         is_first_shut(categories, windows, depth, done)
           and categories[done] == category
-          and windows[done].held_by == cap
+          and windows[done].held_by == maximum
       }
     }
 
     invariant every done in 0..item {
-      windows[done].earliest <= depth or caps.has(categories[done])
+      windows[done].earliest <= depth or maximums.has(categories[done])
     }
 
-    if window.earliest <= depth or caps.has(categories[item]) { continue }
-    caps[categories[item]] = window.held_by else panic("only a maximum keeps a window shut")
+    if window.earliest <= depth or maximums.has(categories[item]) { continue }
+    maximums[categories[item]] = window.held_by else panic("only a maximum keeps a window shut")
   }
 
-  caps.values().sorted()
+  maximums.values().sorted()
 }
 
 // Whether this is the best item of its category whose window is still shut at `depth`.
@@ -65,21 +65,21 @@ pub spec fn is_first_shut<Category: Key + Owned>(
     }
 }
 
-pub spec fn names_caps<Category: Key + Owned>(
+pub spec fn names_barring_maximums<Category: Key + Owned>(
   categories: [Category],
   windows: [Window],
   depth: Int,
-  caps: [Size],
+  maximums: [Size],
 ) -> Bool {
-  caps.all_distinct(cap => cap)
-    and (every cap in caps {
+  maximums.all_distinct(maximum => maximum)
+    and (every maximum in maximums {
       any item, window in windows {
-        is_first_shut(categories, windows, depth, item) and window.held_by == cap
+        is_first_shut(categories, windows, depth, item) and window.held_by == maximum
       }
     })
     and every item, window in windows {
       if is_first_shut(categories, windows, depth, item) {
-        any cap in caps { window.held_by == cap }
+        any maximum in maximums { window.held_by == maximum }
       }
     }
 }
@@ -193,8 +193,9 @@ fn crowding_demands<Category: Key + Copy + Owned>(
   for item, window in windows {
     invariant every category, found in demands {
       found.is_on(limits, category)
-        and if found.maximum is some(cap) {
-          start > 1 and limits[cap].exact_quota(start - 1) <= count_in(categories, category, item)
+        and if found.maximum is some(maximum) {
+          start > 1
+            and limits[maximum].exact_quota(start - 1) <= count_in(categories, category, item)
         } else {
           start == 1
         }

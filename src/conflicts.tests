@@ -3,7 +3,7 @@ import ./limits { Share }
 const half = Share(1, 2)
 const third = Share(1, 3)
 
-test "minimums conflict at the first depth that they overfill, though later ones have room" {
+test "minimums conflict at the first depth that they overfill, though they fit later ones" {
   (a, b) = (Limit.at_least('a', Share(3, 5)), Limit.at_least('b', half))
   limits = [a, Limit.at_most('c', half), b]
   expect first_conflict(limits, each(0, 1, 9)) is none

@@ -3,7 +3,7 @@
 import ./blame
 import ./jam { Jam, first_jam }
 import ./limits { Limit, first_depth_with_quota }
-import ./proofs/caps { capped_is_no_conflict, caps_are_right }
+import ./proofs/all_capped { all_capped_is_no_conflict, maximums_are_right }
 import ./proofs/fitting { is_overbooked, keeps_windows }
 import ./rules {
   Order, are_at, are_some_of, can_hold, can_meet, count_in, has_spare_category, is_all_capped,
@@ -91,10 +91,10 @@ internal fn first_unmet<Category: Key + Copy + Owned>(
     Unmet { depth, cause: :conflict(chosen(limits, blamed)) }
   } else {
     proof fitting.underbooked_is_unmet(categories, limits, through, windows, depth)
-    caps = blame.capping_limits(categories, depth, windows)
-    named = chosen(limits, caps)
-    proof caps_are_right(categories, limits, through, windows, depth, caps, named)
-    proof capped_is_no_conflict(categories, limits, through, windows, depth)
+    barring = blame.barring_maximums(categories, depth, windows)
+    named = chosen(limits, barring)
+    proof maximums_are_right(categories, limits, through, windows, depth, barring, named)
+    proof all_capped_is_no_conflict(categories, limits, through, windows, depth)
     Unmet { depth, cause: :all_capped(named) }
   }
 }

@@ -101,7 +101,7 @@ test "a shortage is reported ahead of a maximum that fails at the same depth" {
     is some(Unmet { depth: 4, cause: :runs_short(_) })
 }
 
-test "a conflict is reported ahead of a maximum that caps all that's left at the same depth" {
+test "a conflict is reported ahead of a maximum that bars all that's left at the same depth" {
   limits: List<Limit<Char>> = [Limit.at_least('a', Share(1, 1)), Limit.at_most('a', Share(0, 1))]
   expect unmet("aa", limits) == Unmet { depth: 1, cause: :conflict(limits) }
 }

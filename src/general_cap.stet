@@ -14,38 +14,39 @@ pub fn with_general_cap<Category: Key + Copy + Owned>(
 ) -> List<Limit<Category>> {
   claim result == limits_in_force(categories, limits, share)
 
-  var capped = Set<Category>()
+  var with_maximum = Set<Category>()
   for limit in limits {
-    if limit.bound is :maximum { capped.add(limit.category) }
+    if limit.bound is :maximum { with_maximum.add(limit.category) }
   }
 
   var in_force = copy limits
-  add_caps(edit in_force, edit capped, limits.map(limit => limit.category), share)
-  add_caps(edit in_force, edit capped, categories, share)
+  add_caps(edit in_force, edit with_maximum, limits.map(limit => limit.category), share)
+  add_caps(edit in_force, edit with_maximum, categories, share)
   in_force
 }
 
-// `capped` has the categories that have a maximum among the limits.
+// `with_maximum` has the categories that have a maximum among the limits.
 fn add_caps<Category: Key + Copy + Owned>(
   edit limits: List<Limit<Category>>,
-  edit capped: Set<Category>,
+  edit with_maximum: Set<Category>,
   categories: [Category],
   share: Share,
 ) {
-  proved require lists_capped(capped, limits)
-  claim lists_capped(capped, limits) and limits == with_caps(old limits, categories, share)
+  proved require lists_those_with_maximum(with_maximum, limits)
+  claim lists_those_with_maximum(with_maximum, limits)
+    and limits == with_caps(old limits, categories, share)
 
   for index, category in categories {
-    invariant lists_capped(capped, limits)
+    invariant lists_those_with_maximum(with_maximum, limits)
     invariant limits == with_caps(old limits, categories[..index], share)
 
-    if capped.add(category) { limits.push(Limit.at_most(category, share)) }
+    if with_maximum.add(category) { limits.push(Limit.at_most(category, share)) }
   }
 }
 
-spec fn lists_capped<Category: Key + Owned>(
-  capped: Set<Category>,
+spec fn lists_those_with_maximum<Category: Key + Owned>(
+  with_maximum: Set<Category>,
   limits: [Limit<Category>],
 ) -> Bool {
-  every category: Category { capped.has(category) == has_maximum(limits, category) }
+  every category: Category { with_maximum.has(category) == has_maximum(limits, category) }
 }

@@ -13,7 +13,7 @@ import ./windows { Openings, Window }
 // At `depth`, either an item is late, or else no item may have the place.
 pub data Jam { depth: Size, is_late: Bool }
 
-// Gives each place to the open item that's due soonest. No order gets further than that one does,
+// Gives each place to the open item that's due first. No order gets further than that one does,
 // so the depth where it gets stuck is where the windows fail.
 internal fn first_jam(windows: [Window], through: Size) -> Jam? {
   proved require through <= windows.size and are_in_list(windows)
@@ -44,18 +44,18 @@ internal fn first_jam(windows: [Window], through: Size) -> Jam? {
   spec var order: List<Int> = []
   for depth in 1..through + 1 {
     invariant order.size == depth - 1 and keeps_windows(windows, order, depth - 1)
-    invariant is_soonest_first(windows, order)
+    invariant is_in_due_order(windows, order)
     invariant due_at.size == windows.size + 1
     invariant every place, count in due_at {
       count == count_due_at(windows, order, place, windows.size)
     }
 
     invariant openings.windows == windows and is_queue(open.items(), openings, order, depth)
-    invariant is_heap(open.items(), (a, b) => is_sooner(windows, a, b))
+    invariant is_heap(open.items(), (a, b) => is_due_before(windows, a, b))
 
     while openings.next_by(depth) is some(item) {
       invariant openings.windows == windows and is_queue(open.items(), openings, order, depth)
-      invariant is_heap(open.items(), (a, b) => is_sooner(windows, a, b))
+      invariant is_heap(open.items(), (a, b) => is_due_before(windows, a, b))
 
       open.push(item, (a, b) => windows[a].latest < windows[b].latest)
     }
@@ -66,7 +66,7 @@ internal fn first_jam(windows: [Window], through: Size) -> Jam? {
 
     placed = open.pop((a, b) => windows[a].latest < windows[b].latest)
     if placed is some(item) {
-      proof place_soonest(windows, order, item)
+      proof place_first_due(windows, order, item)
       spec order = order + [item]
       if windows[item].due_by is not none { due_at[windows[item].latest] -= 1 }
     }

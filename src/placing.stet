@@ -2,7 +2,7 @@
 
 part proofs/placing
 
-import ./agenda { Agenda, has_room, has_time, is_needed, leaves_time }
+import ./agenda { Agenda, has_time, has_time_through, is_needed, leaves_time }
 import ./proofs/counting { count_selected }
 import ./proofs/fitting {
   can_fit, has_opened, is_never_overbooked, is_overbooked, is_stuck, keeps_deadlines, keeps_windows,
@@ -77,7 +77,7 @@ internal fn place_all(windows: [Window]) -> List<Pick> {
         soonest += 1
       }
 
-      prove is_soonest_left(windows, order, by_room[soonest])
+      prove has_room_soonest(windows, order, by_room[soonest])
       by_room[soonest]
     } else {
       agenda.best_for(place) else panic("no places are overbooked, so some open item fits")
@@ -150,7 +150,7 @@ pub spec fn gets_room_first(windows: [Window], item: Int, other: Int) -> Bool {
       or (windows[item].room_at == windows[other].room_at and item <= other))
 }
 
-pub spec fn is_soonest_left(windows: [Window], order: [Int], item: Int) -> Bool {
+pub spec fn has_room_soonest(windows: [Window], order: [Int], item: Int) -> Bool {
   0 <= item < windows.size
     and not order.has(item)
     and every other in 0..windows.size { order.has(other) or gets_room_first(windows, item, other) }
@@ -159,7 +159,7 @@ pub spec fn is_soonest_left(windows: [Window], order: [Int], item: Int) -> Bool 
 // Whether it's the best item that can go next, or the one with room soonest if none is ready.
 pub spec fn goes_next(windows: [Window], order: [Int], item: Int) -> Bool {
   is_best_next(windows, order, item)
-    or (is_stuck(windows, order) and is_soonest_left(windows, order, item))
+    or (is_stuck(windows, order) and has_room_soonest(windows, order, item))
 }
 
 pub spec fn carries_on(windows: [Window], order: [Int]) -> Bool {

@@ -105,16 +105,16 @@ pub spec fn is_over_only_when_forced<Category: Key + Owned>(
 
   shown = categories_in(categories, order)
   every index in 0..through {
-    if is_capped(shown, limits, shown[index], index + 1) {
+    if is_barred_after_shown(shown, limits, shown[index], index + 1) {
       every item, category in categories {
-        order[..index].has(item) or is_capped(shown, limits, category, index + 1)
+        order[..index].has(item) or is_barred_after_shown(shown, limits, category, index + 1)
       }
     }
   }
 }
 
 // Whether the category would be over a maximum if it had this place, after those shown above it.
-pub spec fn is_capped<Category: Key + Owned>(
+pub spec fn is_barred_after_shown<Category: Key + Owned>(
   shown: [Category],
   limits: [Limit<Category>],
   category: Category,
@@ -125,14 +125,15 @@ pub spec fn is_capped<Category: Key + Owned>(
   }
 }
 
-// Whether the item at `index` is barred from its place.
-pub spec fn goes_over<Category: Key + Owned>(
+// Whether the item at `index` has a place that it's barred from.
+pub spec fn is_shown_though_barred<Category: Key + Owned>(
   shown: [Category],
   limits: [Limit<Category>],
   through: Int,
   index: Int,
 ) -> Bool {
-  0 <= index < min(through, shown.size) and is_capped(shown, limits, shown[index], index + 1)
+  0 <= index < min(through, shown.size)
+    and is_barred_after_shown(shown, limits, shown[index], index + 1)
 }
 
 // Whether each place that goes over a maximum has the best of the remaining items that would have
@@ -147,7 +148,7 @@ pub spec fn favors_soonest_room<Category: Key + Owned>(
   shown = categories_in(categories, order)
   every index, chosen in order {
     every item, category in categories {
-      if goes_over(shown, limits, through, index) and not order[..index].has(item) {
+      if is_shown_though_barred(shown, limits, through, index) and not order[..index].has(item) {
         not has_room_sooner(shown, limits, index, category, shown[index])
           and (chosen <= item or has_room_sooner(shown, limits, index, shown[index], category))
       }
@@ -195,7 +196,7 @@ pub spec fn is_best_effort<Category: Key + Owned>(
   is_selection(order, categories.size) and every rival: Order {
     if does_what_it_can(categories, limits, rival.items, through) {
       every index in 0..order.size {
-        goes_over(categories_in(categories, order), limits, through, index)
+        is_shown_though_barred(categories_in(categories, order), limits, through, index)
           or not is_closer(rival.items, order, index)
       }
     }
@@ -219,14 +220,14 @@ pub spec fn is_behind_promotion<Category: Key + Owned>(
   if not (0 <= item < categories.size and limits.has(limit)) { return false }
   place = above.size + 1
   if every better in 0..item {
-    above.has(better) or is_barred(categories, limits, better, place)
+    above.has(better) or is_barred_after_better(categories, limits, better, place)
   } {
     // It's a maximum that bars the best remaining item from this place.
     depth == place and any best in 0..item {
       is_best_left(above, best) and limit.bars(categories[best], rank_of(categories, best), place)
     }
   } else {
-    // It's a minimum that calls for the item by `depth`, and none calls for it sooner.
+    // It's a minimum that calls for the item by `depth`, and none calls for it earlier.
     rank = rank_of(categories, item)
     depth >= place
       and limit.calls_for(categories[item], rank, depth)
@@ -234,8 +235,9 @@ pub spec fn is_behind_promotion<Category: Key + Owned>(
   }
 }
 
-// Whether the item, with the better ones of its category, would be over a maximum at this place.
-pub spec fn is_barred<Category: Key + Owned>(
+// Whether the item would be over a maximum if it had this place, after the better ones of its
+// category. Unlike `is_barred_after_shown`, this doesn't depend on any order.
+pub spec fn is_barred_after_better<Category: Key + Owned>(
   categories: [Category],
   limits: [Limit<Category>],
   item: Int,
@@ -270,14 +272,14 @@ pub spec fn is_all_capped<Category: Key + Owned>(
     and (every index in 0..named.size { can_meet(categories, named.without(index), depth) })
     and every order: Order {
       if meets(categories, limits, order.items, depth - 1) {
-        caps_what_is_left(categories, categories_in(categories, order.items), named, depth)
+        bars_what_is_left(categories, categories_in(categories, order.items), named, depth)
       }
     }
 }
 
 // Whether `named` has just one maximum for each category that has items left for the place at
 // `depth`, and that category's next item would break it.
-pub spec fn caps_what_is_left<Category: Key + Owned>(
+pub spec fn bars_what_is_left<Category: Key + Owned>(
   categories: [Category],
   shown: [Category],
   named: [Limit<Category>],

@@ -59,7 +59,7 @@ pub spec fn opens_right<Category: Key + Owned>(
     }
 }
 
-// The minimum that's named calls for the item where the window closes, and none does any sooner.
+// The minimum that's named calls for the item where the window closes, and none does any earlier.
 pub spec fn closes_right<Category: Key + Owned>(
   window: Window,
   limits: [Limit<Category>],

@@ -83,8 +83,8 @@ test "any limits give the search's answer" (
 
 test "a long list that runs short far down gives the search's answer" {
   categories = List.filled_by(256, item => Int(item % 3))
-  cap = Limit.at_most(0, Share(11, 12), :down)
-  limits = [cap, cap, Limit.at_least(0, Share(7, 12)), cap]
+  maximum = Limit.at_most(0, Share(11, 12), :down)
+  limits = [maximum, maximum, Limit.at_least(0, Share(7, 12)), maximum]
   expect check_strict(Problem { categories, limits, through: 211 }) == :runs_short
 }
 

@@ -129,7 +129,7 @@ proof fn time_is_fit<Category: Key + Owned>(
   claim has_time(backward, removed, 1) == bands_fit(kept, depth)
 
   if bands_fit(kept, depth) {
-    prove every places: Size { has_room(backward, removed, 1, places) } by {
+    prove every places: Size { has_time_through(backward, removed, 1, places) } by {
       needed_is_the_load(backward, removed, kept, bands, depth, places, bands.size)
     }
   } else if has_time(backward, removed, 1) {

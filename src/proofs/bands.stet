@@ -4,7 +4,7 @@
 import ../limits { Limit }
 import ../rules { count_in, holds, holds_at }
 
-// A category that's to have `count` items, as soon as its minimum calls for them and no sooner than
+// A category that's to have `count` items, by the time its minimum calls for them and not before
 // its maximum allows.
 pub spec data Band<Category: Key + Owned> {
   minimum: Limit<Category>,
@@ -122,7 +122,7 @@ spec fn Band.can_go_last(self, above: Int, depth: Int) -> Bool {
   @load(above) > 0 and @count > @minimum.exact_quota(depth - 1)
 }
 
-// The items that are due sooner fit without the last place, so a full run must have some other.
+// The items that are due earlier fit without the last place, so a full run must have some other.
 proof fn some_band_can_go_last<Category: Key + Owned>(
   bands: [Band<Category>],
   shorter: [Category],

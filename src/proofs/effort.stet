@@ -3,8 +3,8 @@
 
 part of merit
 
-// A category is capped just when its best remaining item's window is still shut.
-proof fn capped_is_shut<Category: Key + Owned>(
+// A category is barred just when its best remaining item's window is still shut.
+proof fn barred_is_shut<Category: Key + Owned>(
   categories: [Category],
   limits: [Limit<Category>],
   through: Int,
@@ -17,7 +17,12 @@ proof fn capped_is_shut<Category: Key + Owned>(
     is_selection(order, categories.size)
   require 0 <= index < through <= order.size, skips_none(categories, order[..index])
   require 0 <= item < categories.size, not order[..index].has(item)
-  claim if is_capped(categories_in(categories, order), limits, categories[item], index + 1) {
+  claim if is_barred_after_shown(
+    categories_in(categories, order),
+    limits,
+    categories[item],
+    index + 1,
+  ) {
     not is_ready(windows, order[..index], item)
   } else {
     not is_stuck(windows, order[..index])
@@ -28,7 +33,7 @@ proof fn capped_is_shut<Category: Key + Owned>(
   next = item_with_rank(categories, category, count_in(shown, category, index), item + 1)
   turns_are_places(categories, order, index, next)
   window_at(categories, limits, through, windows, next, index + 1)
-  better_item_is_sooner(categories, limits, through, windows, next, item)
+  better_window_is_no_later(categories, limits, through, windows, next, item)
 }
 
 proof fn deadlines_use_up_category<Category: Key + Owned>(
@@ -55,7 +60,7 @@ proof fn deadlines_use_up_category<Category: Key + Owned>(
   }
 }
 
-proof fn early_only_when_all_capped<Category: Key + Owned>(
+proof fn early_only_when_all_barred<Category: Key + Owned>(
   categories: [Category],
   limits: [Limit<Category>],
   through: Int,
@@ -70,13 +75,14 @@ proof fn early_only_when_all_capped<Category: Key + Owned>(
   none_is_skipped(categories, limits, through, windows, order)
   prove every index in 0..through {
     every item, category in categories {
-      if is_capped(shown, limits, shown[index], index + 1) and not order[..index].has(item) {
-        is_capped(shown, limits, category, index + 1)
+      if is_barred_after_shown(shown, limits, shown[index], index + 1)
+          and not order[..index].has(item) {
+        is_barred_after_shown(shown, limits, category, index + 1)
       }
     }
   } by {
-    capped_is_shut(categories, limits, through, windows, order, index, order[index])
-    capped_is_shut(categories, limits, through, windows, order, index, item)
+    barred_is_shut(categories, limits, through, windows, order, index, order[index])
+    barred_is_shut(categories, limits, through, windows, order, index, item)
   }
 }
 
@@ -97,14 +103,14 @@ proof fn rival_is_no_closer<Category: Key + Owned>(
   claim item <= rival[index]
 
   if index < through {
-    capped_is_shut(categories, limits, through, windows, rival, index, item)
+    barred_is_shut(categories, limits, through, windows, rival, index, item)
   }
 
   rival_could_go_next(categories, limits, through, windows, rival, index)
 }
 
 // An item goes over a maximum just where no window is open.
-proof fn over_is_stuck<Category: Key + Owned>(
+proof fn shown_barred_is_stuck<Category: Key + Owned>(
   categories: [Category],
   limits: [Limit<Category>],
   through: Int,
@@ -116,14 +122,14 @@ proof fn over_is_stuck<Category: Key + Owned>(
     is_selection(order, categories.size)
   require order.size == categories.size, 0 <= index < order.size
   require skips_none(categories, order[..index]), goes_next(windows, order[..index], order[index])
-  claim if goes_over(categories_in(categories, order), limits, through, index) {
-    is_soonest_left(windows, order[..index], order[index])
+  claim if is_shown_though_barred(categories_in(categories, order), limits, through, index) {
+    has_room_soonest(windows, order[..index], order[index])
   } else {
     is_best_next(windows, order[..index], order[index])
   }
 
   if index < through {
-    capped_is_shut(categories, limits, through, windows, order, index, order[index])
+    barred_is_shut(categories, limits, through, windows, order, index, order[index])
   }
 }
 
@@ -150,10 +156,10 @@ proof fn next_has_right_room<Category: Key + Owned>(
   claim is_room_right(windows[next].room_at, limits, categories[item], count)
 
   turns_are_places(categories, order, index, item)
-  better_item_is_sooner(categories, limits, through, windows, next, item)
+  better_window_is_no_later(categories, limits, through, windows, next, item)
 }
 
-proof fn sooner_is_lower<Category: Key + Owned>(
+proof fn sooner_room_is_shallower<Category: Key + Owned>(
   shown: [Category],
   limits: [Limit<Category>],
   size: Int,
@@ -171,7 +177,7 @@ proof fn sooner_is_lower<Category: Key + Owned>(
   claim has_room_sooner(shown, limits, size, category, other) == (room_at < other_room_at)
 }
 
-proof fn soonest_left_is_favored<Category: Key + Owned>(
+proof fn soonest_room_is_favored<Category: Key + Owned>(
   categories: [Category],
   limits: [Limit<Category>],
   through: Int,
@@ -185,7 +191,7 @@ proof fn soonest_left_is_favored<Category: Key + Owned>(
   require are_windows_for(categories, limits, through, windows),
     is_selection(order, categories.size)
   require 0 <= index < order.size, skips_none(categories, order[..index])
-  require is_soonest_left(windows, order[..index], order[index])
+  require has_room_soonest(windows, order[..index], order[index])
   require 0 <= item < categories.size, not order[..index].has(item)
 
   claim not has_room_sooner(shown, limits, index, categories[item], shown[index])
@@ -196,7 +202,15 @@ proof fn soonest_left_is_favored<Category: Key + Owned>(
   next_has_right_room(categories, limits, through, windows, order, index, chosen)
   next_has_right_room(categories, limits, through, windows, order, index, item)
   next = item_with_rank(categories, other, count_in(shown, other, index), item + 1)
-  sooner_is_lower(shown, limits, index, own, windows[chosen].room_at, other, windows[next].room_at)
+  sooner_room_is_shallower(
+    shown,
+    limits,
+    index,
+    own,
+    windows[chosen].room_at,
+    other,
+    windows[next].room_at,
+  )
 }
 
 proof fn early_has_room_soonest<Category: Key + Owned>(
@@ -214,14 +228,14 @@ proof fn early_has_room_soonest<Category: Key + Owned>(
   none_is_skipped(categories, limits, through, windows, order)
   prove every index, chosen in order {
     every item, category in categories {
-      if goes_over(shown, limits, through, index) and not order[..index].has(item) {
+      if is_shown_though_barred(shown, limits, through, index) and not order[..index].has(item) {
         not has_room_sooner(shown, limits, index, category, shown[index])
           and (chosen <= item or has_room_sooner(shown, limits, index, shown[index], category))
       }
     }
   } by {
-    over_is_stuck(categories, limits, through, windows, order, index)
-    soonest_left_is_favored(categories, limits, through, windows, order, index, item)
+    shown_barred_is_stuck(categories, limits, through, windows, order, index)
+    soonest_room_is_favored(categories, limits, through, windows, order, index, item)
   }
 }
 
@@ -240,17 +254,17 @@ pub proof fn carrying_on_is_best<Category: Key + Owned>(
 
   none_is_skipped(categories, limits, through, windows, order)
   deadlines_use_up_category(categories, limits, through, windows, order)
-  early_only_when_all_capped(categories, limits, through, windows, order)
+  early_only_when_all_barred(categories, limits, through, windows, order)
   early_has_room_soonest(categories, limits, through, windows, order)
   prove every rival: Order {
     every index in 0..order.size {
-      if not goes_over(categories_in(categories, order), limits, through, index) {
+      if not is_shown_though_barred(categories_in(categories, order), limits, through, index) {
         not (does_what_it_can(categories, limits, rival.items, through)
           and is_closer(rival.items, order, index))
       }
     }
   } by {
-    over_is_stuck(categories, limits, through, windows, order, index)
+    shown_barred_is_stuck(categories, limits, through, windows, order, index)
     rival_is_no_closer(categories, limits, through, windows, rival.items, index, order[index])
   }
 }

@@ -40,7 +40,7 @@ pub spec fn count_inside(windows: [Window], start: Int, depth: Int) -> Int {
   range_list(0, windows.size).count(item => is_inside(windows, item, start, depth))
 }
 
-// Whether more items are confined to a run of places than it has room for. The run may be empty.
+// Whether more items are confined to a run of places than it can take. The run may be empty.
 pub spec fn is_overbooked(windows: [Window], start: Int, depth: Int) -> Bool {
   1 <= start <= depth + 1 and count_inside(windows, start, depth) > depth - start + 1
 }

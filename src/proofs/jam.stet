@@ -1,8 +1,8 @@
-// Why placing the item that's due soonest only gets stuck where every order would.
+// Why placing the item that's due first only gets stuck where every order would.
 
 part of jam
 
-spec fn is_sooner(windows: [Window], item: Int, other: Int) -> Bool {
+spec fn is_due_before(windows: [Window], item: Int, other: Int) -> Bool {
   0 <= item < windows.size
     and 0 <= other < windows.size
     and windows[item].latest < windows[other].latest
@@ -29,28 +29,27 @@ spec fn count_due_at(windows: [Window], order: [Int], place: Int, size: Int) -> 
   range_list(0, size).count(item => is_left_for(windows, order, place, item))
 }
 
-// Whether no item was placed while an open one that's due sooner was waiting.
-spec fn is_soonest_first(windows: [Window], order: [Int]) -> Bool {
+// Whether no item was placed while an open one that's due before it was waiting.
+spec fn is_in_due_order(windows: [Window], order: [Int]) -> Bool {
   every index, placed in order {
     every item in 0..windows.size {
-      if has_opened(windows, item, index + 1) and is_sooner(windows, item, placed) {
+      if has_opened(windows, item, index + 1) and is_due_before(windows, item, placed) {
         order[..index].has(item)
       }
     }
   }
 }
 
-proof fn place_soonest(windows: [Window], order: [Int], next: Int) {
-  require keeps_windows(windows, order, order.size), is_soonest_first(windows, order)
+proof fn place_first_due(windows: [Window], order: [Int], next: Int) {
+  require keeps_windows(windows, order, order.size), is_in_due_order(windows, order)
   require has_opened(windows, next, order.size + 1), not order.has(next)
   require every item in 0..windows.size {
-    if has_opened(windows, item, order.size + 1) and is_sooner(windows, item, next) {
+    if has_opened(windows, item, order.size + 1) and is_due_before(windows, item, next) {
       order.has(item)
     }
   }
 
-  claim keeps_windows(windows, order + [next], order.size),
-    is_soonest_first(windows, order + [next])
+  claim keeps_windows(windows, order + [next], order.size), is_in_due_order(windows, order + [next])
   claim every place in 0..windows.size + 1 {
     count_due_at(windows, order + [next], place, windows.size)
       == count_due_at(windows, order, place, windows.size)
@@ -76,7 +75,7 @@ proof fn late_is_overbooked(windows: [Window], order: [Int], depth: Int) {
   require are_in_list(windows),
     1 <= depth <= windows.size,
     is_selection(order, windows.size),
-    is_soonest_first(windows, order)
+    is_in_due_order(windows, order)
   require order.size == depth or (order.size == depth - 1 and is_stuck(windows, order))
   require count_due_at(windows, order, depth, windows.size) > 0
   claim any start in 1..depth + 2 { is_overbooked(windows, start, depth) }
@@ -88,7 +87,7 @@ proof fn late_is_overbooked(windows: [Window], order: [Int], depth: Int) {
     crowd_overbooks(windows, [late], depth + 1, depth)
   } else {
     // The run starts after the last item that could have waited. None of the crowd was open then.
-    above = (order.find_last_where(item => is_sooner(windows, late, item)) else -1) + 1
+    above = (order.find_last_where(item => is_due_before(windows, late, item)) else -1) + 1
     count_selected(order + [late], windows.size)
     prove depth < windows.size
     prove every index in above..depth { is_inside(windows, order[index], above + 1, depth) }

@@ -61,8 +61,8 @@ proof fn count_waiting_before(agenda: Agenda, leaf: Int) {
   }
 }
 
-// If all that's due by `depth` is in leaves that can start at `place`, there's room for it.
-proof fn leaves_have_room(agenda: Agenda, end: Int, place: Int, depth: Int) {
+// If all that's due by `depth` is in leaves that can start at `place`, there's time for it.
+proof fn leaves_have_time(agenda: Agenda, end: Int, place: Int, depth: Int) {
   spec size = agenda.windows.size
   spec leaf_count = agenda.nodes.size / 2
 
@@ -74,7 +74,7 @@ proof fn leaves_have_room(agenda: Agenda, end: Int, place: Int, depth: Int) {
 
   decreases end
 
-  claim has_room(agenda.windows, agenda.removed(), place, depth)
+  claim has_time_through(agenda.windows, agenda.removed(), place, depth)
 
   if end > leaf_count
       and not is_needed(
@@ -83,7 +83,7 @@ proof fn leaves_have_room(agenda: Agenda, end: Int, place: Int, depth: Int) {
         agenda.by_latest[end - 1 - leaf_count],
         depth,
       ) {
-    leaves_have_room(agenda, end - 1, place, depth)
+    leaves_have_time(agenda, end - 1, place, depth)
   } else {
     count_waiting_before(agenda, end)
   }
@@ -120,24 +120,26 @@ proof fn root_tells_the_time(agenda: Agenda, place: Size) {
   node_sums_up(agenda.nodes, 1)
   rows_span_the_leaves(1, leaf_count)
   if place <= agenda.nodes[1].start_by {
-    prove every depth: Size { has_room(agenda.windows, agenda.removed(), place, depth) } by {
-      leaves_have_room(agenda, leaf_count + agenda.windows.size, place, depth)
+    prove every depth: Size {
+      has_time_through(agenda.windows, agenda.removed(), place, depth)
+    } by {
+      leaves_have_time(agenda, leaf_count + agenda.windows.size, place, depth)
     }
   } else if has_time(agenda.windows, agenda.removed(), place) {
     prove every leaf in leaf_count..agenda.nodes.size {
       start_for(agenda.nodes, leaf) >= place
     } by {
-      pressed_leaf_has_no_room(agenda, leaf, place)
+      pressed_leaf_has_no_time(agenda, leaf, place)
     }
   }
 }
 
-proof fn pressed_leaf_has_no_room(agenda: Agenda, leaf: Int, place: Int) {
+proof fn pressed_leaf_has_no_time(agenda: Agenda, leaf: Int, place: Int) {
   require agenda.nodes.size / 2 <= leaf < agenda.nodes.size,
     start_for(agenda.nodes, leaf) < place <= 1 << 57
   claim agenda.by_latest.get(leaf - agenda.nodes.size / 2) is some(item)
     and not agenda.removed()[item]
-    and not has_room(agenda.windows, agenda.removed(), place, agenda.windows[item].latest)
+    and not has_time_through(agenda.windows, agenda.removed(), place, agenda.windows[item].latest)
 
   earlier_leaves_are_needed(agenda, agenda.by_latest[leaf - agenda.nodes.size / 2])
 }
@@ -155,9 +157,9 @@ proof fn run_ends_at(agenda: Agenda, leaf: Int, place: Size, item: Int) {
 
   if agenda.leaf_of[item] <= leaf {
     prove every depth in 0..agenda.windows[item].latest {
-      has_room(agenda.windows, agenda.removed(), place + 1, depth)
+      has_time_through(agenda.windows, agenda.removed(), place + 1, depth)
     } by {
-      leaves_have_room(agenda, agenda.leaf_of[item], place + 1, depth)
+      leaves_have_time(agenda, agenda.leaf_of[item], place + 1, depth)
     }
   } else {
     last = agenda.by_latest[leaf - leaf_count]

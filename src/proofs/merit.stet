@@ -3,16 +3,17 @@
 
 part effort
 
-import ../agenda { has_room, is_needed }
+import ../agenda { has_time_through, is_needed }
 import ../limits { Limit }
 import ../placing {
-  Pick, can_go_next, carries_on, goes_next, has_right_reason, is_best_first, is_best_next, is_ready,
-  is_soonest_left, placed_in,
+  Pick, can_go_next, carries_on, goes_next, has_right_reason, has_room_soonest, is_best_first,
+  is_best_next, is_ready, placed_in,
 }
 import ../rules {
-  Order, categories_in, count_in, does_what_it_can, favors_soonest_room, goes_over, has_room_sooner,
-  holds_at, is_behind_promotion, is_best_effort, is_best_left, is_best_order, is_capped, is_closer,
-  is_over_only_when_forced, is_selection, is_short_only_when_out, is_stable, meets, rank_of,
+  Order, categories_in, count_in, does_what_it_can, favors_soonest_room, has_room_sooner, holds_at,
+  is_barred_after_shown, is_behind_promotion, is_best_effort, is_best_left, is_best_order,
+  is_closer, is_over_only_when_forced, is_selection, is_short_only_when_out, is_shown_though_barred,
+  is_stable, meets, rank_of,
 }
 import ../windows { Window, are_windows_for, is_room_right }
 import ./counting {
@@ -21,7 +22,7 @@ import ./counting {
 }
 import ./fitting { is_stuck, keeps_deadlines, window_at }
 
-proof fn better_item_is_sooner<Category: Key + Owned>(
+proof fn better_window_is_no_later<Category: Key + Owned>(
   categories: [Category],
   limits: [Limit<Category>],
   through: Int,
@@ -105,7 +106,12 @@ proof fn rival_could_go_next<Category: Key + Owned>(
     is_short_only_when_out(categories, categories_in(categories, rival), limits, through)
   require 0 <= index < rival.size, skips_none(categories, rival[..index])
   require index >= through
-    or not is_capped(categories_in(categories, rival), limits, categories[rival[index]], index + 1)
+    or not is_barred_after_shown(
+      categories_in(categories, rival),
+      limits,
+      categories[rival[index]],
+      index + 1,
+    )
 
   claim any item in 0..rival[index] + 1 { can_go_next(windows, rival[..index], item) }
 
@@ -123,7 +129,9 @@ proof fn rival_could_go_next<Category: Key + Owned>(
     window_at(categories, limits, through, windows, next, index + 1)
   }
 
-  prove every depth in 0..windows[next].latest { has_room(windows, placed, index + 2, depth) } by {
+  prove every depth in 0..windows[next].latest {
+    has_time_through(windows, placed, index + 2, depth)
+  } by {
     due_items_have_turns(categories, limits, through, windows, shown, min(depth, through))
     last = max(min(depth, through), index + 1)
     each_place_is_one_turn(categories, rival, index + 1, last)
@@ -156,7 +164,7 @@ proof fn none_is_skipped<Category: Key + Owned>(
     }
   } by {
     // Wherever an item can go, so can a better one of its category.
-    better_item_is_sooner(categories, limits, through, windows, better, item)
+    better_window_is_no_later(categories, limits, through, windows, better, item)
   }
 }
 

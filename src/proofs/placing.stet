@@ -42,18 +42,18 @@ proof fn start_is_on_course(windows: [Window]) {
   claim is_on_course(windows, [])
 
   placed = placed_in([], windows.size)
-  prove every depth: Size { has_room(windows, placed, 1, depth) } by {
-    if depth < windows.size { unopened_have_room(windows, placed, 1, depth) }
+  prove every depth: Size { has_time_through(windows, placed, 1, depth) } by {
+    if depth < windows.size { unopened_have_time(windows, placed, 1, depth) }
   }
 }
 
-proof fn unopened_have_room(windows: [Window], placed: [Bool], start: Int, depth: Int) {
+proof fn unopened_have_time(windows: [Window], placed: [Bool], start: Int, depth: Int) {
   require is_never_overbooked(windows), 1 <= start <= depth + 1, depth < windows.size
   require every item, window in windows {
     if is_needed(windows, placed, item, depth) { window.earliest >= start }
   }
 
-  claim has_room(windows, placed, start, depth)
+  claim has_time_through(windows, placed, start, depth)
 
   prove not is_overbooked(windows, start, depth)
 }
@@ -71,12 +71,12 @@ proof fn some_item_can_go(windows: [Window], order: [Int]) {
     or any item in 0..windows.size { can_go_next(windows, order, item) }
 
   if range_list(0, windows.size).find_where(item => is_ready(windows, order, item)) is some(item) {
-    soonest_can_go(windows, order, item)
+    first_due_can_go(windows, order, item)
   }
 }
 
-// Whatever is needed sooner than every ready item hasn't opened, so it had room from the start.
-proof fn soonest_can_go(windows: [Window], order: [Int], ready: Int) {
+// Whatever is needed earlier than every ready item hasn't opened, so it had time from the start.
+proof fn first_due_can_go(windows: [Window], order: [Int], ready: Int) {
   require is_never_overbooked(windows), is_ready(windows, order, ready)
   require has_time(windows, placed_in(order, windows.size), order.size + 1)
   decreases windows[ready].latest
@@ -85,13 +85,13 @@ proof fn soonest_can_go(windows: [Window], order: [Int], ready: Int) {
   placed = placed_in(order, windows.size)
   if range_list(0, windows.size).find_where(
     item => is_ready(windows, order, item) and windows[item].latest < windows[ready].latest
-  ) is some(sooner) {
-    soonest_can_go(windows, order, sooner)
+  ) is some(earlier) {
+    first_due_can_go(windows, order, earlier)
   } else {
     prove every depth in 0..windows[ready].latest {
-      has_room(windows, placed, order.size + 2, depth)
+      has_time_through(windows, placed, order.size + 2, depth)
     } by {
-      if depth > order.size { unopened_have_room(windows, placed, order.size + 2, depth) }
+      if depth > order.size { unopened_have_time(windows, placed, order.size + 2, depth) }
     }
   }
 }
@@ -104,14 +104,16 @@ proof fn best_stays_on_course(windows: [Window], order: [Int], next: Int) {
 
   place = order.size + 1
   (earlier, later) = (placed_in(order, windows.size), placed_in(order + [next], windows.size))
-  prove every depth in 0..windows[next].latest { has_room(windows, earlier, place + 1, depth) } by {
+  prove every depth in 0..windows[next].latest {
+    has_time_through(windows, earlier, place + 1, depth)
+  } by {
     if is_stuck(windows, order) and depth >= place {
-      unopened_have_room(windows, earlier, place + 1, depth)
+      unopened_have_time(windows, earlier, place + 1, depth)
     }
   }
 
-  prove every depth: Size { has_room(windows, later, place + 1, depth) } by {
-    prove has_room(windows, earlier, place, depth)
+  prove every depth: Size { has_time_through(windows, later, place + 1, depth) } by {
+    prove has_time_through(windows, earlier, place, depth)
     count_differs_at(
       range_list(0, windows.size),
       next,
@@ -123,7 +125,7 @@ proof fn best_stays_on_course(windows: [Window], order: [Int], next: Int) {
   prove every item, window in windows {
     if window.latest <= place { later[item] }
   } by {
-    prove has_room(windows, later, place + 1, window.latest)
+    prove has_time_through(windows, later, place + 1, window.latest)
   }
 }
 

@@ -109,7 +109,7 @@ fn check_placement(problem: Problem, order: [Int], index: Int, placement: Placem
 
   // A maximum is named exactly when maximums alone explain the promotion.
   passed = order[index..].filter(item => item < placement.item)
-  expect (limit.bound == :maximum) == passed.all(item => problem.is_capped(order[..index], item))
+  expect (limit.bound == :maximum) == passed.all(item => problem.is_barred(order[..index], item))
 }
 
 fn check_failure(problem: Problem, unmet: Unmet<Int>) -> Outcome {
@@ -136,7 +136,7 @@ fn check_failure(problem: Problem, unmet: Unmet<Int>) -> Outcome {
     }
     :all_capped(limits) => {
       check_blame(problem, limits, unmet.depth)
-      check_caps(problem, limits, unmet.depth)
+      check_all_capped(problem, limits, unmet.depth)
       expect with_plenty(problem.limits, unmet.depth).answer() is :order(_)
       :all_capped
     }
@@ -165,7 +165,7 @@ fn check_conflict(blamed: [Limit<Int>], depth: Size) {
 
 // Each category with items left has one maximum named, which its next item would break. Without any
 // one of them, the others could be met.
-fn check_caps(problem: Problem, blamed: [Limit<Int>], depth: Size) {
+fn check_all_capped(problem: Problem, blamed: [Limit<Int>], depth: Size) {
   :order(order) = Problem { ..problem, through: depth - 1 }.answer() else panic("it fails sooner")
   left = Set.of(order[depth - 1..].map(item => problem.categories[item]))
   expect blamed.map(limit => limit.category).sorted() == left.keys().sorted()

@@ -30,20 +30,20 @@ pub fn Problem.runs_short(self, limit: Limit<Int>, depth: Int) -> Bool {
     and not allows(limit, @categories.count(category => category == limit.category), depth)
 }
 
-pub fn Problem.is_capped(self, prefix: [Int], item: Int) -> Bool {
+pub fn Problem.is_barred(self, prefix: [Int], item: Int) -> Bool {
   category = @categories[item]
-  caps = @limits.filter(limit => limit.bound == :maximum and limit.category == category)
-  caps.any(limit => not allows(limit, @count(prefix, category) + 1, prefix.size + 1))
+  maximums = @limits.filter(limit => limit.bound == :maximum and limit.category == category)
+  maximums.any(limit => not allows(limit, @count(prefix, category) + 1, prefix.size + 1))
 }
 
 // The smallest depth where the item's category, with it added, is within all its maximums.
 fn Problem.room_for(self, prefix: [Int], item: Int) -> Int? {
   category = @categories[item]
-  caps = @limits.filter(limit => limit.bound == :maximum and limit.category == category)
-  if caps.any(limit => limit.share.numerator == 0) { return none }
+  maximums = @limits.filter(limit => limit.bound == :maximum and limit.category == category)
+  if maximums.any(limit => limit.share.numerator == 0) { return none }
   count = @count(prefix, category) + 1
   var depth = 1
-  while not caps.all(limit => allows(limit, count, depth)) { depth += 1 }
+  while not maximums.all(limit => allows(limit, count, depth)) { depth += 1 }
   depth
 }
 
@@ -119,7 +119,7 @@ fn Search.carry_on(edit self, problem: Problem) -> Bool {
   }
 
   left = @candidates()
-  free = left.filter(item => depth >= problem.through or not problem.is_capped(@prefix, item))
+  free = left.filter(item => depth >= problem.through or not problem.is_barred(@prefix, item))
   choices = if free.is_empty() { copy problem.by_room(@prefix, left).first_items(1) } else { free }
   for item in choices {
     @prefix.push(item)
@@ -145,8 +145,8 @@ pub fn Problem.best_effort_order(self) -> List<Int>? {
   if search.carry_on(self) { search.prefix } else { none }
 }
 
-// Of the limits with this one's category and bound, the minimum that calls for another item
-// soonest, or the maximum that bars it longest, when the category has `count`. A tie goes to the
+// Of the limits with this one's category and bound, the minimum that makes another item due
+// first, or the maximum that bars it longest, when the category has `count`. A tie goes to the
 // first.
 pub fn Problem.strictest_like(self, named: Limit<Int>, count: Int) -> Limit<Int>? {
   tried = if named.bound == :minimum { count } else { count + 1 }

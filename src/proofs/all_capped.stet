@@ -1,9 +1,9 @@
-// Why the maximums that are named for a capped list are enough to refuse it, and each needed.
+// Why the maximums that are named for `:all_capped` are enough to refuse the list, and each needed.
 
-import ../blame { is_first_shut, names_caps }
+import ../blame { is_first_shut, names_barring_maximums }
 import ../limits { Limit }
 import ../rules {
-  Lineup, Order, can_hold, can_meet, caps_what_is_left, categories_in, complies, count_in,
+  Lineup, Order, bars_what_is_left, can_hold, can_meet, categories_in, complies, count_in,
   has_spare_category, holds_at, is_all_capped, meets, rank_of, runs_short,
 }
 import ../windows { Window, are_windows_for }
@@ -34,7 +34,7 @@ spec fn bars_first_shut<Category: Key + Owned>(
     }
 }
 
-pub proof fn caps_are_right<Category: Key + Owned>(
+pub proof fn maximums_are_right<Category: Key + Owned>(
   categories: [Category],
   limits: [Limit<Category>],
   through: Int,
@@ -45,17 +45,17 @@ pub proof fn caps_are_right<Category: Key + Owned>(
 ) {
   require are_windows_for(categories, limits, through, windows), 1 <= depth <= through
   require is_underbooked(windows, depth), can_meet(categories, limits, depth - 1)
-  require names_caps(categories, windows, depth, indexes)
+  require names_barring_maximums(categories, windows, depth, indexes)
   require named.size == indexes.size, every i, index in indexes { limits.get(index) == named[i] }
   claim is_all_capped(categories, limits, named, depth)
 
   prove every order: Order { not meets(categories, named, order.items, depth) } by {
-    caps_are_enough(categories, windows, depth, named, order.items)
+    maximums_are_enough(categories, windows, depth, named, order.items)
   }
 
   prove every order: Order {
     if meets(categories, limits, order.items, depth - 1) {
-      caps_what_is_left(categories, categories_in(categories, order.items), named, depth)
+      bars_what_is_left(categories, categories_in(categories, order.items), named, depth)
     }
   } by {
     all_open_items_had_turns(categories, limits, through, windows, depth, order.items)
@@ -69,7 +69,7 @@ pub proof fn caps_are_right<Category: Key + Owned>(
       }
     }
   } by {
-    cap_is_needed(categories, depth, named, order.items, i)
+    maximum_is_needed(categories, depth, named, order.items, i)
   }
 }
 
@@ -109,7 +109,7 @@ proof fn first_shut_is_next<Category: Key + Owned>(
     has_turn(categories, shown, item, depth - 1) == has_opened(windows, item, depth)
   }
 
-  claim caps_what_is_left(categories, shown, named, depth)
+  claim bars_what_is_left(categories, shown, named, depth)
 
   prove every item, category in categories {
     if is_first_shut(categories, windows, depth, item) {
@@ -138,7 +138,7 @@ proof fn first_shut_is_next<Category: Key + Owned>(
   }
 }
 
-proof fn caps_are_enough<Category: Key + Owned>(
+proof fn maximums_are_enough<Category: Key + Owned>(
   categories: [Category],
   windows: [Window],
   depth: Int,
@@ -159,7 +159,7 @@ proof fn caps_are_enough<Category: Key + Owned>(
 }
 
 // Without a category's maximum, any item that it has left can fill the last place.
-proof fn cap_is_needed<Category: Key + Owned>(
+proof fn maximum_is_needed<Category: Key + Owned>(
   categories: [Category],
   depth: Int,
   named: [Limit<Category>],
@@ -167,7 +167,7 @@ proof fn cap_is_needed<Category: Key + Owned>(
   index: Int,
 ) {
   require 0 <= index < named.size, meets(categories, named, order, depth - 1)
-  require caps_what_is_left(categories, categories_in(categories, order), named, depth)
+  require bars_what_is_left(categories, categories_in(categories, order), named, depth)
   claim can_meet(categories, named.without(index), depth)
 
   (category, above) = (named[index].category, order[..depth - 1])
@@ -196,8 +196,8 @@ proof fn unlimited_can_follow<Category: Key + Owned>(
   claim complies(shown[..depth - 1] + [spare], limits, depth)
 }
 
-// If nothing is late where a list is capped, an item that has no limit would have done.
-pub proof fn capped_is_no_conflict<Category: Key + Owned>(
+// If nothing is late where every item is barred, an item that has no limit would have done.
+pub proof fn all_capped_is_no_conflict<Category: Key + Owned>(
   categories: [Category],
   limits: [Limit<Category>],
   through: Int,
