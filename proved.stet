@@ -1,6 +1,6 @@
 // A generic function is proved for the types and closures that it's given, so these calls are here
 // to have both calls proved for the two commonest kinds of category. Users can't import this file.
-import ./src/proofs/unlisted
+import ./src/proofs/trials { leaves_a_spare, trial_settles_it }
 import ./variety { BestEffort, Limit, Placement, Share, rerank, rerank_best_effort }
 
 pub data Record { number: Int, name: Text }
@@ -89,12 +89,10 @@ pub fn trial_by_number(
 
   require trial.size >= through
 
-  claim if unlisted.leaves_a_spare(tried, items.map(item => item.number), limits, general_cap) {
-    succeeds
-  }
+  claim if leaves_a_spare(tried, items.map(item => item.number), limits, general_cap) { succeeds }
 
   _ = best_effort_by_number(trial, limits, through, general_cap) catch _ { return none }
-  proof unlisted.trial_settles_it(
+  proof trial_settles_it(
     tried,
     items.map(item => item.number),
     limits,
@@ -116,12 +114,10 @@ pub fn trial_by_name(
 
   require trial.size >= through
 
-  claim if unlisted.leaves_a_spare(tried, items.map(item => item.name), limits, general_cap) {
-    succeeds
-  }
+  claim if leaves_a_spare(tried, items.map(item => item.name), limits, general_cap) { succeeds }
 
   _ = best_effort_by_name(trial, limits, through, general_cap) catch _ { return none }
-  proof unlisted.trial_settles_it(
+  proof trial_settles_it(
     tried,
     items.map(item => item.name),
     limits,

@@ -1,7 +1,4 @@
 // Finds the new order of a list of categories, or why there's none.
-//
-// The package's functions that have a `proved require` are `internal`. If one were `pub`, every
-// program that uses the package would have to repeat these proofs, for its own types, to release.
 
 import ./audit
 import ./conflicts { Conflict, first_conflict }

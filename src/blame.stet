@@ -9,7 +9,8 @@ import ./proofs/bands { Band, are_bands, bands_fit, load_of, serve, shown_bands_
 import ./proofs/counting { count_at_most, count_ranked, count_splits, is_ranked }
 import ./proofs/fitting { are_in_list, count_inside, is_inside, is_overbooked }
 import ./rules {
-  Lineup, Order, can_hold, can_meet, categories_in, count_in, holds, is_conflict, meets, runs_short,
+  Lineup, Order, are_at, are_some_of, can_hold, can_meet, categories_in, count_in, holds,
+  is_conflict, meets, runs_short,
 }
 import ./windows { Window, are_windows_for }
 
@@ -167,6 +168,19 @@ internal fn conflicting_limits<Category: Key + Copy + Owned>(
   blamed.sort()
   proof conflict_is_right(categories, limits, depth, demands, kept, blamed)
   blamed
+}
+
+// The limits that have these indexes.
+internal fn limits_at<Category: Key + Copy + Owned>(
+  limits: [Limit<Category>],
+  indexes: [Size],
+) -> List<Limit<Category>> {
+  proved require are_ascending(indexes, limits.size)
+  claim result == indexes.map(index => limits[index]) and are_some_of(result, limits)
+
+  named = indexes.map(index => limits[index])
+  prove are_at(named, limits, Order { items: indexes.map(index => Int(index)) }.items)
+  named
 }
 
 pub spec fn are_ascending(indexes: [Size], end: Int) -> Bool {

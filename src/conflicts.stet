@@ -4,9 +4,9 @@
 part proofs/stock
 
 import ./blame
-import ./feasibility { chosen }
 import ./jam { first_jam }
-import ./limits { Limit }
+import ./limits { Limit, listed }
+import ./proofs/counting { count_at_least }
 import ./proofs/fitting { has_opened, is_inside, keeps_windows }
 import ./proofs/renaming {
   alike_can_hold, alike_conflict, are_alike, can_hold_with_spare, is_spare,
@@ -22,7 +22,11 @@ import ./windows { Window, are_windows_for, windows_for }
 pub data Conflict<Category: Owned> { depth: Size, limits: List<Limit<Category>> }
 
 pub Conflict<Category: Owned + Shown> is Shown {
-  fn text(self) -> Text { feasibility.conflict_text(@depth, @limits) }
+  fn text(self) -> Text { conflict_text(@depth, @limits) }
+}
+
+pub fn conflict_text<Category: Owned + Shown>(depth: Size, limits: [Limit<Category>]) -> Text {
+  "the limits conflict at depth {depth}: {listed(limits)}"
 }
 
 // Whether this is the first depth at which the limits conflict, and names the right ones of them.
@@ -91,7 +95,7 @@ pub fn first_conflict<Category: Key + Copy + Owned>(
     conflict_cannot_hold(limits, blamed.map(index => limits[index]), jam.depth, jam.depth)
   }
 
-  Conflict { depth: jam.depth, limits: chosen(limits, blamed) }
+  Conflict { depth: jam.depth, limits: blame.limits_at(limits, blamed) }
 }
 
 // Replaces each category with the index of its first limit.

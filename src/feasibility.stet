@@ -1,13 +1,14 @@
 // Decides whether any order meets the limits, and if none does, finds where they fail and why.
 
 import ./blame
+import ./conflicts
 import ./jam { Jam, first_jam }
-import ./limits { Limit, first_depth_with_quota }
+import ./limits { Limit, first_depth_with_quota, listed }
 import ./proofs/all_capped { all_capped_is_no_conflict, maximums_are_right }
 import ./proofs/fitting { is_overbooked, keeps_windows }
 import ./rules {
-  Order, are_at, are_some_of, can_hold, can_meet, count_in, has_spare_category, is_all_capped,
-  is_conflict, meets, runs_short,
+  Order, are_some_of, can_hold, can_meet, count_in, has_spare_category, is_all_capped, is_conflict,
+  meets, runs_short,
 }
 import ./windows { Window, are_windows_for }
 
@@ -30,19 +31,11 @@ pub Unmet<Category: Owned + Shown> is Shown {
   fn text(self) -> Text {
     match @cause {
       :runs_short(Shortage { limit, needed, available }) => "{limit.category} runs short at depth {@depth}: {limit} needs {needed}, and the list has {available}"
-      :conflict(limits) => conflict_text(@depth, limits)
+      :conflict(limits) => conflicts.conflict_text(@depth, limits)
       :all_capped(limits) =>
         "every item that's left is over a limit at depth {@depth}: {listed(limits)}"
     }
   }
-}
-
-pub fn conflict_text<Category: Owned + Shown>(depth: Size, limits: [Limit<Category>]) -> Text {
-  "the limits conflict at depth {depth}: {listed(limits)}"
-}
-
-fn listed<Category: Owned + Shown>(limits: [Limit<Category>]) -> Text {
-  limits.map(limit => "{limit}").join(", ")
 }
 
 // Returns none if the limits can be met.
@@ -88,11 +81,11 @@ internal fn first_unmet<Category: Key + Copy + Owned>(
     }
 
     blamed = blame.conflicting_limits(categories, limits, depth, windows, proof_only(through))
-    Unmet { depth, cause: :conflict(chosen(limits, blamed)) }
+    Unmet { depth, cause: :conflict(blame.limits_at(limits, blamed)) }
   } else {
     proof fitting.underbooked_is_unmet(categories, limits, through, windows, depth)
     barring = blame.barring_maximums(categories, depth, windows)
-    named = chosen(limits, barring)
+    named = blame.limits_at(limits, barring)
     proof maximums_are_right(categories, limits, through, windows, depth, barring, named)
     proof all_capped_is_no_conflict(categories, limits, through, windows, depth)
     Unmet { depth, cause: :all_capped(named) }
@@ -171,17 +164,4 @@ pub spec fn is_shortage<Category: Key + Owned>(
   limits.first_where(limit => runs_short(categories, limit, depth)) == shortage.limit
     and shortage.available == count_in(categories, shortage.limit.category, categories.size)
     and shortage.needed == shortage.limit.exact_quota(depth)
-}
-
-// The limits that have these indexes.
-internal fn chosen<Category: Key + Copy + Owned>(
-  limits: [Limit<Category>],
-  indexes: [Size],
-) -> List<Limit<Category>> {
-  proved require blame.are_ascending(indexes, limits.size)
-  claim result == indexes.map(index => limits[index]) and are_some_of(result, limits)
-
-  named = indexes.map(index => limits[index])
-  prove are_at(named, limits, Order { items: indexes.map(index => Int(index)) }.items)
-  named
 }

@@ -52,6 +52,10 @@ pub Limit<Category: Owned + Shown> is Shown {
   }
 }
 
+pub fn listed<Category: Owned + Shown>(limits: [Limit<Category>]) -> Text {
+  limits.map(limit => "{limit}").join(", ")
+}
+
 // The category has to fill at least this share of every prefix.
 pub fn Limit.at_least(
   take category: Category,
@@ -163,12 +167,6 @@ pub spec fn Limit.bars(self, category: Category, count: Int, depth: Int) -> Bool
 pub proof fn quota_never_falls<Category: Owned>(limit: Limit<Category>, depth: Int, deeper: Int) {
   about limit.exact_quota(depth), limit.exact_quota(deeper)
   claim if depth <= deeper { limit.exact_quota(depth) <= limit.exact_quota(deeper) }
-}
-
-// Rounding never costs a category a whole item, or gives it one.
-pub proof fn quota_is_within_one_item(limit: Limit<Int>, depth: Size) {
-  claim (limit.quota(depth) * limit.share.denominator - depth * limit.share.numerator).abs()
-    < limit.share.denominator
 }
 
 // The other claims start from a Limit. This one ties that to the numbers that its caller wrote.

@@ -15,6 +15,15 @@ pub proof fn count_at_most(size: Int, is_fewer: fn(Int) -> Bool, is_more: fn(Int
   if size > 0 { count_at_most(size - 1, is_fewer, is_more) }
 }
 
+pub proof fn count_at_least(size: Int, from: Int, to: Int, is_counted: fn(Int) -> Bool) {
+  require 0 <= from <= to <= size, every item in from..to { is_counted(item) }
+  claim range_list(0, size).count(is_counted) >= to - from
+
+  if to > from {
+    count_at_least(size - 1, from, min(to, size - 1), is_counted)
+  }
+}
+
 pub proof fn count_splits(
   size: Int,
   is_either: fn(Int) -> Bool,

@@ -150,15 +150,6 @@ proof fn stock_tells_what_holds<Category: Key + Owned>(
   more_is_stocked(called, stock, limits, horizon, through)
 }
 
-proof fn count_at_least(size: Int, from: Int, to: Int, is_counted: fn(Int) -> Bool) {
-  require 0 <= from <= to <= size, every item in from..to { is_counted(item) }
-  claim range_list(0, size).count(is_counted) >= to - from
-
-  if to > from {
-    count_at_least(size - 1, from, min(to, size - 1), is_counted)
-  }
-}
-
 proof fn conflict_cannot_hold<Category: Key + Owned>(
   limits: [Limit<Category>],
   named: [Limit<Category>],
