@@ -11,7 +11,7 @@ fn is_confirmed(order: [Size]) -> Bool {
   true
 }
 
-test "the check on every call stops an order that breaks a limit, at the top or at `through`" {
+test "the check on every call stops an order that breaks a limit, at the top or at the last covered depth" {
   expect is_confirmed([0, 3, 1, 4, 2])
   expect not is_confirmed([0, 1, 3, 4, 2])
   expect not is_confirmed([0, 3, 1, 2, 4])

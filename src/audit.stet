@@ -3,21 +3,21 @@
 import ./limits { Limit }
 import ./rules { complies, count_in, holds, holds_at, is_stable }
 
-// Whether every prefix of up to `through` items meets every limit.
+// Whether every prefix of up to `covered` items meets every limit.
 //
 // Between two of a category's items its count stands still and its quotas only grow, so it's enough
 // to test a limit just before and after each of them, and at the end.
 pub fn meets_limits<Category: Key + Copy + Owned>(
   categories: [Category],
   limits: [Limit<Category>],
-  through: Size,
+  covered: Size,
 ) -> Bool {
-  require through <= categories.size
-  claim result == complies(categories, limits, through)
+  require covered <= categories.size
+  claim result == complies(categories, limits, covered)
 
   limits_on = limits.group_by(limit => limit.category)
   var counts = Map<Category, Int>()
-  for depth in 0..through {
+  for depth in 0..covered {
     invariant every other: Category {
       (counts.get(other) else 0) == count_in(categories, other, depth)
     }
@@ -52,10 +52,10 @@ pub fn meets_limits<Category: Key + Copy + Owned>(
   }
 
   prove every limit in limits {
-    holds_at(categories, limit, through) == limit.is_met(counts.get(limit.category) else 0, through)
+    holds_at(categories, limit, covered) == limit.is_met(counts.get(limit.category) else 0, covered)
   }
 
-  limits.all(limit => limit.allows(counts.get(limit.category) else 0, through))
+  limits.all(limit => limit.allows(counts.get(limit.category) else 0, covered))
 }
 
 // Whether `order` holds only indexes of `categories`, and those of each category ascend.

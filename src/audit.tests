@@ -1,7 +1,7 @@
 import ./limits { Share }
 
-fn passes(letters: Str, limit: Limit<Char>, through: Size) -> Bool {
-  meets_limits(letters.char_list(), [limit], through)
+fn passes(letters: Str, limit: Limit<Char>, covered: Size) -> Bool {
+  meets_limits(letters.char_list(), [limit], covered)
 }
 
 test "a minimum can break before, between or after its category's items" {

@@ -93,12 +93,12 @@ data Demand { minimum: Size, maximum: Size? }
 pub spec fn is_late_at<Category: Key + Owned>(
   categories: [Category],
   limits: [Limit<Category>],
-  through: Int,
+  covered: Int,
   windows: [Window],
   depth: Int,
 ) -> Bool {
-  are_windows_for(categories, limits, through, windows)
-    and 1 <= depth <= through
+  are_windows_for(categories, limits, covered, windows)
+    and 1 <= depth <= covered
     and (every limit in limits { not runs_short(categories, limit, depth) })
     and any start in 1..depth + 2 { is_overbooked(windows, start, depth) }
 }
@@ -113,14 +113,14 @@ internal fn conflicting_limits<Category: Key + Copy + Owned>(
   limits: [Limit<Category>],
   depth: Size,
   windows: [Window],
-  through: ProofOnly<Size>,
+  covered: ProofOnly<Size>,
 ) -> List<Size> {
-  proved require is_late_at(categories, limits, through, windows, depth)
+  proved require is_late_at(categories, limits, covered, windows, depth)
   proved require can_meet(categories, limits, depth - 1)
   claim are_ascending(result, limits.size)
     and is_conflict(limits, result.map(index => limits[index]), depth)
 
-  demands = crowding_demands(categories, depth, windows, proof_only(limits), through)
+  demands = crowding_demands(categories, depth, windows, proof_only(limits), covered)
   spec bands = bands_for(demands, limits, depth)
   var backward = List<Window>()
   for index, demand in demands {
@@ -196,9 +196,9 @@ fn crowding_demands<Category: Key + Copy + Owned>(
   depth: Size,
   windows: [Window],
   limits: ProofOnly<List<Limit<Category>>>,
-  through: ProofOnly<Size>,
+  covered: ProofOnly<Size>,
 ) -> List<Demand> {
-  proved require is_late_at(categories, limits, through, windows, depth)
+  proved require is_late_at(categories, limits, covered, windows, depth)
   claim (every demand in result { demand.is_valid(limits) })
     and are_crowded(bands_for(result, limits, depth), depth)
 
@@ -235,7 +235,7 @@ fn crowding_demands<Category: Key + Copy + Owned>(
   proof run_crowds_bands(
     categories,
     limits,
-    through,
+    covered,
     windows,
     bands_for(demands.values(), limits, depth),
     start,

@@ -41,31 +41,31 @@ pub spec fn Conflict.is_first_of<Category: Key + Owned>(self, limits: [Limit<Cat
 // The stock's categories are numbers, since the caller's type may have no value to spare.
 const spare = -1
 
-// Returns none if the limits can all hold as far as `through`.
+// Returns none if the limits can all hold as far as `covered`.
 pub fn first_conflict<Category: Key + Copy + Owned>(
   limits: [Limit<Category>],
-  through: Size,
+  covered: Size,
 ) -> Conflict<Category>? {
   claim if result is some(conflict) {
-    conflict.depth <= through and conflict.is_first_of(limits) and not can_hold(limits, through)
+    conflict.depth <= covered and conflict.is_first_of(limits) and not can_hold(limits, covered)
   } else {
-    can_hold_with_spare(limits, through)
-      and if has_spare_category(limits) { can_hold(limits, through) }
+    can_hold_with_spare(limits, covered)
+      and if has_spare_category(limits) { can_hold(limits, covered) }
   }
 
   numbered = number_categories(limits)
   prove is_spare(numbered, spare) and has_spare_category(numbered)
-  proof alike_can_hold(numbered, limits, through)
+  proof alike_can_hold(numbered, limits, covered)
 
-  // Many large minimums could call for far more items by `through` than memory holds. There's no
+  // Many large minimums could call for far more items by `covered` than memory holds. There's no
   // need to look past a depth that they overfill, so the stock is grown only until they do.
   var horizon: Size = 0, stock = List<Int>()
-  while horizon < through and stock.size <= horizon {
+  while horizon < covered and stock.size <= horizon {
     // Every item is due by the horizon, which is why more items than places must be a conflict.
-    invariant horizon <= through and is_called_stock(stock, numbered, horizon)
-    decreases through - horizon
+    invariant horizon <= covered and is_called_stock(stock, numbered, horizon)
+    decreases covered - horizon
 
-    horizon = min(2 * horizon + 1, through)
+    horizon = min(2 * horizon + 1, covered)
     stock = called_for(numbered, horizon)
   }
 
@@ -74,12 +74,12 @@ pub fn first_conflict<Category: Key + Copy + Owned>(
   spec called = stock
   stock.grow_to(horizon, spare)
   var windows = windows_for(stock, numbered, horizon)
-  proof stock_tells_what_holds(called, stock, numbered, horizon, through, windows)
+  proof stock_tells_what_holds(called, stock, numbered, horizon, covered, windows)
   var jam = try first_jam(windows, horizon)
   if not jam.is_late {
     stock.grow_by(horizon, spare)
     windows = windows_for(stock, numbered, horizon)
-    proof stock_tells_what_holds(called, stock, numbered, horizon, through, windows)
+    proof stock_tells_what_holds(called, stock, numbered, horizon, covered, windows)
     jam = try first_jam(windows, horizon)
     proof count_at_least(
       windows.size,

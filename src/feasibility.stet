@@ -42,26 +42,26 @@ pub Unmet<Category: Owned + Shown> is Shown {
 internal fn first_unmet<Category: Key + Copy + Owned>(
   categories: [Category],
   limits: [Limit<Category>],
-  through: Size,
+  covered: Size,
   windows: [Window],
 ) -> Unmet<Category>? {
-  proved require are_windows_for(categories, limits, through, windows)
+  proved require are_windows_for(categories, limits, covered, windows)
   claim if result is some(unmet) {
-    1 <= unmet.depth <= through
+    1 <= unmet.depth <= covered
       and can_meet(categories, limits, unmet.depth - 1)
       and not can_meet(categories, limits, unmet.depth)
   } else {
-    can_meet(categories, limits, through)
+    can_meet(categories, limits, covered)
   }
 
   claim if result is some(unmet) { has_right_cause(categories, limits, unmet) }
 
-  shortage = first_shortage(categories, limits, through)
+  shortage = first_shortage(categories, limits, covered)
   proof if shortage is some(Unmet { depth, cause: :runs_short(short) }) {
     fitting.shortage_is_unmet(categories, limits, short.limit, depth)
   }
 
-  supplied = if shortage is some(unmet) { unmet.depth - 1 } else { through }
+  supplied = if shortage is some(unmet) { unmet.depth - 1 } else { covered }
   prove every order: Order {
     every depth in 0..supplied + 1 {
       if keeps_windows(windows, order.items, depth) {
@@ -69,7 +69,7 @@ internal fn first_unmet<Category: Key + Copy + Owned>(
       }
     }
   } by {
-    fitting.windows_are_enough(categories, limits, through, windows, order.items, depth)
+    fitting.windows_are_enough(categories, limits, covered, windows, order.items, depth)
   }
 
   Jam { depth, is_late } = first_jam(windows, supplied) else return shortage
@@ -77,17 +77,17 @@ internal fn first_unmet<Category: Key + Copy + Owned>(
     prove every start in 1..depth + 2 {
       if is_overbooked(windows, start, depth) { not can_meet(categories, limits, depth) }
     } by {
-      fitting.overbooked_is_unmet(categories, limits, through, windows, start, depth)
+      fitting.overbooked_is_unmet(categories, limits, covered, windows, start, depth)
     }
 
-    blamed = blame.conflicting_limits(categories, limits, depth, windows, proof_only(through))
+    blamed = blame.conflicting_limits(categories, limits, depth, windows, proof_only(covered))
     Unmet { depth, cause: :conflict(blame.limits_at(limits, blamed)) }
   } else {
-    proof fitting.underbooked_is_unmet(categories, limits, through, windows, depth)
+    proof fitting.underbooked_is_unmet(categories, limits, covered, windows, depth)
     barring = blame.barring_maximums(categories, depth, windows)
     named = blame.limits_at(limits, barring)
-    proof maximums_are_right(categories, limits, through, windows, depth, barring, named)
-    proof all_capped_is_no_conflict(categories, limits, through, windows, depth)
+    proof maximums_are_right(categories, limits, covered, windows, depth, barring, named)
+    proof all_capped_is_no_conflict(categories, limits, covered, windows, depth)
     Unmet { depth, cause: :all_capped(named) }
   }
 }
@@ -113,9 +113,9 @@ pub spec fn has_right_cause<Category: Key + Owned>(
 fn first_shortage<Category: Key + Copy + Owned>(
   categories: [Category],
   limits: [Limit<Category>],
-  through: Size,
+  covered: Size,
 ) -> Unmet<Category>? {
-  claim is_first_shortage(categories, limits, through, result)
+  claim is_first_shortage(categories, limits, covered, result)
 
   var supply = Map<Category, Int>()
   for index, category in categories {
@@ -128,12 +128,12 @@ fn first_shortage<Category: Key + Copy + Owned>(
 
   var first: Unmet<Category>? = none
   for index, limit in limits {
-    invariant is_first_shortage(categories, limits[..index], through, first)
+    invariant is_first_shortage(categories, limits[..index], covered, first)
 
     if limit.bound is not :minimum { continue }
     available = supply.get(limit.category) else 0
     needed = available + 1
-    depth = first_depth_with_quota(limit, needed, through) else continue
+    depth = first_depth_with_quota(limit, needed, covered) else continue
     if first is some(earlier) and earlier.depth <= depth { continue }
     first = Unmet { depth, cause: :runs_short(Shortage { limit, needed, available }) }
   }
@@ -144,11 +144,11 @@ fn first_shortage<Category: Key + Copy + Owned>(
 spec fn is_first_shortage<Category: Key + Owned>(
   categories: [Category],
   limits: [Limit<Category>],
-  through: Int,
+  covered: Int,
   first: Unmet<Category>?,
 ) -> Bool {
-  unmet = first else return every limit in limits { not runs_short(categories, limit, through) }
-  1 <= unmet.depth <= through
+  unmet = first else return every limit in limits { not runs_short(categories, limit, covered) }
+  1 <= unmet.depth <= covered
     and (every limit in limits { not runs_short(categories, limit, unmet.depth - 1) })
     and unmet.cause is :runs_short(shortage)
     and is_shortage(categories, limits, unmet.depth, shortage)

@@ -15,14 +15,18 @@ pub data Jam { depth: Size, is_late: Bool }
 
 // Gives each place to the open item that's due first. No order gets further than that one does,
 // so the depth where it gets stuck is where the windows fail.
-internal fn first_jam(windows: [Window], through: Size) -> Jam? {
-  proved require through <= windows.size and are_in_list(windows)
+internal fn first_jam(windows: [Window], last_depth: Size) -> Jam? {
+  proved require last_depth <= windows.size and are_in_list(windows)
   claim any order: Order {
-    keeps_windows(windows, order.items, if result is some(jam) { jam.depth - 1 } else { through })
+    keeps_windows(
+      windows,
+      order.items,
+      if result is some(jam) { jam.depth - 1 } else { last_depth },
+    )
   }
 
   claim if result is some(jam) {
-    1 <= jam.depth <= through
+    1 <= jam.depth <= last_depth
       and if jam.is_late {
         any start in 1..jam.depth + 2 { is_overbooked(windows, start, jam.depth) }
       } else {
@@ -42,7 +46,7 @@ internal fn first_jam(windows: [Window], through: Size) -> Jam? {
 
   var openings = Openings(windows), open = Heap<Size>()
   spec var order: List<Int> = []
-  for depth in 1..through + 1 {
+  for depth in 1..last_depth + 1 {
     invariant order.size == depth - 1 and keeps_windows(windows, order, depth - 1)
     invariant is_in_due_order(windows, order)
     invariant due_at.size == windows.size + 1
@@ -86,6 +90,6 @@ internal fn first_jam(windows: [Window], through: Size) -> Jam? {
     proof none_is_late(windows, order)
   }
 
-  prove keeps_windows(windows, Order { items: order }.items, through)
+  prove keeps_windows(windows, Order { items: order }.items, last_depth)
   none
 }

@@ -96,21 +96,22 @@ pub fn Limit.allows(self, count: Int, depth: Size) -> Bool {
   }
 }
 
-// The first depth at which the quota is `count` or more, or none if that's deeper than `through`.
+// The first depth at which the quota is `count` or more, or none if that's deeper than
+// `last_depth`.
 pub fn first_depth_with_quota<Category: Owned>(
   limit: Limit<Category>,
   count: Int,
-  through: Size,
+  last_depth: Size,
 ) -> Size? {
   require count >= 1
-  claim (result is none) == (limit.exact_quota(through) < count)
+  claim (result is none) == (limit.exact_quota(last_depth) < count)
   claim if result is some(depth) {
-    1 <= depth <= through
+    1 <= depth <= last_depth
       and limit.exact_quota(depth - 1) < count
       and count == limit.exact_quota(depth)
   }
 
-  if limit.quota(through) < count { return none }
+  if limit.quota(last_depth) < count { return none }
   Size(depth_with_quota(limit, count))
 }
 

@@ -1,4 +1,7 @@
 // The words in which the claims state the rules. None of this is ever run.
+//
+// Here and in the rest of src/, `covered` is the last covered depth. That's the caller's `through`
+// or the end of the list, whichever comes first.
 
 import ./limits { Limit, Share }
 
@@ -54,10 +57,10 @@ pub spec fn is_best_order<Category: Key + Owned>(
   categories: [Category],
   limits: [Limit<Category>],
   order: [Int],
-  through: Int,
+  covered: Int,
 ) -> Bool {
   every rival: Order {
-    if meets(categories, limits, rival.items, through) {
+    if meets(categories, limits, rival.items, covered) {
       every index in 0..order.size { not is_closer(rival.items, order, index) }
     }
   }
@@ -68,13 +71,13 @@ pub spec fn does_what_it_can<Category: Key + Owned>(
   categories: [Category],
   limits: [Limit<Category>],
   order: [Int],
-  through: Int,
+  covered: Int,
 ) -> Bool {
   is_selection(order, categories.size)
     and order.size == categories.size
-    and through <= order.size
-    and is_short_only_when_out(categories, categories_in(categories, order), limits, through)
-    and is_over_only_when_forced(categories, limits, order, through)
+    and covered <= order.size
+    and is_short_only_when_out(categories, categories_in(categories, order), limits, covered)
+    and is_over_only_when_forced(categories, limits, order, covered)
 }
 
 // Whether a minimum is missed only where every item of its category has already been shown.
@@ -82,10 +85,10 @@ pub spec fn is_short_only_when_out<Category: Key + Owned>(
   categories: [Category],
   shown: [Category],
   limits: [Limit<Category>],
-  through: Int,
+  covered: Int,
 ) -> Bool {
   every limit in limits {
-    every depth in 0..through + 1 {
+    every depth in 0..covered + 1 {
       if limit.bound is :minimum and not holds_at(shown, limit, depth) {
         count_in(shown, limit.category, depth)
           == count_in(categories, limit.category, categories.size)
@@ -99,12 +102,12 @@ pub spec fn is_over_only_when_forced<Category: Key + Owned>(
   categories: [Category],
   limits: [Limit<Category>],
   order: [Int],
-  through: Int,
+  covered: Int,
 ) -> Bool {
-  require is_selection(order, categories.size), through <= order.size
+  require is_selection(order, categories.size), covered <= order.size
 
   shown = categories_in(categories, order)
-  every index in 0..through {
+  every index in 0..covered {
     if is_barred_after_shown(shown, limits, shown[index], index + 1) {
       every item, category in categories {
         order[..index].has(item) or is_barred_after_shown(shown, limits, category, index + 1)
@@ -129,10 +132,10 @@ pub spec fn is_barred_after_shown<Category: Key + Owned>(
 pub spec fn is_shown_though_barred<Category: Key + Owned>(
   shown: [Category],
   limits: [Limit<Category>],
-  through: Int,
+  covered: Int,
   index: Int,
 ) -> Bool {
-  0 <= index < min(through, shown.size)
+  0 <= index < min(covered, shown.size)
     and is_barred_after_shown(shown, limits, shown[index], index + 1)
 }
 
@@ -142,13 +145,13 @@ pub spec fn favors_soonest_room<Category: Key + Owned>(
   categories: [Category],
   limits: [Limit<Category>],
   order: [Int],
-  through: Int,
+  covered: Int,
 ) -> Bool {
   if not is_selection(order, categories.size) { return false }
   shown = categories_in(categories, order)
   every index, chosen in order {
     every item, category in categories {
-      if is_shown_though_barred(shown, limits, through, index) and not order[..index].has(item) {
+      if is_shown_though_barred(shown, limits, covered, index) and not order[..index].has(item) {
         not has_room_sooner(shown, limits, index, category, shown[index])
           and (chosen <= item or has_room_sooner(shown, limits, index, shown[index], category))
       }
@@ -191,12 +194,12 @@ pub spec fn is_best_effort<Category: Key + Owned>(
   categories: [Category],
   limits: [Limit<Category>],
   order: [Int],
-  through: Int,
+  covered: Int,
 ) -> Bool {
   is_selection(order, categories.size) and every rival: Order {
-    if does_what_it_can(categories, limits, rival.items, through) {
+    if does_what_it_can(categories, limits, rival.items, covered) {
       every index in 0..order.size {
-        is_shown_though_barred(categories_in(categories, order), limits, through, index)
+        is_shown_though_barred(categories_in(categories, order), limits, covered, index)
           or not is_closer(rival.items, order, index)
       }
     }
@@ -422,21 +425,21 @@ pub spec fn is_stable<Category: Key + Owned>(categories: [Category], order: [Int
   }
 }
 
-// Whether every prefix of up to `through` items meets every limit.
+// Whether every prefix of up to `last_depth` items meets every limit.
 pub spec fn complies<Category: Key + Owned>(
   categories: [Category],
   limits: [Limit<Category>],
-  through: Int,
+  last_depth: Int,
 ) -> Bool {
-  every limit in limits { holds(categories, limit, through) }
+  every limit in limits { holds(categories, limit, last_depth) }
 }
 
 pub spec fn holds<Category: Key + Owned>(
   categories: [Category],
   limit: Limit<Category>,
-  through: Int,
+  last_depth: Int,
 ) -> Bool {
-  every depth in 0..through + 1 { holds_at(categories, limit, depth) }
+  every depth in 0..last_depth + 1 { holds_at(categories, limit, depth) }
 }
 
 pub spec fn holds_at<Category: Key + Owned>(

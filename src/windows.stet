@@ -14,7 +14,7 @@ pub data Window {
   held_by: Size? = none,
   due_by: Size? = none,
   // The first depth at which its maximums have room for the item. `earliest` stops just past
-  // `through`, but this doesn't, and is `no_depth` if they never have.
+  // `covered`, but this doesn't, and is `no_depth` if they never have.
   room_at: i128 = 1,
 }
 
@@ -24,23 +24,23 @@ pub spec fn Window.is_due(self, depth: Int) -> Bool { @due_by is not none and @l
 pub spec fn are_windows_for<Category: Key + Owned>(
   categories: [Category],
   limits: [Limit<Category>],
-  through: Int,
+  covered: Int,
   windows: [Window],
 ) -> Bool {
-  0 <= through <= windows.size
+  0 <= covered <= windows.size
     and windows.size == categories.size
     and every item, window in windows {
-      window.is_within(through, windows.size)
-        and opens_right(window, limits, categories[item], rank_of(categories, item), through)
-        and closes_right(window, limits, categories[item], rank_of(categories, item), through)
+      window.is_within(covered, windows.size)
+        and opens_right(window, limits, categories[item], rank_of(categories, item), covered)
+        and closes_right(window, limits, categories[item], rank_of(categories, item), covered)
         and is_room_right(window.room_at, limits, categories[item], rank_of(categories, item))
     }
 }
 
 // An end that no limit set is the list's own.
-pub spec fn Window.is_within(self, through: Int, size: Int) -> Bool {
-  (if @held_by is none { @earliest == 1 } else { 1 < @earliest <= through + 1 })
-    and if @due_by is none { @latest == size } else { 1 <= @latest <= through }
+pub spec fn Window.is_within(self, covered: Int, size: Int) -> Bool {
+  (if @held_by is none { @earliest == 1 } else { 1 < @earliest <= covered + 1 })
+    and if @due_by is none { @latest == size } else { 1 <= @latest <= covered }
 }
 
 // The maximum that's named bars the item just before the window opens, and none bars it then.
@@ -49,12 +49,12 @@ pub spec fn opens_right<Category: Key + Owned>(
   limits: [Limit<Category>],
   category: Category,
   rank: Int,
-  through: Int,
+  covered: Int,
 ) -> Bool {
   (if window.held_by is some(index) {
     index < limits.size and limits[index].bars(category, rank, window.earliest - 1)
   })
-    and if window.earliest <= through {
+    and if window.earliest <= covered {
       every limit in limits { not limit.bars(category, rank, window.earliest) }
     }
 }
@@ -65,9 +65,9 @@ pub spec fn closes_right<Category: Key + Owned>(
   limits: [Limit<Category>],
   category: Category,
   rank: Int,
-  through: Int,
+  covered: Int,
 ) -> Bool {
-  spared = if window.due_by is none { through } else { window.latest - 1 }
+  spared = if window.due_by is none { covered } else { window.latest - 1 }
   (if window.due_by is some(index) {
     index < limits.size and limits[index].calls_for(category, rank, window.latest)
   }) and every limit in limits { not limit.calls_for(category, rank, spared) }
@@ -132,15 +132,15 @@ pub fn indexes_by_category<Category: Key + Copy + Owned>(
 pub fn windows_for<Category: Key + Copy + Owned>(
   categories: [Category],
   limits: [Limit<Category>],
-  through: Size,
+  covered: Size,
 ) -> List<Window> {
-  require through <= categories.size
-  claim are_windows_for(categories, limits, through, result)
+  require covered <= categories.size
+  claim are_windows_for(categories, limits, covered, result)
 
   members = indexes_by_category(categories)
   var windows = List.filled(categories.size, Window { earliest: 1, latest: categories.size })
   for index, limit in limits {
-    invariant are_windows_for(categories, limits[..index], through, windows)
+    invariant are_windows_for(categories, limits[..index], covered, windows)
 
     items = members.get(limit.category) else continue
     for better_count, item in items {
@@ -149,18 +149,18 @@ pub fn windows_for<Category: Key + Copy + Owned>(
         rank = rank_of(categories, other)
         is_left = categories[other] == limit.category and rank >= better_count
         applied = limits[..if is_left { index } else { index + 1 }]
-        its.is_within(through, windows.size)
-          and opens_right(its, applied, categories[other], rank, through)
-          and closes_right(its, applied, categories[other], rank, through)
+        its.is_within(covered, windows.size)
+          and opens_right(its, applied, categories[other], rank, covered)
+          and closes_right(its, applied, categories[other], rank, covered)
           and is_room_right(its.room_at, applied, categories[other], rank)
       }
 
       edit window = windows[item]
       depth = depth_with_quota(limit, better_count + 1)
       match limit.bound {
-        :minimum => if depth <= through { window.make_due(Size(depth), index) }
+        :minimum => if depth <= covered { window.make_due(Size(depth), index) }
         :maximum => {
-          window.hold_until(Size(min(depth, i128(through + 1))), index)
+          window.hold_until(Size(min(depth, i128(covered + 1))), index)
           window.room_at = max(window.room_at, depth)
         }
       }

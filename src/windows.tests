@@ -1,7 +1,7 @@
 import ./limits { Share }
 
-fn spans(categories: Str, limits: [Limit<Char>], through: Size) -> List<(Int, Int)> {
-  windows_for(categories.char_list(), limits, through)
+fn spans(categories: Str, limits: [Limit<Char>], covered: Size) -> List<(Int, Int)> {
+  windows_for(categories.char_list(), limits, covered)
     .map(window => (window.earliest, window.latest))
 }
 

@@ -37,13 +37,13 @@ spec fn bars_first_shut<Category: Key + Owned>(
 pub proof fn maximums_are_right<Category: Key + Owned>(
   categories: [Category],
   limits: [Limit<Category>],
-  through: Int,
+  covered: Int,
   windows: [Window],
   depth: Int,
   indexes: [Size],
   named: [Limit<Category>],
 ) {
-  require are_windows_for(categories, limits, through, windows), 1 <= depth <= through
+  require are_windows_for(categories, limits, covered, windows), 1 <= depth <= covered
   require is_underbooked(windows, depth), can_meet(categories, limits, depth - 1)
   require names_barring_maximums(categories, windows, depth, indexes)
   require named.size == indexes.size, every i, index in indexes { limits.get(index) == named[i] }
@@ -58,7 +58,7 @@ pub proof fn maximums_are_right<Category: Key + Owned>(
       bars_what_is_left(categories, categories_in(categories, order.items), named, depth)
     }
   } by {
-    all_open_items_had_turns(categories, limits, through, windows, depth, order.items)
+    all_open_items_had_turns(categories, limits, covered, windows, depth, order.items)
     first_shut_is_next(categories, windows, depth, named, categories_in(categories, order.items))
   }
 
@@ -76,12 +76,12 @@ pub proof fn maximums_are_right<Category: Key + Owned>(
 proof fn all_open_items_had_turns<Category: Key + Owned>(
   categories: [Category],
   limits: [Limit<Category>],
-  through: Int,
+  covered: Int,
   windows: [Window],
   depth: Int,
   order: [Int],
 ) {
-  require are_windows_for(categories, limits, through, windows), 1 <= depth <= through
+  require are_windows_for(categories, limits, covered, windows), 1 <= depth <= covered
   require is_underbooked(windows, depth), meets(categories, limits, order, depth - 1)
   claim every item in 0..windows.size {
     has_turn(categories, categories_in(categories, order), item, depth - 1)
@@ -200,11 +200,11 @@ proof fn unlimited_can_follow<Category: Key + Owned>(
 pub proof fn all_capped_is_no_conflict<Category: Key + Owned>(
   categories: [Category],
   limits: [Limit<Category>],
-  through: Int,
+  covered: Int,
   windows: [Window],
   depth: Int,
 ) {
-  require are_windows_for(categories, limits, through, windows), 1 <= depth <= through
+  require are_windows_for(categories, limits, covered, windows), 1 <= depth <= covered
   require is_underbooked(windows, depth), can_meet(categories, limits, depth - 1)
   require every window in windows {
     if window.is_due(depth) { window.earliest <= depth }
@@ -222,7 +222,7 @@ pub proof fn all_capped_is_no_conflict<Category: Key + Owned>(
     }
   } by {
     shown = categories_in(categories, order.items)
-    all_open_items_had_turns(categories, limits, through, windows, depth, order.items)
+    all_open_items_had_turns(categories, limits, covered, windows, depth, order.items)
     prove every limit in limits {
       not limit.calls_for(limit.category, count_in(shown, limit.category, depth - 1), depth)
     } by {
@@ -232,7 +232,7 @@ pub proof fn all_capped_is_no_conflict<Category: Key + Owned>(
         count_in(shown, limit.category, depth - 1),
         categories.size,
       )
-      window_at(categories, limits, through, windows, next, depth)
+      window_at(categories, limits, covered, windows, next, depth)
     }
 
     unlimited_can_follow(shown, limits, spare, depth)

@@ -120,14 +120,14 @@ spec fn are_crowded<Category: Key + Owned>(bands: [Band<Category>], depth: Int) 
 proof fn run_crowds_bands<Category: Key + Owned>(
   categories: [Category],
   limits: [Limit<Category>],
-  through: Int,
+  covered: Int,
   windows: [Window],
   bands: [Band<Category>],
   start: Int,
   depth: Int,
 ) {
-  require are_windows_for(categories, limits, through, windows),
-    0 <= depth <= through,
+  require are_windows_for(categories, limits, covered, windows),
+    0 <= depth <= covered,
     is_overbooked(windows, start, depth)
   require are_bands(bands), are_supplied(categories, bands)
   require every band in bands {

@@ -7,15 +7,15 @@ part of merit
 proof fn barred_is_shut<Category: Key + Owned>(
   categories: [Category],
   limits: [Limit<Category>],
-  through: Int,
+  covered: Int,
   windows: [Window],
   order: [Int],
   index: Int,
   item: Int,
 ) {
-  require are_windows_for(categories, limits, through, windows),
+  require are_windows_for(categories, limits, covered, windows),
     is_selection(order, categories.size)
-  require 0 <= index < through <= order.size, skips_none(categories, order[..index])
+  require 0 <= index < covered <= order.size, skips_none(categories, order[..index])
   require 0 <= item < categories.size, not order[..index].has(item)
   claim if is_barred_after_shown(
     categories_in(categories, order),
@@ -32,24 +32,24 @@ proof fn barred_is_shut<Category: Key + Owned>(
   turns_are_places(categories, order, index, item)
   next = item_with_rank(categories, category, count_in(shown, category, index), item + 1)
   turns_are_places(categories, order, index, next)
-  window_at(categories, limits, through, windows, next, index + 1)
-  better_window_is_no_later(categories, limits, through, windows, next, item)
+  window_at(categories, limits, covered, windows, next, index + 1)
+  better_window_is_no_later(categories, limits, covered, windows, next, item)
 }
 
 proof fn deadlines_use_up_category<Category: Key + Owned>(
   categories: [Category],
   limits: [Limit<Category>],
-  through: Int,
+  covered: Int,
   windows: [Window],
   order: [Int],
 ) {
-  require are_windows_for(categories, limits, through, windows),
+  require are_windows_for(categories, limits, covered, windows),
     keeps_deadlines(windows, order, windows.size)
-  claim is_short_only_when_out(categories, categories_in(categories, order), limits, through)
+  claim is_short_only_when_out(categories, categories_in(categories, order), limits, covered)
 
   shown = categories_in(categories, order)
   prove every limit in limits {
-    every depth in 0..through + 1 {
+    every depth in 0..covered + 1 {
       if limit.bound is :minimum and not holds_at(shown, limit, depth) {
         count_in(shown, limit.category, depth)
           == count_in(categories, limit.category, categories.size)
@@ -63,17 +63,17 @@ proof fn deadlines_use_up_category<Category: Key + Owned>(
 proof fn early_only_when_all_barred<Category: Key + Owned>(
   categories: [Category],
   limits: [Limit<Category>],
-  through: Int,
+  covered: Int,
   windows: [Window],
   order: [Int],
 ) {
-  require are_windows_for(categories, limits, through, windows), carries_on(windows, order)
+  require are_windows_for(categories, limits, covered, windows), carries_on(windows, order)
   require order.size == categories.size, is_selection(order, categories.size)
-  claim is_over_only_when_forced(categories, limits, order, through)
+  claim is_over_only_when_forced(categories, limits, order, covered)
 
   shown = categories_in(categories, order)
-  none_is_skipped(categories, limits, through, windows, order)
-  prove every index in 0..through {
+  none_is_skipped(categories, limits, covered, windows, order)
+  prove every index in 0..covered {
     every item, category in categories {
       if is_barred_after_shown(shown, limits, shown[index], index + 1)
           and not order[..index].has(item) {
@@ -81,55 +81,55 @@ proof fn early_only_when_all_barred<Category: Key + Owned>(
       }
     }
   } by {
-    barred_is_shut(categories, limits, through, windows, order, index, order[index])
-    barred_is_shut(categories, limits, through, windows, order, index, item)
+    barred_is_shut(categories, limits, covered, windows, order, index, order[index])
+    barred_is_shut(categories, limits, covered, windows, order, index, item)
   }
 }
 
 proof fn rival_is_no_closer<Category: Key + Owned>(
   categories: [Category],
   limits: [Limit<Category>],
-  through: Int,
+  covered: Int,
   windows: [Window],
   rival: [Int],
   index: Int,
   item: Int,
 ) {
-  require are_windows_for(categories, limits, through, windows),
-    does_what_it_can(categories, limits, rival, through)
+  require are_windows_for(categories, limits, covered, windows),
+    does_what_it_can(categories, limits, rival, covered)
   require 0 <= index < rival.size,
     skips_none(categories, rival[..index]),
     is_best_next(windows, rival[..index], item)
   claim item <= rival[index]
 
-  if index < through {
-    barred_is_shut(categories, limits, through, windows, rival, index, item)
+  if index < covered {
+    barred_is_shut(categories, limits, covered, windows, rival, index, item)
   }
 
-  rival_could_go_next(categories, limits, through, windows, rival, index)
+  rival_could_go_next(categories, limits, covered, windows, rival, index)
 }
 
 // An item goes over a maximum just where no window is open.
 proof fn shown_barred_is_stuck<Category: Key + Owned>(
   categories: [Category],
   limits: [Limit<Category>],
-  through: Int,
+  covered: Int,
   windows: [Window],
   order: [Int],
   index: Int,
 ) {
-  require are_windows_for(categories, limits, through, windows),
+  require are_windows_for(categories, limits, covered, windows),
     is_selection(order, categories.size)
   require order.size == categories.size, 0 <= index < order.size
   require skips_none(categories, order[..index]), goes_next(windows, order[..index], order[index])
-  claim if is_shown_though_barred(categories_in(categories, order), limits, through, index) {
+  claim if is_shown_though_barred(categories_in(categories, order), limits, covered, index) {
     has_room_soonest(windows, order[..index], order[index])
   } else {
     is_best_next(windows, order[..index], order[index])
   }
 
-  if index < through {
-    barred_is_shut(categories, limits, through, windows, order, index, order[index])
+  if index < covered {
+    barred_is_shut(categories, limits, covered, windows, order, index, order[index])
   }
 }
 
@@ -137,7 +137,7 @@ proof fn shown_barred_is_stuck<Category: Key + Owned>(
 proof fn next_has_right_room<Category: Key + Owned>(
   categories: [Category],
   limits: [Limit<Category>],
-  through: Int,
+  covered: Int,
   windows: [Window],
   order: [Int],
   index: Int,
@@ -146,7 +146,7 @@ proof fn next_has_right_room<Category: Key + Owned>(
   spec count = count_in(categories_in(categories, order), categories[item], index)
   spec next = item_with_rank(categories, categories[item], count, item + 1)
 
-  require are_windows_for(categories, limits, through, windows),
+  require are_windows_for(categories, limits, covered, windows),
     is_selection(order, categories.size)
   require 0 <= index <= order.size, skips_none(categories, order[..index])
   require 0 <= item < categories.size, not order[..index].has(item)
@@ -156,7 +156,7 @@ proof fn next_has_right_room<Category: Key + Owned>(
   claim is_room_right(windows[next].room_at, limits, categories[item], count)
 
   turns_are_places(categories, order, index, item)
-  better_window_is_no_later(categories, limits, through, windows, next, item)
+  better_window_is_no_later(categories, limits, covered, windows, next, item)
 }
 
 proof fn sooner_room_is_shallower<Category: Key + Owned>(
@@ -180,7 +180,7 @@ proof fn sooner_room_is_shallower<Category: Key + Owned>(
 proof fn soonest_room_is_favored<Category: Key + Owned>(
   categories: [Category],
   limits: [Limit<Category>],
-  through: Int,
+  covered: Int,
   windows: [Window],
   order: [Int],
   index: Int,
@@ -188,7 +188,7 @@ proof fn soonest_room_is_favored<Category: Key + Owned>(
 ) {
   spec shown = categories_in(categories, order)
 
-  require are_windows_for(categories, limits, through, windows),
+  require are_windows_for(categories, limits, covered, windows),
     is_selection(order, categories.size)
   require 0 <= index < order.size, skips_none(categories, order[..index])
   require has_room_soonest(windows, order[..index], order[index])
@@ -199,8 +199,8 @@ proof fn soonest_room_is_favored<Category: Key + Owned>(
     or has_room_sooner(shown, limits, index, shown[index], categories[item])
 
   (chosen, own, other) = (order[index], shown[index], categories[item])
-  next_has_right_room(categories, limits, through, windows, order, index, chosen)
-  next_has_right_room(categories, limits, through, windows, order, index, item)
+  next_has_right_room(categories, limits, covered, windows, order, index, chosen)
+  next_has_right_room(categories, limits, covered, windows, order, index, item)
   next = item_with_rank(categories, other, count_in(shown, other, index), item + 1)
   sooner_room_is_shallower(
     shown,
@@ -216,56 +216,56 @@ proof fn soonest_room_is_favored<Category: Key + Owned>(
 proof fn early_has_room_soonest<Category: Key + Owned>(
   categories: [Category],
   limits: [Limit<Category>],
-  through: Int,
+  covered: Int,
   windows: [Window],
   order: [Int],
 ) {
-  require are_windows_for(categories, limits, through, windows), carries_on(windows, order)
+  require are_windows_for(categories, limits, covered, windows), carries_on(windows, order)
   require order.size == categories.size, is_selection(order, categories.size)
-  claim favors_soonest_room(categories, limits, order, through)
+  claim favors_soonest_room(categories, limits, order, covered)
 
   shown = categories_in(categories, order)
-  none_is_skipped(categories, limits, through, windows, order)
+  none_is_skipped(categories, limits, covered, windows, order)
   prove every index, chosen in order {
     every item, category in categories {
-      if is_shown_though_barred(shown, limits, through, index) and not order[..index].has(item) {
+      if is_shown_though_barred(shown, limits, covered, index) and not order[..index].has(item) {
         not has_room_sooner(shown, limits, index, category, shown[index])
           and (chosen <= item or has_room_sooner(shown, limits, index, shown[index], category))
       }
     }
   } by {
-    shown_barred_is_stuck(categories, limits, through, windows, order, index)
-    soonest_room_is_favored(categories, limits, through, windows, order, index, item)
+    shown_barred_is_stuck(categories, limits, covered, windows, order, index)
+    soonest_room_is_favored(categories, limits, covered, windows, order, index, item)
   }
 }
 
 pub proof fn carrying_on_is_best<Category: Key + Owned>(
   categories: [Category],
   limits: [Limit<Category>],
-  through: Int,
+  covered: Int,
   windows: [Window],
   order: [Int],
 ) {
-  require are_windows_for(categories, limits, through, windows), carries_on(windows, order)
+  require are_windows_for(categories, limits, covered, windows), carries_on(windows, order)
   require order.size == categories.size, keeps_deadlines(windows, order, windows.size)
-  claim is_stable(categories, order), does_what_it_can(categories, limits, order, through)
-  claim favors_soonest_room(categories, limits, order, through)
-  claim is_best_effort(categories, limits, order, through)
+  claim is_stable(categories, order), does_what_it_can(categories, limits, order, covered)
+  claim favors_soonest_room(categories, limits, order, covered)
+  claim is_best_effort(categories, limits, order, covered)
 
-  none_is_skipped(categories, limits, through, windows, order)
-  deadlines_use_up_category(categories, limits, through, windows, order)
-  early_only_when_all_barred(categories, limits, through, windows, order)
-  early_has_room_soonest(categories, limits, through, windows, order)
+  none_is_skipped(categories, limits, covered, windows, order)
+  deadlines_use_up_category(categories, limits, covered, windows, order)
+  early_only_when_all_barred(categories, limits, covered, windows, order)
+  early_has_room_soonest(categories, limits, covered, windows, order)
   prove every rival: Order {
     every index in 0..order.size {
-      if not is_shown_though_barred(categories_in(categories, order), limits, through, index) {
-        not (does_what_it_can(categories, limits, rival.items, through)
+      if not is_shown_though_barred(categories_in(categories, order), limits, covered, index) {
+        not (does_what_it_can(categories, limits, rival.items, covered)
           and is_closer(rival.items, order, index))
       }
     }
   } by {
-    shown_barred_is_stuck(categories, limits, through, windows, order, index)
-    rival_is_no_closer(categories, limits, through, windows, rival.items, index, order[index])
+    shown_barred_is_stuck(categories, limits, covered, windows, order, index)
+    rival_is_no_closer(categories, limits, covered, windows, rival.items, index, order[index])
   }
 }
 
@@ -273,8 +273,8 @@ pub proof fn meeting_is_enough<Category: Key + Owned>(
   categories: [Category],
   limits: [Limit<Category>],
   order: [Int],
-  through: Int,
+  covered: Int,
 ) {
-  require order.size == categories.size, meets(categories, limits, order, through)
-  claim does_what_it_can(categories, limits, order, through)
+  require order.size == categories.size, meets(categories, limits, order, covered)
+  claim does_what_it_can(categories, limits, order, covered)
 }

@@ -84,15 +84,15 @@ pub proof fn stuck_is_underbooked(windows: [Window], order: [Int]) {
 pub proof fn window_at<Category: Key + Owned>(
   categories: [Category],
   limits: [Limit<Category>],
-  through: Int,
+  covered: Int,
   windows: [Window],
   item: Int,
   depth: Int,
 ) {
   spec rank = rank_of(categories, item)
 
-  require are_windows_for(categories, limits, through, windows)
-  require 0 <= item < windows.size, 0 <= depth <= through
+  require are_windows_for(categories, limits, covered, windows)
+  require 0 <= item < windows.size, 0 <= depth <= covered
 
   claim windows[item].is_due(depth)
     == any limit in limits { limit.calls_for(categories[item], rank, depth) }
@@ -105,12 +105,12 @@ pub proof fn window_at<Category: Key + Owned>(
 pub proof fn windows_are_enough<Category: Key + Owned>(
   categories: [Category],
   limits: [Limit<Category>],
-  through: Int,
+  covered: Int,
   windows: [Window],
   order: [Int],
   depth: Int,
 ) {
-  require are_windows_for(categories, limits, through, windows), depth <= through
+  require are_windows_for(categories, limits, covered, windows), depth <= covered
   require keeps_windows(windows, order, depth)
   require every limit in limits { not runs_short(categories, limit, depth) }
   claim meets(categories, limits, order, depth)
@@ -118,20 +118,20 @@ pub proof fn windows_are_enough<Category: Key + Owned>(
   prove every limit in limits {
     every place in 0..depth + 1 { holds_at(categories_in(categories, order), limit, place) }
   } by {
-    limit_is_kept(categories, limits, through, windows, order, limit, place)
+    limit_is_kept(categories, limits, covered, windows, order, limit, place)
   }
 }
 
 proof fn limit_is_kept<Category: Key + Owned>(
   categories: [Category],
   limits: [Limit<Category>],
-  through: Int,
+  covered: Int,
   windows: [Window],
   order: [Int],
   limit: Limit<Category>,
   depth: Int,
 ) {
-  require are_windows_for(categories, limits, through, windows), depth <= through
+  require are_windows_for(categories, limits, covered, windows), depth <= covered
   require keeps_windows(windows, order, depth)
   require limits.has(limit), not runs_short(categories, limit, depth)
   claim holds_at(categories_in(categories, order), limit, depth)
@@ -144,12 +144,12 @@ proof fn limit_is_kept<Category: Key + Owned>(
 pub proof fn turn_is_in_window<Category: Key + Owned>(
   categories: [Category],
   limits: [Limit<Category>],
-  through: Int,
+  covered: Int,
   windows: [Window],
   shown: [Category],
   depth: Int,
 ) {
-  require are_windows_for(categories, limits, through, windows), 0 <= depth <= through
+  require are_windows_for(categories, limits, covered, windows), 0 <= depth <= covered
   require every limit in limits { holds_at(shown, limit, depth) }
   claim every item, window in windows {
     if has_turn(categories, shown, item, depth) {
@@ -189,13 +189,13 @@ pub proof fn met_can_hold<Category: Key + Owned>(
 proof fn overbooked_cannot_hold<Category: Key + Owned>(
   categories: [Category],
   limits: [Limit<Category>],
-  through: Int,
+  covered: Int,
   windows: [Window],
   start: Int,
   depth: Int,
   deeper: Int,
 ) {
-  require are_windows_for(categories, limits, through, windows), 0 <= depth <= min(through, deeper)
+  require are_windows_for(categories, limits, covered, windows), 0 <= depth <= min(covered, deeper)
   require is_overbooked(windows, start, depth)
   claim not can_hold(limits, deeper)
 
@@ -203,10 +203,10 @@ proof fn overbooked_cannot_hold<Category: Key + Owned>(
     shown = lineup.shown
 
     // An item inside the run has had no turn above it.
-    turn_is_in_window(categories, limits, through, windows, shown, start - 1)
+    turn_is_in_window(categories, limits, covered, windows, shown, start - 1)
 
     // It has had one by the run's end.
-    turn_is_in_window(categories, limits, through, windows, shown, depth)
+    turn_is_in_window(categories, limits, covered, windows, shown, depth)
     each_place_is_one_turn_at_most(categories, shown, start - 1, depth)
     count_at_most(
       windows.size,
@@ -219,27 +219,27 @@ proof fn overbooked_cannot_hold<Category: Key + Owned>(
 pub proof fn overbooked_is_unmet<Category: Key + Owned>(
   categories: [Category],
   limits: [Limit<Category>],
-  through: Int,
+  covered: Int,
   windows: [Window],
   start: Int,
   depth: Int,
 ) {
-  require are_windows_for(categories, limits, through, windows), 0 <= depth <= through
+  require are_windows_for(categories, limits, covered, windows), 0 <= depth <= covered
   require is_overbooked(windows, start, depth)
   claim not can_meet(categories, limits, depth)
 
-  overbooked_cannot_hold(categories, limits, through, windows, start, depth, depth)
+  overbooked_cannot_hold(categories, limits, covered, windows, start, depth, depth)
   if can_meet(categories, limits, depth) { met_can_hold(categories, limits, depth) }
 }
 
 pub proof fn underbooked_is_unmet<Category: Key + Owned>(
   categories: [Category],
   limits: [Limit<Category>],
-  through: Int,
+  covered: Int,
   windows: [Window],
   depth: Int,
 ) {
-  require are_windows_for(categories, limits, through, windows), 0 <= depth <= through
+  require are_windows_for(categories, limits, covered, windows), 0 <= depth <= covered
   require is_underbooked(windows, depth)
   claim not can_meet(categories, limits, depth)
 
@@ -271,38 +271,38 @@ pub proof fn shortage_is_unmet<Category: Key + Owned>(
 pub proof fn windows_can_fit<Category: Key + Owned>(
   categories: [Category],
   limits: [Limit<Category>],
-  through: Int,
+  covered: Int,
   windows: [Window],
 ) {
-  require are_windows_for(categories, limits, through, windows),
-    can_meet(categories, limits, through)
+  require are_windows_for(categories, limits, covered, windows),
+    can_meet(categories, limits, covered)
   claim can_fit(windows)
-  claim every limit in limits { not runs_short(categories, limit, through) }
+  claim every limit in limits { not runs_short(categories, limit, covered) }
 
-  prove every depth in 0..through + 1 { can_meet(categories, limits, depth) }
+  prove every depth in 0..covered + 1 { can_meet(categories, limits, depth) }
   prove every depth in 0..windows.size + 1 { not is_underbooked(windows, depth) } by {
-    if depth <= through {
-      underbooked_is_unmet(categories, limits, through, windows, depth)
+    if depth <= covered {
+      underbooked_is_unmet(categories, limits, covered, windows, depth)
     }
   }
 
-  met_can_hold(categories, limits, through)
-  held_is_never_overbooked(categories, limits, through, windows)
+  met_can_hold(categories, limits, covered)
+  held_is_never_overbooked(categories, limits, covered, windows)
 }
 
 pub proof fn held_is_never_overbooked<Category: Key + Owned>(
   categories: [Category],
   limits: [Limit<Category>],
-  through: Int,
+  covered: Int,
   windows: [Window],
 ) {
-  require are_windows_for(categories, limits, through, windows), can_hold(limits, through)
+  require are_windows_for(categories, limits, covered, windows), can_hold(limits, covered)
   claim is_never_overbooked(windows)
 
   prove every depth in 0..windows.size + 1 {
     every start in 1..depth + 2 { not is_overbooked(windows, start, depth) }
   } by {
-    (first, last) = (min(start, through + 1), min(depth, through))
-    overbooked_cannot_hold(categories, limits, through, windows, first, last, through)
+    (first, last) = (min(start, covered + 1), min(depth, covered))
+    overbooked_cannot_hold(categories, limits, covered, windows, first, last, covered)
   }
 }

@@ -25,12 +25,12 @@ import ./fitting { is_stuck, keeps_deadlines, window_at }
 proof fn better_window_is_no_later<Category: Key + Owned>(
   categories: [Category],
   limits: [Limit<Category>],
-  through: Int,
+  covered: Int,
   windows: [Window],
   better: Int,
   worse: Int,
 ) {
-  require are_windows_for(categories, limits, through, windows)
+  require are_windows_for(categories, limits, covered, windows)
   require 0 <= better <= worse < categories.size, categories[better] == categories[worse]
   claim windows[better].earliest <= windows[worse].earliest
   claim windows[better].latest <= windows[worse].latest
@@ -77,13 +77,13 @@ proof fn turns_are_places<Category: Key + Owned>(
 proof fn due_items_have_turns<Category: Key + Owned>(
   categories: [Category],
   limits: [Limit<Category>],
-  through: Int,
+  covered: Int,
   windows: [Window],
   shown: [Category],
   depth: Int,
 ) {
-  require are_windows_for(categories, limits, through, windows), 0 <= depth <= through
-  require is_short_only_when_out(categories, shown, limits, through)
+  require are_windows_for(categories, limits, covered, windows), 0 <= depth <= covered
+  require is_short_only_when_out(categories, shown, limits, covered)
   claim every item, window in windows {
     if window.is_due(depth) { has_turn(categories, shown, item, depth) }
   } by {
@@ -95,17 +95,17 @@ proof fn due_items_have_turns<Category: Key + Owned>(
 proof fn rival_could_go_next<Category: Key + Owned>(
   categories: [Category],
   limits: [Limit<Category>],
-  through: Int,
+  covered: Int,
   windows: [Window],
   rival: [Int],
   index: Int,
 ) {
-  require are_windows_for(categories, limits, through, windows),
+  require are_windows_for(categories, limits, covered, windows),
     is_selection(rival, categories.size)
-  require through <= rival.size,
-    is_short_only_when_out(categories, categories_in(categories, rival), limits, through)
+  require covered <= rival.size,
+    is_short_only_when_out(categories, categories_in(categories, rival), limits, covered)
   require 0 <= index < rival.size, skips_none(categories, rival[..index])
-  require index >= through
+  require index >= covered
     or not is_barred_after_shown(
       categories_in(categories, rival),
       limits,
@@ -125,15 +125,15 @@ proof fn rival_could_go_next<Category: Key + Owned>(
   prove not has_turn(categories, shown, rival[index], index)
   next =
     item_with_rank(categories, shown[index], count_in(shown, shown[index], index), rival[index] + 1)
-  if index < through {
-    window_at(categories, limits, through, windows, next, index + 1)
+  if index < covered {
+    window_at(categories, limits, covered, windows, next, index + 1)
   }
 
   prove every depth in 0..windows[next].latest {
     has_time_through(windows, placed, index + 2, depth)
   } by {
-    due_items_have_turns(categories, limits, through, windows, shown, min(depth, through))
-    last = max(min(depth, through), index + 1)
+    due_items_have_turns(categories, limits, covered, windows, shown, min(depth, covered))
+    last = max(min(depth, covered), index + 1)
     each_place_is_one_turn(categories, rival, index + 1, last)
     count_at_most(
       size,
@@ -149,11 +149,11 @@ proof fn rival_could_go_next<Category: Key + Owned>(
 proof fn none_is_skipped<Category: Key + Owned>(
   categories: [Category],
   limits: [Limit<Category>],
-  through: Int,
+  covered: Int,
   windows: [Window],
   order: [Int],
 ) {
-  require are_windows_for(categories, limits, through, windows), carries_on(windows, order)
+  require are_windows_for(categories, limits, covered, windows), carries_on(windows, order)
   require is_selection(order, categories.size)
   claim is_stable(categories, order)
   claim every index in 0..order.size { skips_none(categories, order[..index]) }
@@ -164,44 +164,44 @@ proof fn none_is_skipped<Category: Key + Owned>(
     }
   } by {
     // Wherever an item can go, so can a better one of its category.
-    better_window_is_no_later(categories, limits, through, windows, better, item)
+    better_window_is_no_later(categories, limits, covered, windows, better, item)
   }
 }
 
 pub proof fn best_first_is_best<Category: Key + Owned>(
   categories: [Category],
   limits: [Limit<Category>],
-  through: Int,
+  covered: Int,
   windows: [Window],
   order: [Int],
 ) {
-  require are_windows_for(categories, limits, through, windows), is_best_first(windows, order)
-  require order.size == categories.size, meets(categories, limits, order, through)
-  claim is_stable(categories, order), is_best_order(categories, limits, order, through)
+  require are_windows_for(categories, limits, covered, windows), is_best_first(windows, order)
+  require order.size == categories.size, meets(categories, limits, order, covered)
+  claim is_stable(categories, order), is_best_order(categories, limits, order, covered)
 
-  none_is_skipped(categories, limits, through, windows, order)
+  none_is_skipped(categories, limits, covered, windows, order)
   prove every rival: Order {
     every index in 0..order.size {
-      not (meets(categories, limits, rival.items, through) and is_closer(rival.items, order, index))
+      not (meets(categories, limits, rival.items, covered) and is_closer(rival.items, order, index))
     }
   } by {
     shown = categories_in(categories, rival.items)
-    prove every limit in limits { index >= through or holds_at(shown, limit, index + 1) }
-    rival_could_go_next(categories, limits, through, windows, rival.items, index)
+    prove every limit in limits { index >= covered or holds_at(shown, limit, index + 1) }
+    rival_could_go_next(categories, limits, covered, windows, rival.items, index)
   }
 }
 
 pub spec fn is_explained<Category: Key + Owned>(
   categories: [Category],
   limits: [Limit<Category>],
-  through: Int,
+  covered: Int,
   above: [Int],
   pick: Pick,
 ) -> Bool {
   (pick.reason is none) == is_best_left(above, pick.item)
     and if pick.reason is some(reason) {
       reason.limit < limits.size
-        and reason.depth <= through
+        and reason.depth <= covered
         and is_behind_promotion(
           categories,
           limits,
@@ -216,14 +216,14 @@ pub spec fn is_explained<Category: Key + Owned>(
 pub proof fn right_reason_explains<Category: Key + Owned>(
   categories: [Category],
   limits: [Limit<Category>],
-  through: Int,
+  covered: Int,
   windows: [Window],
   order: [Int],
   index: Int,
   pick: Pick,
 ) {
-  require are_windows_for(categories, limits, through, windows),
+  require are_windows_for(categories, limits, covered, windows),
     keeps_deadlines(windows, order, windows.size)
   require order.get(index) == Int(pick.item), has_right_reason(windows, order[..index], pick)
-  claim is_explained(categories, limits, through, order[..index], pick)
+  claim is_explained(categories, limits, covered, order[..index], pick)
 }

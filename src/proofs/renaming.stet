@@ -143,19 +143,19 @@ pub proof fn alike_conflict<From: Key + Owned, To: Key + Owned>(
 proof fn renamed_has_same_windows<From: Key + Owned, To: Key + Owned>(
   categories: [From],
   limits: [Limit<From>],
-  through: Int,
+  covered: Int,
   windows: [Window],
   others: [Limit<To>],
   spare: To,
 ) {
-  require are_windows_for(categories, limits, through, windows)
+  require are_windows_for(categories, limits, covered, windows)
   require are_alike(limits, others), is_spare(others, spare)
-  claim are_windows_for(renamed(limits, others, spare, categories), others, through, windows)
+  claim are_windows_for(renamed(limits, others, spare, categories), others, covered, windows)
 
   names = renamed(limits, others, spare, categories)
   prove every item, window in windows {
-    opens_right(window, others, names[item], rank_of(names, item), through)
-      and closes_right(window, others, names[item], rank_of(names, item), through)
+    opens_right(window, others, names[item], rank_of(names, item), covered)
+      and closes_right(window, others, names[item], rank_of(names, item), covered)
       and is_room_right(window.room_at, others, names[item], rank_of(names, item))
   } by {
     (category, rank) = (categories[item], rank_of(categories, item))
@@ -178,20 +178,20 @@ proof fn renamed_has_same_windows<From: Key + Owned, To: Key + Owned>(
 pub proof fn no_conflict_is_never_overbooked<Category: Key + Owned>(
   categories: [Category],
   limits: [Limit<Category>],
-  through: Int,
+  covered: Int,
   windows: [Window],
 ) {
-  require are_windows_for(categories, limits, through, windows),
-    can_hold_with_spare(limits, through)
+  require are_windows_for(categories, limits, covered, windows),
+    can_hold_with_spare(limits, covered)
   claim is_never_overbooked(windows)
 
   prove every numbering: Numbering<Int> {
-    if can_hold_as(numbering, limits, through) { is_never_overbooked(windows) }
+    if can_hold_as(numbering, limits, covered) { is_never_overbooked(windows) }
   } by {
     renamed_has_same_windows(
-      categories, limits, through, windows, numbering.limits, numbering.spare,
+      categories, limits, covered, windows, numbering.limits, numbering.spare,
     )
     numbers = renamed(limits, numbering.limits, numbering.spare, categories)
-    held_is_never_overbooked(numbers, numbering.limits, through, windows)
+    held_is_never_overbooked(numbers, numbering.limits, covered, windows)
   }
 }

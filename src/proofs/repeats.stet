@@ -129,11 +129,11 @@ pub proof fn same_conflict<Category: Key + Owned>(
   categories: [Category],
   distinct: [Limit<Category>],
   limits: [Limit<Category>],
-  through: Int,
+  covered: Int,
 ) {
   require are_first_copies(distinct, limits)
-  claim can_meet(categories, distinct, through) == can_meet(categories, limits, through)
-  claim can_hold(distinct, through) == can_hold(limits, through)
+  claim can_meet(categories, distinct, covered) == can_meet(categories, limits, covered)
+  claim can_hold(distinct, covered) == can_hold(limits, covered)
   claim has_spare_category(distinct) == has_spare_category(limits)
   claim every conflict: Conflict<Category> {
     if conflict.is_first_of(distinct) { conflict.is_first_of(limits) }
@@ -148,10 +148,10 @@ pub proof fn same_best_order<Category: Key + Owned>(
   distinct: [Limit<Category>],
   limits: [Limit<Category>],
   order: [Int],
-  through: Int,
+  covered: Int,
 ) {
-  require are_same(distinct, limits), is_best_order(categories, distinct, order, through)
-  claim is_best_order(categories, limits, order, through)
+  require are_same(distinct, limits), is_best_order(categories, distinct, order, covered)
+  claim is_best_order(categories, limits, order, covered)
 }
 
 proof fn same_do_what_they_can<Category: Key + Owned>(
@@ -159,10 +159,10 @@ proof fn same_do_what_they_can<Category: Key + Owned>(
   distinct: [Limit<Category>],
   limits: [Limit<Category>],
   order: [Int],
-  through: Int,
+  covered: Int,
 ) {
-  require are_same(distinct, limits), does_what_it_can(categories, distinct, order, through)
-  claim does_what_it_can(categories, limits, order, through)
+  require are_same(distinct, limits), does_what_it_can(categories, distinct, order, covered)
+  claim does_what_it_can(categories, limits, order, covered)
 }
 
 pub proof fn same_best_effort<Category: Key + Owned>(
@@ -170,17 +170,17 @@ pub proof fn same_best_effort<Category: Key + Owned>(
   distinct: [Limit<Category>],
   limits: [Limit<Category>],
   order: [Int],
-  through: Int,
+  covered: Int,
 ) {
-  require are_same(distinct, limits), does_what_it_can(categories, distinct, order, through)
-  require favors_soonest_room(categories, distinct, order, through)
-  require is_best_effort(categories, distinct, order, through)
-  claim does_what_it_can(categories, limits, order, through)
-  claim favors_soonest_room(categories, limits, order, through)
-  claim is_best_effort(categories, limits, order, through)
+  require are_same(distinct, limits), does_what_it_can(categories, distinct, order, covered)
+  require favors_soonest_room(categories, distinct, order, covered)
+  require is_best_effort(categories, distinct, order, covered)
+  claim does_what_it_can(categories, limits, order, covered)
+  claim favors_soonest_room(categories, limits, order, covered)
+  claim is_best_effort(categories, limits, order, covered)
 
   shown = categories_in(categories, order)
-  same_do_what_they_can(categories, distinct, limits, order, through)
+  same_do_what_they_can(categories, distinct, limits, order, covered)
 
   prove every index in 0..order.size {
     every category: Category {

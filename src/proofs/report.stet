@@ -14,8 +14,14 @@ spec fn are_indexes_of<Category: Key + Owned>(
 }
 
 // The first depth that has `count` of the items, or one past the last if none has.
-spec fn run_start(indexes: [Size], count: Int, through: Int) -> Int {
-  if count <= 0 { 0 } else if count <= indexes.size { indexes[count - 1] + 1 } else { through + 1 }
+spec fn run_start(indexes: [Size], count: Int, last_depth: Int) -> Int {
+  if count <= 0 {
+    0
+  } else if count <= indexes.size {
+    indexes[count - 1] + 1
+  } else {
+    last_depth + 1
+  }
 }
 
 proof fn count_stands_still<Category: Key + Owned>(
@@ -78,13 +84,13 @@ pub proof fn complying_misses_nothing<Category: Key + Owned>(
   misses: [Miss<Category>],
   shown: [Category],
   limits: [Limit<Category>],
-  through: Int,
+  covered: Int,
 ) {
-  require 0 <= through <= shown.size, is_report(misses, shown[..through], limits)
-  claim if complies(shown, limits, through) { misses.is_empty() }
+  require 0 <= covered <= shown.size, is_report(misses, shown[..covered], limits)
+  claim if complies(shown, limits, covered) { misses.is_empty() }
 
   if misses.first() is some(miss) {
-    prove limits.has(miss.limit) and miss.is_true_of(shown[..through])
+    prove limits.has(miss.limit) and miss.is_true_of(shown[..covered])
   }
 }
 

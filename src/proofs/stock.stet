@@ -27,16 +27,16 @@ spec fn is_called_stock<Category: Key + Owned>(
     and every item in 0..stock.size { is_called_for(stock, limits, item, depth) }
 }
 
-// Whether nothing runs short by `horizon`, and that's `through` unless the minimums overfill it.
+// Whether nothing runs short by `horizon`, and that's `covered` unless the minimums overfill it.
 spec fn is_stocked<Category: Key + Owned>(
   stock: [Category],
   limits: [Limit<Category>],
   horizon: Int,
-  through: Int,
+  covered: Int,
 ) -> Bool {
-  0 <= horizon <= through
+  0 <= horizon <= covered
     and (every limit in limits { not runs_short(stock, limit, horizon) })
-    and (horizon == through
+    and (horizon == covered
       or (stock.size > horizon
         and every item in 0..horizon + 1 { is_called_for(stock, limits, item, horizon) }))
 }
@@ -90,25 +90,25 @@ proof fn more_is_stocked<Category: Key + Owned>(
   longer: [Category],
   limits: [Limit<Category>],
   horizon: Int,
-  through: Int,
+  covered: Int,
 ) {
-  require is_stocked(stock, limits, horizon, through), stock.is_prefix_of(longer)
-  claim is_stocked(longer, limits, horizon, through)
+  require is_stocked(stock, limits, horizon, covered), stock.is_prefix_of(longer)
+  claim is_stocked(longer, limits, horizon, covered)
 }
 
 proof fn kept_windows_hold<Category: Key + Owned>(
   stock: [Category],
   limits: [Limit<Category>],
   horizon: Int,
-  through: Int,
+  covered: Int,
   windows: [Window],
   depth: Int,
 ) {
-  require is_stocked(stock, limits, horizon, through),
+  require is_stocked(stock, limits, horizon, covered),
     are_windows_for(stock, limits, horizon, windows),
     depth <= horizon
   require any order: Order { keeps_windows(windows, order.items, depth) }
-  claim can_meet(stock, limits, depth), can_hold(limits, depth), depth < horizon or depth == through
+  claim can_meet(stock, limits, depth), can_hold(limits, depth), depth < horizon or depth == covered
 
   prove every order: Order {
     if keeps_windows(windows, order.items, depth) { meets(stock, limits, order.items, depth) }
@@ -117,7 +117,7 @@ proof fn kept_windows_hold<Category: Key + Owned>(
   }
 
   fitting.met_can_hold(stock, limits, depth)
-  if horizon < through {
+  if horizon < covered {
     count_at_least(windows.size, 0, horizon + 1, item => is_inside(windows, item, 1, horizon))
     fitting.overbooked_is_unmet(stock, limits, horizon, windows, 1, horizon)
   }
@@ -128,26 +128,26 @@ proof fn stock_tells_what_holds<Category: Key + Owned>(
   stock: [Category],
   limits: [Limit<Category>],
   horizon: Int,
-  through: Int,
+  covered: Int,
   windows: [Window],
 ) {
-  require is_stocked(called, limits, horizon, through), called.is_prefix_of(stock)
+  require is_stocked(called, limits, horizon, covered), called.is_prefix_of(stock)
   require are_windows_for(stock, limits, horizon, windows)
   claim every order: Order {
     every depth in 0..horizon + 1 {
       if keeps_windows(windows, order.items, depth) {
         can_meet(stock, limits, depth)
           and can_hold(limits, depth)
-          and (depth < horizon or depth == through)
+          and (depth < horizon or depth == covered)
       }
     }
   } by {
-    kept_windows_hold(stock, limits, horizon, through, windows, depth)
+    kept_windows_hold(stock, limits, horizon, covered, windows, depth)
   }
 
   claim every limit in limits { not runs_short(stock, limit, horizon) }
 
-  more_is_stocked(called, stock, limits, horizon, through)
+  more_is_stocked(called, stock, limits, horizon, covered)
 }
 
 proof fn conflict_cannot_hold<Category: Key + Owned>(

@@ -13,16 +13,16 @@ pub proof fn no_category_is_overlooked<Category: Key + Owned>(
   limits: [Limit<Category>],
   share: Share,
   shown: [Category],
-  through: Int,
+  covered: Int,
 ) {
   require every category in shown { categories.has(category) }
   claim every category: Category {
     has_maximum(limits, category)
       or limits_in_force(categories, limits, share).has(cap_on(category, share))
-      or holds(shown, cap_on(category, share), through)
+      or holds(shown, cap_on(category, share), covered)
   } by {
     prove if not shown.has(category) {
-      every depth in 0..through + 1 { count_in(shown, category, depth) == 0 }
+      every depth in 0..covered + 1 { count_in(shown, category, depth) == 0 }
     }
   }
 }
