@@ -297,7 +297,7 @@ fn backward_windows<Category: Key + Owned>(
 
   List.filled_by(limits[demand.minimum].quota(depth), better_count => {
     earliest = if demand.maximum is some(maximum) {
-      first_depth_with_quota(limits[maximum], better_count + 1, depth) else (depth + 1)
+      Size(min(first_depth_with_quota(limits[maximum], better_count + 1), i128(depth + 1)))
     } else {
       1
     }

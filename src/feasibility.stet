@@ -133,9 +133,9 @@ fn first_shortage<Category: Key + Copy + Owned>(
     if limit.bound is not :minimum { continue }
     available = supply.get(limit.category) else 0
     needed = available + 1
-    depth = first_depth_with_quota(limit, needed, covered) else continue
-    if first is some(earlier) and earlier.depth <= depth { continue }
-    first = Unmet { depth, cause: :runs_short(Shortage { limit, needed, available }) }
+    depth = first_depth_with_quota(limit, needed)
+    if depth > covered or (first is some(earlier) and earlier.depth <= depth) { continue }
+    first = Unmet { depth: Size(depth), cause: :runs_short(Shortage { limit, needed, available }) }
   }
 
   first

@@ -96,32 +96,15 @@ pub fn Limit.allows(self, count: Int, depth: Size) -> Bool {
   }
 }
 
-// The first depth at which the quota is `count` or more, or none if that's deeper than
-// `last_depth`.
-pub fn first_depth_with_quota<Category: Owned>(
-  limit: Limit<Category>,
-  count: Int,
-  last_depth: Size,
-) -> Size? {
-  require count >= 1
-  claim (result is none) == (limit.exact_quota(last_depth) < count)
-  claim if result is some(depth) {
-    1 <= depth <= last_depth
-      and limit.exact_quota(depth - 1) < count
-      and count == limit.exact_quota(depth)
-  }
-
-  if limit.quota(last_depth) < count { return none }
-  Size(depth_with_quota(limit, count))
-}
-
 // Where a share of zero gets its first item. It's deeper than any other share's depth for a count.
 pub const no_depth = i128.max_value()
 
-// The first depth at which the quota is `count` or more, however far past any list that is.
-pub fn depth_with_quota<Category: Owned>(limit: Limit<Category>, count: Int) -> i128 {
+// The first depth at which the quota is `count` or more, however far past any list that is. It's
+// `no_depth` if the quota never gets there.
+pub fn first_depth_with_quota<Category: Owned>(limit: Limit<Category>, count: Int) -> i128 {
   require count >= 1
   claim result >= 1
+  claim result == no_depth or limit.exact_quota(result) == count
   claim every depth: i128 {
     (limit.exact_quota(depth) >= count) == (result != no_depth and depth >= result)
   }

@@ -23,15 +23,13 @@ test "quotas are exact where floats aren't" {
   expect Limit.at_most(0, nearly_all).quota(1 << 56) == 1 << 56
 }
 
-test "a quota is reached at its first depth, or not at all" {
-  expect first_depth_with_quota(Limit.at_least(0, Share(3, 10)), 2, 7) == 7
-  expect first_depth_with_quota(Limit.at_least(0, Share(3, 10)), 2, 6) is none
-  expect first_depth_with_quota(Limit.at_most(0, Share(3, 10)), 2, 7) == 4
-  expect first_depth_with_quota(Limit.at_most(0, Share(0, 1)), 1, 1000) is none
-  expect first_depth_with_quota(Limit.at_most(0, Share(1, Int.max_value())), 3, 1000) is none
+test "a quota is reached at its first depth" {
+  expect first_depth_with_quota(Limit.at_least(0, Share(3, 10)), 2) == 7
+  expect first_depth_with_quota(Limit.at_most(0, Share(3, 10)), 2) == 4
 }
 
 test "a quota's depth may be far past any list, and a share of zero has none" {
-  expect depth_with_quota(Limit.at_most(0, Share(1, Int.max_value())), 3) == (i128(1) << 64) - 1
-  expect depth_with_quota(Limit.at_most(0, Share(0, 1), each(:up, :down)), 1) == no_depth
+  expect first_depth_with_quota(Limit.at_most(0, Share(1, Int.max_value())), 3)
+    == (i128(1) << 64) - 1
+  expect first_depth_with_quota(Limit.at_most(0, Share(0, 1), each(:up, :down)), 1) == no_depth
 }

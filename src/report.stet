@@ -187,14 +187,15 @@ fn miss_in_run<Category: Owned>(
 
   match limit.bound {
     :minimum => {
-      first_depth = max(top, try first_depth_with_quota(limit, count + 1, bottom))
       most_missed = limit.quota(bottom) - count
+      if most_missed <= 0 { return none }
+      first_depth = max(top, Size(first_depth_with_quota(limit, count + 1)))
       RunMiss { first_depth, depths_broken: bottom + 1 - first_depth, most_missed }
     }
     :maximum => {
       most_missed = count - limit.quota(top)
       if most_missed <= 0 { return none }
-      mended_at = first_depth_with_quota(limit, count, bottom) else (bottom + 1)
+      mended_at = Int(min(first_depth_with_quota(limit, count), i128(bottom + 1)))
       RunMiss { first_depth: top, depths_broken: mended_at - top, most_missed }
     }
   }

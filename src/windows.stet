@@ -4,7 +4,7 @@
 // there. A minimum therefore gives that item a latest place, and a maximum gives it an earliest
 // one. An order meets the limits exactly when every item is inside its window.
 
-import ./limits { Limit, depth_with_quota, no_depth }
+import ./limits { Limit, first_depth_with_quota, no_depth }
 import ./rules { count_in, has_room_at, rank_of }
 
 pub data Window {
@@ -156,7 +156,7 @@ pub fn windows_for<Category: Key + Copy + Owned>(
       }
 
       edit window = windows[item]
-      depth = depth_with_quota(limit, better_count + 1)
+      depth = first_depth_with_quota(limit, better_count + 1)
       match limit.bound {
         :minimum => if depth <= covered { window.make_due(Size(depth), index) }
         :maximum => {
