@@ -59,7 +59,7 @@ pub fn arrange<Category: Key + Copy + Owned>(
   windows = windows_for(categories, limits, covered)
   if feasibility.first_unmet(categories, limits, covered, windows) is some(unmet) { fail unmet }
   proof fitting.windows_can_fit(categories, limits, covered, windows)
-  picks = placing.place_all(windows)
+  picks = placing.place_all(windows, covered)
   proof fitting.windows_are_enough(categories, limits, covered, windows, order_of(picks), covered)
   proof merit.best_first_is_best(categories, limits, covered, windows, order_of(picks))
   prove every index, pick in picks {
@@ -118,7 +118,7 @@ pub fn arrange_best_effort<Category: Key + Copy + Owned>(
   if first_conflict(limits, covered) is some(conflict) { fail conflict }
   windows = windows_for(categories, limits, covered)
   proof renaming.no_conflict_is_never_overbooked(categories, limits, covered, windows)
-  picks = placing.place_all(windows)
+  picks = placing.place_all(windows, covered)
   proof merit.carrying_on_is_best(categories, limits, covered, windows, order_of(picks))
   prove every index, pick in picks {
     merit.is_explained(categories, limits, covered, order_of(picks)[..index], pick)

@@ -261,7 +261,7 @@ fn overbooked_from(windows: [Window], depth: Size) -> Int {
 
     if window.due_by is none or window.latest > depth { continue }
     inside += 1
-    if window.earliest <= depth { opening_at[window.earliest] += 1 }
+    if window.earliest <= depth { opening_at[Size(window.earliest)] += 1 }
   }
 
   for start in 1..depth + 1 {

@@ -44,7 +44,7 @@ internal fn first_jam(windows: [Window], last_depth: Size) -> Jam? {
     if window.due_by is not none { due_at[window.latest] += 1 }
   }
 
-  var openings = Openings(windows), open = Heap<Size>()
+  var openings = Openings(windows, last_depth), open = Heap<Size>()
   spec var order: List<Int> = []
   for depth in 1..last_depth + 1 {
     invariant order.size == depth - 1 and keeps_windows(windows, order, depth - 1)
@@ -54,11 +54,13 @@ internal fn first_jam(windows: [Window], last_depth: Size) -> Jam? {
       count == count_due_at(windows, order, place, windows.size)
     }
 
-    invariant openings.windows == windows and is_queue(open.items(), openings, order, depth)
+    invariant openings.windows == windows and openings.last_place == last_depth
+    invariant is_queue(open.items(), openings, order, depth)
     invariant is_heap(open.items(), (a, b) => is_due_before(windows, a, b))
 
     while openings.next_by(depth) is some(item) {
-      invariant openings.windows == windows and is_queue(open.items(), openings, order, depth)
+      invariant openings.windows == windows and openings.last_place == last_depth
+      invariant is_queue(open.items(), openings, order, depth)
       invariant is_heap(open.items(), (a, b) => is_due_before(windows, a, b))
 
       open.push(item, (a, b) => windows[a].latest < windows[b].latest)

@@ -1,4 +1,5 @@
-// Fills the places from the top, each with the best item that keeps every window within reach.
+// Fills the covered places from the top, each with the best item that keeps every window within
+// reach. The rest follow in merit order.
 
 part proofs/placing
 
@@ -22,24 +23,20 @@ pub data Reason { limit: Size, depth: Size }
 //
 // If no window is open, the item that would have room soonest goes early. A window follows from the
 // item's rank in its category, so the next of that category still waits until its maximum has room.
-internal fn place_all(windows: [Window]) -> List<Pick> {
-  proved require is_never_overbooked(windows)
+internal fn place_all(windows: [Window], covered: Size) -> List<Pick> {
+  proved require is_never_overbooked(windows) and covered <= windows.size
   claim never panics
-  claim result.size == windows.size and keeps_deadlines(windows, order_of(result), windows.size)
-  claim carries_on(windows, order_of(result))
-  claim if can_fit(windows) {
-    keeps_windows(windows, order_of(result), windows.size)
-      and is_best_first(windows, order_of(result))
-  }
-
+  claim result.size == windows.size and keeps_deadlines(windows, order_of(result), covered)
+  claim carries_on(windows, covered, order_of(result))
+  claim if can_fit(windows, covered) { keeps_windows(windows, order_of(result), covered) }
   claim every index, pick in result { has_right_reason(windows, order_of(result)[..index], pick) }
 
-  var agenda = Agenda(windows), openings = Openings(windows)
+  var agenda = Agenda(windows), openings = Openings(windows, covered)
   var picks = List<Pick>(), is_placed = List.filled(windows.size, false), best_waiting: Size = 0
   var by_room = List<Size>(), soonest: Size = 0
   spec var order: List<Int> = []
   proof start_is_on_course(windows)
-  for place in 1..windows.size + 1 {
+  for place in 1..covered + 1 {
     invariant order.size == place - 1 and order == order_of(picks) and is_on_course(windows, order)
     invariant every index, pick in picks { has_right_reason(windows, order[..index], pick) }
     invariant best_waiting <= windows.size and every better in 0..best_waiting { is_placed[better] }
@@ -103,7 +100,11 @@ internal fn place_all(windows: [Window]) -> List<Pick> {
     spec order = order + [item]
   }
 
-  proof if can_fit(windows) { none_goes_early(windows, order) }
+  proof if can_fit(windows, covered) { none_goes_early(windows, order) }
+  for item in 0..windows.size {
+    if not is_placed[item] { picks.push(Pick { item, reason: none }) }
+  }
+
   picks
 }
 
@@ -112,7 +113,7 @@ fn sorted_by_room(windows: [Window]) -> List<Size> {
   claim is_by_room(windows, result)
 
   var items = List.filled_by(windows.size, item => Size(item))
-  items.sort_by(item => windows[item].room_at)
+  items.sort_by(item => windows[item].earliest)
   items
 }
 
@@ -138,16 +139,12 @@ pub spec fn is_best_next(windows: [Window], order: [Int], item: Int) -> Bool {
     and every better in 0..item { not can_go_next(windows, order, better) }
 }
 
-pub spec fn is_best_first(windows: [Window], order: [Int]) -> Bool {
-  every index, item in order { is_best_next(windows, order[..index], item) }
-}
-
 // Whether `item` would have room sooner than `other`, or as soon and is no worse.
 pub spec fn gets_room_first(windows: [Window], item: Int, other: Int) -> Bool {
   0 <= item < windows.size
     and 0 <= other < windows.size
-    and (windows[item].room_at < windows[other].room_at
-      or (windows[item].room_at == windows[other].room_at and item <= other))
+    and (windows[item].earliest < windows[other].earliest
+      or (windows[item].earliest == windows[other].earliest and item <= other))
 }
 
 pub spec fn has_room_soonest(windows: [Window], order: [Int], item: Int) -> Bool {
@@ -162,8 +159,15 @@ pub spec fn goes_next(windows: [Window], order: [Int], item: Int) -> Bool {
     or (is_stuck(windows, order) and has_room_soonest(windows, order, item))
 }
 
-pub spec fn carries_on(windows: [Window], order: [Int]) -> Bool {
-  every index, item in order { goes_next(windows, order[..index], item) }
+// Whether each covered place has the item that goes next, and the rest follow in merit order.
+pub spec fn carries_on(windows: [Window], covered: Int, order: [Int]) -> Bool {
+  every index, item in order {
+    if index < covered {
+      goes_next(windows, order[..index], item)
+    } else {
+      is_best_left(order[..index], item)
+    }
+  }
 }
 
 pub spec fn has_right_reason(windows: [Window], above: [Int], pick: Pick) -> Bool {

@@ -1,9 +1,10 @@
 import ./limits { Limit, Share }
 import ./windows { windows_for }
 
-fn placed(letters: Str, limits: [Limit<Char>]) -> Text {
+fn placed(letters: Str, limits: [Limit<Char>], through: Size? = none) -> Text {
   categories = letters.char_list()
-  picks = place_all(windows_for(categories, limits, categories.size))
+  covered = through else categories.size
+  picks = place_all(windows_for(categories, limits, covered), covered)
   picks.map(pick => "{categories[pick.item]}").join("")
 }
 
@@ -20,4 +21,8 @@ test "an item goes early if no window is open, and its category then waits for r
 test "an item that went early isn't placed again when its window opens" {
   limits = ['a', 'b'].map(category => Limit.at_most(category, Share(1, 2), :down))
   expect placed("ab", limits) == "ab"
+}
+
+test "a maximum has no force past the covered depths, where the rest follow in merit order" {
+  expect placed("aabb", [Limit.at_most('a', Share(0, 1))], through: 1) == "baab"
 }

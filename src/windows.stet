@@ -2,21 +2,20 @@
 //
 // A category keeps its order, so it has three items in a prefix exactly when its third best is
 // there. A minimum therefore gives that item a latest place, and a maximum gives it an earliest
-// one. An order meets the limits exactly when every item is inside its window.
+// one. An order meets the limits exactly when no item is outside its window at a covered depth.
 
 import ./limits { Limit, first_depth_with_quota, no_depth }
 import ./rules { count_in, has_room_at, rank_of }
 
 pub data Window {
-  earliest: Size,
+  // The first depth at which its maximums have room for the item, however far past the covered ones
+  // that is. It's `no_depth` if they never have.
+  earliest: i128,
   latest: Size,
-  // The indexes of the limits that set `earliest` and `latest`, if any did.
+  // The indexes of the limits that a promotion or a refusal names for each end, if any set it.
   held_by: Size? = none,
   due_by: Size? = none,
-  // The first depth at which its maximums have room for the item. `earliest` stops just past
-  // `covered`, but this doesn't, and is `no_depth` if they never have.
-  room_at: i128 = 1,
-}
+} where earliest >= 1
 
 pub spec fn Window.is_due(self, depth: Int) -> Bool { @due_by is not none and @latest <= depth }
 
@@ -33,17 +32,17 @@ pub spec fn are_windows_for<Category: Key + Owned>(
       window.is_within(covered, windows.size)
         and opens_right(window, limits, categories[item], rank_of(categories, item), covered)
         and closes_right(window, limits, categories[item], rank_of(categories, item), covered)
-        and is_room_right(window.room_at, limits, categories[item], rank_of(categories, item))
     }
 }
 
 // An end that no limit set is the list's own.
 pub spec fn Window.is_within(self, covered: Int, size: Int) -> Bool {
-  (if @held_by is none { @earliest == 1 } else { 1 < @earliest <= covered + 1 })
+  (if @held_by is none { @earliest == 1 } else { @earliest > 1 })
     and if @due_by is none { @latest == size } else { 1 <= @latest <= covered }
 }
 
-// The maximum that's named bars the item just before the window opens, and none bars it then.
+// The window opens where the maximums first have room, and the one that's named bars the item from
+// every covered place above that.
 pub spec fn opens_right<Category: Key + Owned>(
   window: Window,
   limits: [Limit<Category>],
@@ -51,11 +50,9 @@ pub spec fn opens_right<Category: Key + Owned>(
   rank: Int,
   covered: Int,
 ) -> Bool {
-  (if window.held_by is some(index) {
-    index < limits.size and limits[index].bars(category, rank, window.earliest - 1)
-  })
-    and if window.earliest <= covered {
-      every limit in limits { not limit.bars(category, rank, window.earliest) }
+  is_room_right(window.earliest, limits, category, rank)
+    and if window.held_by is some(index) {
+      index < limits.size and limits[index].bars(category, rank, min(window.earliest - 1, covered))
     }
 }
 
@@ -73,18 +70,18 @@ pub spec fn closes_right<Category: Key + Owned>(
   }) and every limit in limits { not limit.calls_for(category, rank, spared) }
 }
 
-// The maximums have room for the item from `room_at` on, and nowhere above it.
+// The maximums have room for the item from `earliest` on, and nowhere above it.
 pub spec fn is_room_right<Category: Key + Owned>(
-  room_at: i128,
+  earliest: i128,
   limits: [Limit<Category>],
   category: Category,
   rank: Int,
 ) -> Bool {
   opaque
 
-  room_at >= 1 and every depth: i128 {
+  earliest >= 1 and every depth: i128 {
     if depth >= 1 {
-      has_room_at(limits, category, rank, depth) == (room_at != no_depth and depth >= room_at)
+      has_room_at(limits, category, rank, depth) == (earliest != no_depth and depth >= earliest)
     }
   }
 }
@@ -127,8 +124,8 @@ pub fn indexes_by_category<Category: Key + Copy + Owned>(
   indexes
 }
 
-// Takes the items' categories in merit order, and returns their windows. Where two limits give an
-// item the same place, the first is the one that's named.
+// Takes the items' categories in merit order, and returns their windows. Where two limits treat an
+// item alike at every covered depth, the first is the one that's named.
 pub fn windows_for<Category: Key + Copy + Owned>(
   categories: [Category],
   limits: [Limit<Category>],
@@ -152,17 +149,13 @@ pub fn windows_for<Category: Key + Copy + Owned>(
         its.is_within(covered, windows.size)
           and opens_right(its, applied, categories[other], rank, covered)
           and closes_right(its, applied, categories[other], rank, covered)
-          and is_room_right(its.room_at, applied, categories[other], rank)
       }
 
       edit window = windows[item]
       depth = first_depth_with_quota(limit, better_count + 1)
       match limit.bound {
         :minimum => if depth <= covered { window.make_due(Size(depth), index) }
-        :maximum => {
-          window.hold_until(Size(min(depth, i128(covered + 1))), index)
-          window.room_at = max(window.room_at, depth)
-        }
+        :maximum => window.hold_until(depth, index, covered)
       }
     }
   }
@@ -177,16 +170,24 @@ fn Window.make_due(edit self, place: Size, limit: Size) {
   }
 }
 
-fn Window.hold_until(edit self, place: Size, limit: Size) {
-  if place > @earliest {
-    @earliest = place
-    @held_by = limit
-  }
+fn Window.hold_until(edit self, depth: i128, limit: Size, covered: Size) {
+  if depth <= @earliest { return }
+
+  // Once a maximum bars the item from every covered place, a tighter one isn't named instead.
+  if @held_by is none or @earliest <= covered { @held_by = limit }
+  @earliest = depth
 }
 
-// Hands out each item once, when its window opens. The next to open is last in the list.
-pub type Openings { pub readonly windows: [Window], unopened: List<Size> }
-  claim every item in @unopened { item < @windows.size }
+// Hands out each item once, when its window opens, as far down as `last_place`. The next to open is
+// last in the list.
+pub type Openings {
+  pub readonly windows: [Window],
+  pub readonly last_place: Size,
+  unopened: List<Size>,
+}
+  claim every item in @unopened {
+    item < @windows.size and @windows[item].earliest <= @last_place
+  }
   claim every j in 0..@unopened.size {
     every i in 0..j {
       @unopened[i] != @unopened[j]
@@ -195,22 +196,27 @@ pub type Openings { pub readonly windows: [Window], unopened: List<Size> }
   }
 
 pub spec fn Openings.has_given(self, item: Int) -> Bool {
-  every other in @unopened { other != item }
+  0 <= item < @windows.size
+    and @windows[item].earliest <= @last_place
+    and every other in @unopened { other != item }
 }
 
 pub spec fn Openings.count_left(self) -> Int { @unopened.size }
 
-pub fn Openings.new(windows: [Window]) -> Openings {
-  claim result.windows == windows and every item in 0..windows.size { not result.has_given(item) }
+pub fn Openings.new(windows: [Window], last_place: Size) -> Openings {
+  claim result.windows == windows and result.last_place == last_place
+  claim every item in 0..windows.size { not result.has_given(item) }
 
   var unopened = List.filled_by(windows.size, item => Size(item))
-  unopened.sort_by_int(item => -windows[item].earliest)
-  Openings { windows, unopened }
+  unopened.retain(item => windows[item].earliest <= last_place)
+  unopened.sort_by_int(item => -Int(windows[item].earliest))
+  Openings { windows, last_place, unopened }
 }
 
 // Returns another item whose window has opened by this place, if there is one.
 pub fn Openings.next_by(edit self, place: Int) -> Size? {
-  claim @windows == old @windows
+  require place <= @last_place
+  claim @windows == old @windows and @last_place == old @last_place
   claim result is none or @count_left() < (old self).count_left()
   claim every item in 0..@windows.size {
     @has_given(item) == ((old self).has_given(item) or result == item)

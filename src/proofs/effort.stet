@@ -44,7 +44,7 @@ proof fn deadlines_use_up_category<Category: Key + Owned>(
   order: [Int],
 ) {
   require are_windows_for(categories, limits, covered, windows),
-    keeps_deadlines(windows, order, windows.size)
+    keeps_deadlines(windows, order, covered)
   claim is_short_only_when_out(categories, categories_in(categories, order), limits, covered)
 
   shown = categories_in(categories, order)
@@ -67,7 +67,7 @@ proof fn early_only_when_all_barred<Category: Key + Owned>(
   windows: [Window],
   order: [Int],
 ) {
-  require are_windows_for(categories, limits, covered, windows), carries_on(windows, order)
+  require are_windows_for(categories, limits, covered, windows), carries_on(windows, covered, order)
   require order.size == categories.size, is_selection(order, categories.size)
   claim is_over_only_when_forced(categories, limits, order, covered)
 
@@ -97,15 +97,12 @@ proof fn rival_is_no_closer<Category: Key + Owned>(
 ) {
   require are_windows_for(categories, limits, covered, windows),
     does_what_it_can(categories, limits, rival, covered)
-  require 0 <= index < rival.size,
+  require 0 <= index < covered,
     skips_none(categories, rival[..index]),
     is_best_next(windows, rival[..index], item)
   claim item <= rival[index]
 
-  if index < covered {
-    barred_is_shut(categories, limits, covered, windows, rival, index, item)
-  }
-
+  barred_is_shut(categories, limits, covered, windows, rival, index, item)
   rival_could_go_next(categories, limits, covered, windows, rival, index)
 }
 
@@ -120,7 +117,7 @@ proof fn shown_barred_is_stuck<Category: Key + Owned>(
 ) {
   require are_windows_for(categories, limits, covered, windows),
     is_selection(order, categories.size)
-  require order.size == categories.size, 0 <= index < order.size
+  require order.size == categories.size, 0 <= index < covered
   require skips_none(categories, order[..index]), goes_next(windows, order[..index], order[index])
   claim if is_shown_though_barred(categories_in(categories, order), limits, covered, index) {
     has_room_soonest(windows, order[..index], order[index])
@@ -128,9 +125,7 @@ proof fn shown_barred_is_stuck<Category: Key + Owned>(
     is_best_next(windows, order[..index], order[index])
   }
 
-  if index < covered {
-    barred_is_shut(categories, limits, covered, windows, order, index, order[index])
-  }
+  barred_is_shut(categories, limits, covered, windows, order, index, order[index])
 }
 
 // The best item that's left of this one's category, whose window says when the category has room.
@@ -152,8 +147,8 @@ proof fn next_has_right_room<Category: Key + Owned>(
   require 0 <= item < categories.size, not order[..index].has(item)
 
   claim 0 <= next <= item and not order[..index].has(next)
-  claim windows[next].room_at <= windows[item].room_at
-  claim is_room_right(windows[next].room_at, limits, categories[item], count)
+  claim windows[next].earliest <= windows[item].earliest
+  claim is_room_right(windows[next].earliest, limits, categories[item], count)
 
   turns_are_places(categories, order, index, item)
   better_window_is_no_later(categories, limits, covered, windows, next, item)
@@ -164,17 +159,17 @@ proof fn sooner_room_is_shallower<Category: Key + Owned>(
   limits: [Limit<Category>],
   size: Int,
   category: Category,
-  room_at: i128,
+  earliest: i128,
   other: Category,
-  other_room_at: i128,
+  other_earliest: i128,
 ) {
   spec count = count_in(shown, category, size)
   spec other_count = count_in(shown, other, size)
 
-  require is_room_right(room_at, limits, category, count)
-  require is_room_right(other_room_at, limits, other, other_count)
+  require is_room_right(earliest, limits, category, count)
+  require is_room_right(other_earliest, limits, other, other_count)
 
-  claim has_room_sooner(shown, limits, size, category, other) == (room_at < other_room_at)
+  claim has_room_sooner(shown, limits, size, category, other) == (earliest < other_earliest)
 }
 
 proof fn soonest_room_is_favored<Category: Key + Owned>(
@@ -207,9 +202,9 @@ proof fn soonest_room_is_favored<Category: Key + Owned>(
     limits,
     index,
     own,
-    windows[chosen].room_at,
+    windows[chosen].earliest,
     other,
-    windows[next].room_at,
+    windows[next].earliest,
   )
 }
 
@@ -220,7 +215,7 @@ proof fn early_has_room_soonest<Category: Key + Owned>(
   windows: [Window],
   order: [Int],
 ) {
-  require are_windows_for(categories, limits, covered, windows), carries_on(windows, order)
+  require are_windows_for(categories, limits, covered, windows), carries_on(windows, covered, order)
   require order.size == categories.size, is_selection(order, categories.size)
   claim favors_soonest_room(categories, limits, order, covered)
 
@@ -246,8 +241,8 @@ pub proof fn carrying_on_is_best<Category: Key + Owned>(
   windows: [Window],
   order: [Int],
 ) {
-  require are_windows_for(categories, limits, covered, windows), carries_on(windows, order)
-  require order.size == categories.size, keeps_deadlines(windows, order, windows.size)
+  require are_windows_for(categories, limits, covered, windows), carries_on(windows, covered, order)
+  require order.size == categories.size, keeps_deadlines(windows, order, covered)
   claim is_stable(categories, order), does_what_it_can(categories, limits, order, covered)
   claim favors_soonest_room(categories, limits, order, covered)
   claim is_best_effort(categories, limits, order, covered)
@@ -264,8 +259,10 @@ pub proof fn carrying_on_is_best<Category: Key + Owned>(
       }
     }
   } by {
-    shown_barred_is_stuck(categories, limits, covered, windows, order, index)
-    rival_is_no_closer(categories, limits, covered, windows, rival.items, index, order[index])
+    if index < covered {
+      shown_barred_is_stuck(categories, limits, covered, windows, order, index)
+      rival_is_no_closer(categories, limits, covered, windows, rival.items, index, order[index])
+    }
   }
 }
 

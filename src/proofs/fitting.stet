@@ -54,10 +54,10 @@ pub spec fn are_in_list(windows: [Window]) -> Bool {
   every window in windows { window.is_within(windows.size, windows.size) }
 }
 
-// Whether no run of places has too many windows or too few.
-pub spec fn can_fit(windows: [Window]) -> Bool {
+// Whether no run of places has too many windows, and the covered places don't have too few.
+pub spec fn can_fit(windows: [Window], covered: Int) -> Bool {
   is_never_overbooked(windows)
-    and every depth in 0..windows.size + 1 { not is_underbooked(windows, depth) }
+    and every depth in 0..covered + 1 { not is_underbooked(windows, depth) }
 }
 
 pub spec fn is_never_overbooked(windows: [Window]) -> Bool {
@@ -276,14 +276,12 @@ pub proof fn windows_can_fit<Category: Key + Owned>(
 ) {
   require are_windows_for(categories, limits, covered, windows),
     can_meet(categories, limits, covered)
-  claim can_fit(windows)
+  claim can_fit(windows, covered)
   claim every limit in limits { not runs_short(categories, limit, covered) }
 
   prove every depth in 0..covered + 1 { can_meet(categories, limits, depth) }
-  prove every depth in 0..windows.size + 1 { not is_underbooked(windows, depth) } by {
-    if depth <= covered {
-      underbooked_is_unmet(categories, limits, covered, windows, depth)
-    }
+  prove every depth in 0..covered + 1 { not is_underbooked(windows, depth) } by {
+    underbooked_is_unmet(categories, limits, covered, windows, depth)
   }
 
   met_can_hold(categories, limits, covered)

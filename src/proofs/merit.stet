@@ -6,8 +6,8 @@ part effort
 import ../agenda { has_time_through, is_needed }
 import ../limits { Limit }
 import ../placing {
-  Pick, can_go_next, carries_on, goes_next, has_right_reason, has_room_soonest, is_best_first,
-  is_best_next, is_ready, placed_in,
+  Pick, can_go_next, carries_on, goes_next, has_right_reason, has_room_soonest, is_best_next,
+  is_ready, placed_in,
 }
 import ../rules {
   Order, categories_in, count_in, does_what_it_can, favors_soonest_room, has_room_sooner, holds_at,
@@ -20,7 +20,7 @@ import ./counting {
   count_against_best, count_at_most, each_place_is_one_turn, has_turn, has_turn_between,
   item_with_rank,
 }
-import ./fitting { is_stuck, keeps_deadlines, window_at }
+import ./fitting { is_stuck, keeps_deadlines, keeps_windows, window_at }
 
 proof fn better_window_is_no_later<Category: Key + Owned>(
   categories: [Category],
@@ -34,7 +34,6 @@ proof fn better_window_is_no_later<Category: Key + Owned>(
   require 0 <= better <= worse < categories.size, categories[better] == categories[worse]
   claim windows[better].earliest <= windows[worse].earliest
   claim windows[better].latest <= windows[worse].latest
-  claim windows[better].room_at <= windows[worse].room_at
 }
 
 // Whether `order` has, with each item, all the better ones of its category.
@@ -104,14 +103,13 @@ proof fn rival_could_go_next<Category: Key + Owned>(
     is_selection(rival, categories.size)
   require covered <= rival.size,
     is_short_only_when_out(categories, categories_in(categories, rival), limits, covered)
-  require 0 <= index < rival.size, skips_none(categories, rival[..index])
-  require index >= covered
-    or not is_barred_after_shown(
-      categories_in(categories, rival),
-      limits,
-      categories[rival[index]],
-      index + 1,
-    )
+  require 0 <= index < covered, skips_none(categories, rival[..index])
+  require not is_barred_after_shown(
+    categories_in(categories, rival),
+    limits,
+    categories[rival[index]],
+    index + 1,
+  )
 
   claim any item in 0..rival[index] + 1 { can_go_next(windows, rival[..index], item) }
 
@@ -125,9 +123,7 @@ proof fn rival_could_go_next<Category: Key + Owned>(
   prove not has_turn(categories, shown, rival[index], index)
   next =
     item_with_rank(categories, shown[index], count_in(shown, shown[index], index), rival[index] + 1)
-  if index < covered {
-    window_at(categories, limits, covered, windows, next, index + 1)
-  }
+  window_at(categories, limits, covered, windows, next, index + 1)
 
   prove every depth in 0..windows[next].latest {
     has_time_through(windows, placed, index + 2, depth)
@@ -153,7 +149,7 @@ proof fn none_is_skipped<Category: Key + Owned>(
   windows: [Window],
   order: [Int],
 ) {
-  require are_windows_for(categories, limits, covered, windows), carries_on(windows, order)
+  require are_windows_for(categories, limits, covered, windows), carries_on(windows, covered, order)
   require is_selection(order, categories.size)
   claim is_stable(categories, order)
   claim every index in 0..order.size { skips_none(categories, order[..index]) }
@@ -175,7 +171,8 @@ pub proof fn best_first_is_best<Category: Key + Owned>(
   windows: [Window],
   order: [Int],
 ) {
-  require are_windows_for(categories, limits, covered, windows), is_best_first(windows, order)
+  require are_windows_for(categories, limits, covered, windows), carries_on(windows, covered, order)
+  require keeps_windows(windows, order, covered)
   require order.size == categories.size, meets(categories, limits, order, covered)
   claim is_stable(categories, order), is_best_order(categories, limits, order, covered)
 
@@ -186,8 +183,10 @@ pub proof fn best_first_is_best<Category: Key + Owned>(
     }
   } by {
     shown = categories_in(categories, rival.items)
-    prove every limit in limits { index >= covered or holds_at(shown, limit, index + 1) }
-    rival_could_go_next(categories, limits, covered, windows, rival.items, index)
+    if index < covered {
+      prove every limit in limits { holds_at(shown, limit, index + 1) }
+      rival_could_go_next(categories, limits, covered, windows, rival.items, index)
+    }
   }
 }
 
@@ -223,7 +222,8 @@ pub proof fn right_reason_explains<Category: Key + Owned>(
   pick: Pick,
 ) {
   require are_windows_for(categories, limits, covered, windows),
-    keeps_deadlines(windows, order, windows.size)
+    keeps_deadlines(windows, order, covered)
+  require carries_on(windows, covered, order)
   require order.get(index) == Int(pick.item), has_right_reason(windows, order[..index], pick)
   claim is_explained(categories, limits, covered, order[..index], pick)
 }

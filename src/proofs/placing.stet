@@ -33,7 +33,7 @@ spec fn is_by_room(windows: [Window], items: [Size]) -> Bool {
 // Whether `order` is a right start, and has left time for the other items.
 spec fn is_on_course(windows: [Window], order: [Int]) -> Bool {
   keeps_deadlines(windows, order, order.size)
-    and carries_on(windows, order)
+    and carries_on(windows, order.size, order)
     and has_time(windows, placed_in(order, windows.size), order.size + 1)
 }
 
@@ -130,8 +130,8 @@ proof fn best_stays_on_course(windows: [Window], order: [Int], next: Int) {
 }
 
 proof fn none_goes_early(windows: [Window], order: [Int]) {
-  require can_fit(windows), order.size == windows.size, is_on_course(windows, order)
-  claim keeps_windows(windows, order, windows.size), is_best_first(windows, order)
+  require can_fit(windows, order.size), is_on_course(windows, order)
+  claim keeps_windows(windows, order, order.size)
 
   prove every index, item in order { is_best_next(windows, order[..index], item) } by {
     if is_stuck(windows, order[..index]) { stuck_is_underbooked(windows, order[..index]) }

@@ -4,7 +4,7 @@ import ../limits { Limit }
 import ../rules {
   Lineup, can_hold, count_in, has_room_at, has_spare_category, holds_at, is_conflict, rank_of,
 }
-import ../windows { Window, are_windows_for, closes_right, is_room_right, opens_right }
+import ../windows { Window, are_windows_for, closes_right, opens_right }
 import ./fitting { held_is_never_overbooked, is_never_overbooked }
 
 // Whether the limits are the same, but for what their categories are called.
@@ -156,7 +156,6 @@ proof fn renamed_has_same_windows<From: Key + Owned, To: Key + Owned>(
   prove every item, window in windows {
     opens_right(window, others, names[item], rank_of(names, item), covered)
       and closes_right(window, others, names[item], rank_of(names, item), covered)
-      and is_room_right(window.room_at, others, names[item], rank_of(names, item))
   } by {
     (category, rank) = (categories[item], rank_of(categories, item))
     prove every i, other in others {
