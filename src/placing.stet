@@ -9,6 +9,7 @@ import ./proofs/fitting {
   can_fit, has_opened, is_never_overbooked, is_overbooked, is_stuck, keeps_deadlines, keeps_windows,
   stuck_is_underbooked,
 }
+import ./remaining { Remaining, gets_room_first }
 import ./rules { is_best_left, is_selection }
 import ./windows { Openings, Window }
 
@@ -20,9 +21,6 @@ pub data Reason { limit: Size, depth: Size }
 
 // Only latest places need any looking ahead. Whichever open item gets a place, as many are left
 // open for each later one, so no choice can leave a later place with nothing to fill it.
-//
-// If no window is open, the item that would have room soonest goes early. A window follows from the
-// item's rank in its category, so the next of that category still waits until its maximum has room.
 internal fn place_all(windows: [Window], covered: Size) -> List<Pick> {
   proved require is_never_overbooked(windows) and covered <= windows.size
   claim never panics
@@ -32,89 +30,123 @@ internal fn place_all(windows: [Window], covered: Size) -> List<Pick> {
   claim every index, pick in result { has_right_reason(windows, order_of(result)[..index], pick) }
 
   var agenda = Agenda(windows), openings = Openings(windows, covered)
-  var picks = List<Pick>(), is_placed = List.filled(windows.size, false), best_waiting: Size = 0
-  var by_room = List<Size>(), soonest: Size = 0
+  var remaining = Remaining(windows), picks = List<Pick>()
   spec var order: List<Int> = []
   proof start_is_on_course(windows)
   for place in 1..covered + 1 {
     invariant order.size == place - 1 and order == order_of(picks) and is_on_course(windows, order)
     invariant every index, pick in picks { has_right_reason(windows, order[..index], pick) }
-    invariant best_waiting <= windows.size and every better in 0..best_waiting { is_placed[better] }
-    invariant is_placed == placed_in(order, windows.size)
-    invariant is_in_step(windows, agenda, openings, is_placed, place)
-    invariant by_room.is_empty() or is_by_room(windows, by_room)
-    invariant soonest <= by_room.size and every index in 0..soonest { is_placed[by_room[index]] }
+    invariant remaining.windows == windows and remaining.is_placed == placed_in(order, windows.size)
+    invariant openings.last_place == covered
+    invariant is_in_step(windows, agenda, openings, remaining.is_placed, place)
 
-    while openings.next_by(place) is some(opened) {
-      invariant is_in_step(windows, agenda, openings, is_placed, place)
-      decreases openings.count_left()
-
-      if not is_placed[opened] { agenda.open(opened) }
-    }
-
-    prove every other in 0..windows.size {
-      agenda.is_open(other) == is_ready(windows, order, other)
-    }
-
-    proof some_item_is_left(order, windows.size)
-    while is_placed[best_waiting] {
-      invariant best_waiting < windows.size
-        and every better in 0..best_waiting { is_placed[better] }
-
-      best_waiting += 1
-    }
-
-    proof some_item_can_go(windows, order)
-    item = if agenda.best_open() is none {
-      // Most lists never get here, so the sorting waits until one does.
-      if by_room.is_empty() { by_room = sorted_by_room(windows) }
-      while is_placed[by_room[soonest]] {
-        invariant soonest < by_room.size and every index in 0..soonest { is_placed[by_room[index]] }
-
-        soonest += 1
-      }
-
-      prove has_room_soonest(windows, order, by_room[soonest])
-      by_room[soonest]
-    } else {
-      agenda.best_for(place) else panic("no places are overbooked, so some open item fits")
-    }
-
-    proof best_stays_on_course(windows, order, item)
-    reason: Reason? = if item == best_waiting {
-      none
-    } else if agenda.best_open() is none or agenda.best_open() == item {
-      limit = windows[best_waiting].held_by else panic("only a maximum keeps a window shut")
-      Reason { limit, depth: place }
-    } else {
-      limit = windows[item].due_by else panic("only a minimum lets an item pass an open one")
-      Reason { limit, depth: windows[item].latest }
-    }
-
-    prove is_best_left(order, best_waiting)
-    prove has_right_reason(windows, order, Pick { item, reason })
-    prove every index in 0..place { (order + [item])[..index] == order[..index] }
-    picks.push(Pick { item, reason })
-    agenda.remove(item)
-    is_placed[item] = true
-    spec order = order + [item]
+    open_windows(edit agenda, edit openings, remaining, place)
+    pick = next_pick(agenda, edit remaining, picks)
+    proof best_stays_on_course(windows, order, pick.item)
+    prove every index in 0..place { (order + [Int(pick.item)])[..index] == order[..index] }
+    picks.push(pick)
+    agenda.remove(pick.item)
+    remaining.remove(pick.item)
+    spec order = order + [Int(pick.item)]
   }
 
   proof if can_fit(windows, covered) { none_goes_early(windows, order) }
-  for item in 0..windows.size {
-    if not is_placed[item] { picks.push(Pick { item, reason: none }) }
-  }
-
+  spec top = picks
+  add_the_rest(edit picks, edit remaining)
+  proof rest_carries_on(windows, top, picks)
   picks
 }
 
-// Every item, by how soon it would have room, and then by merit, since the sort is stable.
-fn sorted_by_room(windows: [Window]) -> List<Size> {
-  claim is_by_room(windows, result)
+// Lets the agenda choose each remaining item whose window has opened by this place.
+fn open_windows(edit agenda: Agenda, edit openings: Openings, remaining: Remaining, place: Size) {
+  spec windows = remaining.windows
 
-  var items = List.filled_by(windows.size, item => Size(item))
-  items.sort_by(item => windows[item].earliest)
-  items
+  proved require is_in_step(windows, agenda, openings, remaining.is_placed, place)
+    and place <= openings.last_place
+
+  claim is_in_step(windows, agenda, openings, remaining.is_placed, place)
+  claim openings.last_place == old openings.last_place
+  claim every item, window in windows { openings.has_given(item) == (window.earliest <= place) }
+
+  while openings.next_by(place) is some(item) {
+    invariant is_in_step(windows, agenda, openings, remaining.is_placed, place)
+    invariant openings.last_place == old openings.last_place
+    decreases openings.count_left()
+
+    if not remaining.is_placed[item] { agenda.open(item) }
+  }
+}
+
+// Chooses the item that follows those `above`.
+fn next_pick(agenda: Agenda, edit remaining: Remaining, above: [Pick]) -> Pick {
+  spec windows = agenda.windows
+  spec order = order_of(above)
+
+  proved require is_never_overbooked(windows)
+    and is_on_course(windows, order)
+    and above.size < windows.size
+  proved require remaining.windows == windows
+    and remaining.is_placed == placed_in(order, windows.size)
+  proved require agenda.removed() == remaining.is_placed
+    and every item in 0..windows.size { agenda.is_open(item) == is_ready(windows, order, item) }
+
+  claim never panics
+  claim remaining.windows == windows and remaining.is_placed == old remaining.is_placed
+  claim goes_next(windows, order, result.item) and has_right_reason(windows, order, result)
+
+  proof some_item_is_left(order, windows.size)
+  proof some_item_can_go(windows, order)
+  place = above.size + 1
+  best_open = agenda.best_open() else {
+    // Every remaining item is barred, so one goes early. A window follows from the item's rank in
+    // its category, so the next of that category still waits until its maximum has room.
+    item = remaining.with_room_soonest()
+    prove is_best_left(order, remaining.best)
+    return pick_past_barred(remaining, item, place)
+  }
+
+  prove is_best_left(order, remaining.best)
+  item = agenda.best_for(place) else panic("no places are overbooked, so some open item fits")
+  if item == best_open {
+    pick_past_barred(remaining, item, place)
+  } else {
+    pick_past_open(remaining, item)
+  }
+}
+
+// Any better items that remain are barred, so the reason is the maximum that bars the best.
+fn pick_past_barred(remaining: Remaining, item: Size, place: Size) -> Pick {
+  if item == remaining.best { return Pick { item, reason: none } }
+  limit = remaining.windows[remaining.best].held_by else panic("only a maximum keeps a window shut")
+  Pick { item, reason: Reason { limit, depth: place } }
+}
+
+// A better item could have had the place, so the reason is the minimum that makes this one due.
+fn pick_past_open(remaining: Remaining, item: Size) -> Pick {
+  window = remaining.windows[item]
+  limit = window.due_by else panic("only a minimum lets an item pass an open one")
+  Pick { item, reason: Reason { limit, depth: window.latest } }
+}
+
+// Adds the remaining items in merit order.
+fn add_the_rest(edit picks: List<Pick>, edit remaining: Remaining) {
+  spec size = (old remaining).windows.size
+
+  proved require is_selection(order_of(picks), size)
+    and remaining.is_placed == placed_in(order_of(picks), size)
+    and picks.size <= size
+
+  claim picks.size == size and adds_by_merit(old picks, picks, size)
+
+  while picks.size < remaining.windows.size {
+    invariant picks.size <= size and adds_by_merit(old picks, picks, size)
+    invariant remaining.windows.size == size
+      and remaining.is_placed == placed_in(order_of(picks), size)
+
+    proof some_item_is_left(order_of(picks), size)
+    picks.push(Pick { item: remaining.best, reason: none })
+    remaining.remove(remaining.best)
+  }
 }
 
 pub spec fn order_of(picks: [Pick]) -> [Int] { picks.map(pick => Int(pick.item)) }
@@ -137,14 +169,6 @@ pub spec fn can_go_next(windows: [Window], order: [Int], item: Int) -> Bool {
 pub spec fn is_best_next(windows: [Window], order: [Int], item: Int) -> Bool {
   can_go_next(windows, order, item)
     and every better in 0..item { not can_go_next(windows, order, better) }
-}
-
-// Whether `item` would have room sooner than `other`, or as soon and is no worse.
-pub spec fn gets_room_first(windows: [Window], item: Int, other: Int) -> Bool {
-  0 <= item < windows.size
-    and 0 <= other < windows.size
-    and (windows[item].earliest < windows[other].earliest
-      or (windows[item].earliest == windows[other].earliest and item <= other))
 }
 
 pub spec fn has_room_soonest(windows: [Window], order: [Int], item: Int) -> Bool {

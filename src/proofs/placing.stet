@@ -20,13 +20,12 @@ spec fn is_in_step(
     }
 }
 
-// Whether `items` has every item, by how soon it would have room and then by merit.
-spec fn is_by_room(windows: [Window], items: [Size]) -> Bool {
-  (every item in 0..windows.size {
-    any listed in items { listed == item }
-  })
-    and every j, later in items {
-      every i in 0..j + 1 { gets_room_first(windows, items[i], later) }
+// Whether `picks` is `top`, and then each time the best item that's left, with no reason.
+spec fn adds_by_merit(top: [Pick], picks: [Pick], size: Int) -> Bool {
+  top.is_prefix_of(picks)
+    and is_selection(order_of(picks), size)
+    and every index in top.size..picks.size {
+      picks[index].reason is none and is_best_left(order_of(picks)[..index], picks[index].item)
     }
 }
 
@@ -136,4 +135,20 @@ proof fn none_goes_early(windows: [Window], order: [Int]) {
   prove every index, item in order { is_best_next(windows, order[..index], item) } by {
     if is_stuck(windows, order[..index]) { stuck_is_underbooked(windows, order[..index]) }
   }
+}
+
+proof fn rest_carries_on(windows: [Window], top: [Pick], picks: [Pick]) {
+  spec order = order_of(picks)
+
+  require is_on_course(windows, order_of(top)), adds_by_merit(top, picks, windows.size)
+  require every index, pick in top { has_right_reason(windows, order_of(top)[..index], pick) }
+
+  claim keeps_deadlines(windows, order, top.size), carries_on(windows, top.size, order)
+  claim if keeps_windows(windows, order_of(top), top.size) {
+    keeps_windows(windows, order, top.size)
+  }
+
+  claim every index, pick in picks { has_right_reason(windows, order[..index], pick) }
+
+  prove every index in 0..top.size { order[..index] == order_of(top)[..index] }
 }
