@@ -265,13 +265,3 @@ pub proof fn carrying_on_is_best<Category: Key + Owned>(
     }
   }
 }
-
-pub proof fn meeting_is_enough<Category: Key + Owned>(
-  categories: [Category],
-  limits: [Limit<Category>],
-  order: [Int],
-  covered: Int,
-) {
-  require order.size == categories.size, meets(categories, limits, order, covered)
-  claim does_what_it_can(categories, limits, order, covered)
-}

@@ -37,7 +37,7 @@ proof fn better_window_is_no_later<Category: Key + Owned>(
 }
 
 // Whether `order` has, with each item, all the better ones of its category.
-spec fn skips_none<Category: Key + Owned>(categories: [Category], order: [Int]) -> Bool {
+pub spec fn skips_none<Category: Key + Owned>(categories: [Category], order: [Int]) -> Bool {
   every item in order {
     item < categories.size and every better in 0..item {
       if categories[better] == categories[item] { order.has(better) }
@@ -142,7 +142,7 @@ proof fn rival_could_go_next<Category: Key + Owned>(
   prove can_go_next(windows, rival[..index], next)
 }
 
-proof fn none_is_skipped<Category: Key + Owned>(
+pub proof fn none_is_skipped<Category: Key + Owned>(
   categories: [Category],
   limits: [Limit<Category>],
   covered: Int,
