@@ -3,20 +3,19 @@
 
 pub module
 
-import ./src/arranging { arrange, arrange_best_effort }
+import ./src/arranging { arrange, arrange_best_effort, is_arrangement }
 import ./src/conflicts
-import ./src/distinct { without_repeats }
 import ./src/feasibility { has_right_cause }
-import ./src/general_cap { with_general_cap }
 import ./src/limits as shares
 import ./src/placing { Pick, order_of }
 import ./src/proofs/repeats
 import ./src/proofs/unlisted
 import ./src/report { is_report, misses_in }
+import ./src/request { Request }
 import ./src/rules {
-  can_hold, can_meet, cap_on, categories_in, complies, does_what_it_can, favors_soonest_room,
-  has_maximum, has_spare_category, holds, is_behind_promotion, is_best_effort, is_best_left,
-  is_best_order, is_stable, limits_in_force,
+  can_hold, can_meet, cap_on, categories_in, complies, covered_depth, does_what_it_can,
+  favors_soonest_room, has_maximum, has_spare_category, holds, is_behind_promotion, is_best_effort,
+  is_best_left, is_best_order, is_stable, limits_in_force,
 }
 
 pub type Share = shares.Share
@@ -63,28 +62,24 @@ pub fn rerank<Item: Copy, Category: Key + Copy + Owned>(
   general_cap: Share? = none,
 ) -> List<Placement<Item, Category>> fails Unmet<Category> {
   spec ranked = items.map(item => category_of(item))
-  spec deepest = min(through else items.size, items.size)
+  spec covered = covered_depth(through, items.size)
   spec all_limits = limits_in_force(ranked, limits, general_cap)
 
   // Every prefix meets every limit.
   claim if succeeds {
-    complies(result.map(placed => category_of(placed.item)), all_limits, deepest)
+    complies(result.map(placed => category_of(placed.item)), all_limits, covered)
   }
 
   // A category with no maximum of its own is never over the general cap.
   claim if succeeds and general_cap is some(share) {
     every category: Category {
       has_maximum(limits, category)
-        or holds(result.map(placed => category_of(placed.item)), cap_on(category, share), deepest)
+        or holds(result.map(placed => category_of(placed.item)), cap_on(category, share), covered)
     }
   }
 
   // Each item came from where its displacement says.
-  claim if succeeds {
-    every i, placed in result {
-      0 <= origin(result, i) < items.size and identical(placed.item, items[origin(result, i)])
-    }
-  }
+  claim if succeeds { has_right_items(result, items) }
 
   // No item is lost or repeated.
   claim if succeeds {
@@ -94,31 +89,23 @@ pub fn rerank<Item: Copy, Category: Key + Copy + Owned>(
   }
 
   // The items of a category keep their order.
-  claim if succeeds {
-    every j in 0..result.size {
-      every i in 0..j {
-        if category_of(result[i].item) == category_of(result[j].item) {
-          origin(result, i) < origin(result, j)
-        }
-      }
-    }
-  }
+  claim if succeeds { is_stable(ranked, origins(result)) }
 
   // A list that already complies comes back unchanged.
-  claim if complies(ranked, all_limits, deepest) {
+  claim if complies(ranked, all_limits, covered) {
     succeeds and every placed in result { placed.displacement == 0 and placed.promotion is none }
   }
 
   // An item is only passed over if giving it that place would break a limit, there or further down.
-  claim if succeeds { is_best_order(ranked, all_limits, origins(result), deepest) }
+  claim if succeeds { is_best_order(ranked, all_limits, origins(result), covered) }
 
   // An item has a promotion just if it's ahead of a better one, and that names the limit behind it.
-  claim if succeeds { has_right_promotions(result, ranked, all_limits, deepest) }
+  claim if succeeds { has_right_promotions(result, ranked, all_limits, covered) }
 
   // It fails only if no order would work, and gives the first depth that none can reach.
-  claim succeeds == can_meet(ranked, all_limits, deepest)
+  claim succeeds == can_meet(ranked, all_limits, covered)
   claim if fails unmet {
-    1 <= unmet.depth <= deepest
+    1 <= unmet.depth <= covered
       and can_meet(ranked, all_limits, unmet.depth - 1)
       and not can_meet(ranked, all_limits, unmet.depth)
   }
@@ -126,32 +113,16 @@ pub fn rerank<Item: Copy, Category: Key + Copy + Owned>(
   // It says which category ran short, or names limits that are each to blame.
   claim if fails unmet { has_right_cause(ranked, all_limits, unmet) }
 
-  categories = items.map(item => category_of(item))
-  in_force: [Limit<Category>] = if general_cap is some(share) {
-    with_general_cap(categories, limits, share)
-  } else {
-    limits
-  }
+  request = Request(items.map(item => category_of(item)), limits, through, general_cap)
+  proof repeats.same_unmet(request)
+  picks = arrange(request.categories, request.distinct, request.covered)
+  placements = placements_for(items, request, picks)
 
-  distinct = without_repeats(in_force)
-  proof repeats.none_is_dropped(distinct, in_force)
-  proof repeats.same_unmet(categories, distinct, in_force)
-  picks = arrange(categories, distinct, min(through else items.size, items.size))
-  proof repeats.same_best_order(categories, distinct, in_force, order_of(picks), deepest)
-
-  placements = placements_for(items, distinct, picks)
-  prove origins(placements) == order_of(picks)
-  proof same_promotions(placements, categories, distinct, in_force, deepest)
-  prove placements.map(placed => category_of(placed.item))
-    == categories_in(categories, order_of(picks))
-  proof if general_cap is some(share) {
-    unlisted.no_category_is_overlooked(
-      categories,
-      limits,
-      share,
-      categories_in(categories, order_of(picks)),
-      deepest,
-    )
+  spec shown = categories_in(request.categories, order_of(picks))
+  prove placements.map(placed => category_of(placed.item)) == shown
+  proof {
+    repeats.same_best_order(request, order_of(picks))
+    unlisted.no_category_is_overlooked(request.categories, limits, general_cap, shown, covered)
   }
 
   placements
@@ -178,29 +149,24 @@ pub fn rerank_best_effort<Item: Copy, Category: Key + Copy + Owned>(
   general_cap: Share? = none,
 ) -> BestEffort<Item, Category> fails Conflict<Category> {
   spec ranked = items.map(item => category_of(item))
-  spec deepest = min(through else items.size, items.size)
+  spec covered = covered_depth(through, items.size)
   spec all_limits = limits_in_force(ranked, limits, general_cap)
 
   // A list that can meet the limits isn't refused, and an order that meets them has no misses.
   // proved.stet claims that the placements are then those of `rerank`.
-  claim if can_meet(ranked, all_limits, deepest) { succeeds }
+  claim if can_meet(ranked, all_limits, covered) { succeeds }
   claim if succeeds
-      and complies(result.placements.map(placed => category_of(placed.item)), all_limits, deepest) {
+      and complies(result.placements.map(placed => category_of(placed.item)), all_limits, covered) {
     result.misses.is_empty()
   }
 
   // Each item came from where its displacement says.
-  claim if succeeds {
-    every i, placed in result.placements {
-      0 <= origin(result.placements, i) < items.size
-        and identical(placed.item, items[origin(result.placements, i)])
-    }
-  }
+  claim if succeeds { has_right_items(result.placements, items) }
 
   // No item is lost or repeated. A minimum is missed only where its category has run out, and an
   // item goes over a maximum only when every remaining item would.
   claim if succeeds {
-    does_what_it_can(ranked, all_limits, origins(result.placements), deepest)
+    does_what_it_can(ranked, all_limits, origins(result.placements), covered)
   }
 
   // The items of a category keep their order.
@@ -209,24 +175,24 @@ pub fn rerank_best_effort<Item: Copy, Category: Key + Copy + Owned>(
   // A place that every remaining item is barred from goes to the best of those that would have room
   // soonest.
   claim if succeeds {
-    favors_soonest_room(ranked, all_limits, origins(result.placements), deepest)
+    favors_soonest_room(ranked, all_limits, origins(result.placements), covered)
   }
 
   // Every other place has the best item that those rules allow.
   claim if succeeds {
-    is_best_effort(ranked, all_limits, origins(result.placements), deepest)
+    is_best_effort(ranked, all_limits, origins(result.placements), covered)
   }
 
   // An item has a promotion just if it's ahead of a better one, and that names the limit behind it.
   claim if succeeds {
-    has_right_promotions(result.placements, ranked, all_limits, deepest)
+    has_right_promotions(result.placements, ranked, all_limits, covered)
   }
 
   // No broken limit is left out of the report, no kept one is in it, and its numbers are right.
   claim if succeeds {
     is_report(
       result.misses,
-      result.placements[..deepest].map(placed => category_of(placed.item)),
+      result.placements[..covered].map(placed => category_of(placed.item)),
       all_limits,
     )
   }
@@ -236,9 +202,9 @@ pub fn rerank_best_effort<Item: Copy, Category: Key + Copy + Owned>(
     every category: Category {
       has_maximum(limits, category)
         or holds(
-          result.placements[..deepest].map(placed => category_of(placed.item)),
+          result.placements[..covered].map(placed => category_of(placed.item)),
           cap_on(category, share),
-          deepest,
+          covered,
         )
         or any miss in result.misses { miss.limit == cap_on(category, share) }
     }
@@ -246,43 +212,35 @@ pub fn rerank_best_effort<Item: Copy, Category: Key + Copy + Owned>(
 
   // It fails just when the limits conflict. It gives the first such depth, and names limits that
   // are each to blame.
-  claim if fails { not can_hold(all_limits, deepest) }
-  claim if succeeds and has_spare_category(all_limits) { can_hold(all_limits, deepest) }
+  claim if fails { not can_hold(all_limits, covered) }
+  claim if succeeds and has_spare_category(all_limits) { can_hold(all_limits, covered) }
   claim if fails conflict {
-    conflict.depth <= deepest and conflict.is_first_of(all_limits)
+    conflict.depth <= covered and conflict.is_first_of(all_limits)
   }
 
-  categories = items.map(item => category_of(item))
-  in_force: [Limit<Category>] = if general_cap is some(share) {
-    with_general_cap(categories, limits, share)
-  } else {
-    limits
+  request = Request(items.map(item => category_of(item)), limits, through, general_cap)
+  proof {
+    repeats.same_conflict(request)
+    unlisted.list_adds_no_conflict(request.categories, limits, general_cap)
   }
 
-  covered = min(through else items.size, items.size)
-  proof unlisted.list_adds_no_conflict(categories, limits, general_cap)
-  distinct = without_repeats(in_force)
-  proof repeats.none_is_dropped(distinct, in_force)
-  proof repeats.same_conflict(categories, distinct, in_force, covered)
-  picks = arrange_best_effort(categories, distinct, covered)
-  proof repeats.same_best_effort(categories, distinct, in_force, order_of(picks), covered)
-  shown = picks[..covered].map(pick => categories[pick.item])
-  misses = misses_in(shown, in_force)
+  picks = arrange_best_effort(request.categories, request.distinct, request.covered)
+  shown = picks[..request.covered].map(pick => request.categories[pick.item])
+  misses = misses_in(shown, request.in_force())
+  placements = placements_for(items, request, picks)
 
-  placements = placements_for(items, distinct, picks)
-  prove origins(placements) == order_of(picks)
-  proof same_promotions(placements, categories, distinct, in_force, deepest)
   prove placements[..covered].map(placed => category_of(placed.item)) == shown
-  prove shown == categories_in(categories, order_of(picks))[..covered]
-  proof report.complying_misses_nothing(
-    misses,
-    categories_in(categories, order_of(picks)),
-    in_force,
-    covered,
-  )
-  proof if general_cap is some(share) {
-    unlisted.no_category_is_overlooked(categories, limits, share, shown, covered)
-    report.broken_is_reported(misses, shown, in_force)
+  prove shown == categories_in(request.categories, order_of(picks))[..covered]
+  proof {
+    repeats.same_best_effort(request, order_of(picks))
+    unlisted.no_category_is_overlooked(request.categories, limits, general_cap, shown, covered)
+    report.broken_is_reported(misses, shown, request.in_force())
+    report.complying_misses_nothing(
+      misses,
+      categories_in(request.categories, order_of(picks)),
+      request.in_force(),
+      covered,
+    )
   }
 
   BestEffort { placements, misses }
@@ -290,28 +248,56 @@ pub fn rerank_best_effort<Item: Copy, Category: Key + Copy + Owned>(
 
 fn placements_for<Item: Copy, Category: Key + Copy + Owned>(
   items: [Item],
-  limits: [Limit<Category>],
+  request: Request<Category>,
   picks: [Pick],
 ) -> List<Placement<Item, Category>> {
-  List.filled_by(picks.size, index => {
+  proved require items.size == request.categories.size
+    and repeats.are_same(request.distinct, request.in_force())
+    and is_arrangement(request.categories, request.distinct, request.covered, picks)
+  claim origins(result) == order_of(picks) and has_right_items(result, items)
+  claim has_right_promotions(result, request.categories, request.in_force(), request.covered)
+
+  placements = List.filled_by(picks.size, index => {
     pick = picks[index]
-    promotion =
-      pick.reason.map(reason => Promotion { limit: limits[reason.limit], depth: reason.depth })
+    promotion = pick.reason.map(reason => Promotion {
+      limit: request.distinct[reason.limit],
+      depth: reason.depth,
+    })
+
     Placement { item: items[pick.item], displacement: pick.item - index, promotion }
   })
+
+  prove origins(placements) == order_of(picks)
+  proof same_promotions(
+    placements,
+    request.categories,
+    request.distinct,
+    request.in_force(),
+    request.covered,
+  )
+  placements
+}
+
+spec fn has_right_items<Item: Any, Category: Owned>(
+  placements: [Placement<Item, Category>],
+  items: [Item],
+) -> Bool {
+  every i, placed in placements {
+    0 <= origin(placements, i) < items.size and identical(placed.item, items[origin(placements, i)])
+  }
 }
 
 spec fn has_right_promotions<Item: Any, Category: Key + Owned>(
   placements: [Placement<Item, Category>],
   ranked: [Category],
   limits: [Limit<Category>],
-  deepest: Int,
+  covered: Int,
 ) -> Bool {
   every i, placed in placements {
     above = origins(placements)[..i]
     (placed.promotion is none) == is_best_left(above, origin(placements, i))
       and if placed.promotion is some(Promotion { limit, depth }) {
-        depth <= deepest
+        depth <= covered
           and is_behind_promotion(ranked, limits, above, origin(placements, i), limit, depth)
       }
   }
@@ -322,11 +308,11 @@ proof fn same_promotions<Item: Any, Category: Key + Owned>(
   ranked: [Category],
   distinct: [Limit<Category>],
   limits: [Limit<Category>],
-  deepest: Int,
+  covered: Int,
 ) {
   require repeats.are_same(distinct, limits)
-  require has_right_promotions(placements, ranked, distinct, deepest)
-  claim has_right_promotions(placements, ranked, limits, deepest)
+  require has_right_promotions(placements, ranked, distinct, covered)
+  claim has_right_promotions(placements, ranked, limits, covered)
 }
 
 spec fn origins<Item: Any, Category: Owned>(placements: [Placement<Item, Category>]) -> [Int] {

@@ -1,9 +1,10 @@
 // The words in which the claims state the rules. None of this is ever run.
-//
-// Here and in the rest of src/, `covered` is the last covered depth. That's the caller's `through`
-// or the end of the list, whichever comes first.
 
 import ./limits { Limit, Share }
+
+// The last covered depth, which the whole package calls `covered`. It's the caller's `through` or
+// the end of the list, whichever comes first.
+pub spec fn covered_depth(through: Size?, size: Int) -> Int { min(through else size, size) }
 
 // Whether `order` has only indexes of a list of this size, and none twice. It needn't have them
 // all.

@@ -26,7 +26,7 @@ pub spec fn are_windows_for<Category: Key + Owned>(
   covered: Int,
   windows: [Window],
 ) -> Bool {
-  0 <= covered <= windows.size
+  0 <= covered <= min(windows.size, 1 << 56)
     and windows.size == categories.size
     and every item, window in windows {
       window.is_within(covered, windows.size)

@@ -234,6 +234,36 @@ proof fn early_has_room_soonest<Category: Key + Owned>(
   }
 }
 
+proof fn others_are_best<Category: Key + Owned>(
+  categories: [Category],
+  limits: [Limit<Category>],
+  covered: Int,
+  windows: [Window],
+  order: [Int],
+) {
+  require are_windows_for(categories, limits, covered, windows), carries_on(windows, covered, order)
+  require order.size == categories.size, is_selection(order, categories.size)
+  claim is_best_effort(categories, limits, order, covered)
+
+  none_is_skipped(categories, limits, covered, windows, order)
+  prove every rival: Order {
+    every index in 0..order.size {
+      if not is_shown_though_barred(categories_in(categories, order), limits, covered, index) {
+        not (does_what_it_can(categories, limits, rival.items, covered)
+          and is_closer(rival.items, order, index))
+      }
+    }
+  } by {
+    if index < covered {
+      shown_barred_is_stuck(categories, limits, covered, windows, order, index)
+      prove rival.items[..index] == order[..index]
+      rival_is_no_closer(categories, limits, covered, windows, rival.items, index, order[index])
+    } else {
+      best_left_is_closest(rival.items, order, index, categories.size)
+    }
+  }
+}
+
 pub proof fn carrying_on_is_best<Category: Key + Owned>(
   categories: [Category],
   limits: [Limit<Category>],
@@ -251,17 +281,5 @@ pub proof fn carrying_on_is_best<Category: Key + Owned>(
   deadlines_use_up_category(categories, limits, covered, windows, order)
   early_only_when_all_barred(categories, limits, covered, windows, order)
   early_has_room_soonest(categories, limits, covered, windows, order)
-  prove every rival: Order {
-    every index in 0..order.size {
-      if not is_shown_though_barred(categories_in(categories, order), limits, covered, index) {
-        not (does_what_it_can(categories, limits, rival.items, covered)
-          and is_closer(rival.items, order, index))
-      }
-    }
-  } by {
-    if index < covered {
-      shown_barred_is_stuck(categories, limits, covered, windows, order, index)
-      rival_is_no_closer(categories, limits, covered, windows, rival.items, index, order[index])
-    }
-  }
+  others_are_best(categories, limits, covered, windows, order)
 }

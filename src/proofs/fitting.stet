@@ -3,10 +3,10 @@
 
 import ../limits { Limit }
 import ../rules {
-  Lineup, Order, can_hold, can_meet, categories_in, complies, holds_at, is_selection, meets,
-  rank_of, runs_short,
+  Lineup, Order, can_hold, can_meet, categories_in, complies, has_room_at, holds_at, is_selection,
+  meets, rank_of, runs_short,
 }
-import ../windows { Window, are_windows_for }
+import ../windows { Window, are_windows_for, is_room_right }
 import ./counting {
   count_against_best, count_at_most, count_selected, each_place_is_one_turn,
   each_place_is_one_turn_at_most, has_turn, has_turn_between, never_more_than_supply,
@@ -80,6 +80,19 @@ pub proof fn stuck_is_underbooked(windows: [Window], order: [Int]) {
   count_selected(order, windows.size)
 }
 
+proof fn barred_above_room<Category: Key + Owned>(
+  earliest: i128,
+  limits: [Limit<Category>],
+  category: Category,
+  rank: Int,
+  depth: Size,
+) {
+  require is_room_right(earliest, limits, category, rank), depth >= 1
+  claim (earliest > depth) == any limit in limits { limit.bars(category, rank, depth) }
+
+  prove has_room_at(limits, category, rank, depth) == (earliest <= depth)
+}
+
 // What a window says about one depth.
 pub proof fn window_at<Category: Key + Owned>(
   categories: [Category],
@@ -99,6 +112,10 @@ pub proof fn window_at<Category: Key + Owned>(
   claim if depth >= 1 {
     (windows[item].earliest > depth)
       == any limit in limits { limit.bars(categories[item], rank, depth) }
+  }
+
+  if depth >= 1 {
+    barred_above_room(windows[item].earliest, limits, categories[item], rank, depth)
   }
 }
 

@@ -11,9 +11,9 @@ import ../placing {
 }
 import ../rules {
   Order, categories_in, count_in, does_what_it_can, favors_soonest_room, has_room_sooner, holds_at,
-  is_barred_after_shown, is_behind_promotion, is_best_effort, is_best_left, is_best_order,
-  is_closer, is_over_only_when_forced, is_selection, is_short_only_when_out, is_shown_though_barred,
-  is_stable, meets, rank_of,
+  is_barred_after_better, is_barred_after_shown, is_behind_promotion, is_best_effort, is_best_left,
+  is_best_order, is_closer, is_over_only_when_forced, is_selection, is_short_only_when_out,
+  is_shown_though_barred, is_stable, meets, rank_of,
 }
 import ../windows { Window, are_windows_for, is_room_right }
 import ./counting {
@@ -164,6 +164,34 @@ pub proof fn none_is_skipped<Category: Key + Owned>(
   }
 }
 
+proof fn meeting_rival_is_no_closer<Category: Key + Owned>(
+  categories: [Category],
+  limits: [Limit<Category>],
+  covered: Int,
+  windows: [Window],
+  rival: [Int],
+  index: Int,
+  item: Int,
+) {
+  require are_windows_for(categories, limits, covered, windows),
+    meets(categories, limits, rival, covered)
+  require 0 <= index < covered,
+    skips_none(categories, rival[..index]),
+    is_best_next(windows, rival[..index], item)
+  claim item <= rival[index]
+
+  shown = categories_in(categories, rival)
+  prove every limit in limits { holds_at(shown, limit, index + 1) }
+  rival_could_go_next(categories, limits, covered, windows, rival, index)
+}
+
+proof fn best_left_is_closest(rival: [Int], order: [Int], index: Int, size: Int) {
+  require is_selection(rival, size),
+    0 <= index < order.size,
+    is_best_left(order[..index], order[index])
+  claim not is_closer(rival, order, index)
+}
+
 pub proof fn best_first_is_best<Category: Key + Owned>(
   categories: [Category],
   limits: [Limit<Category>],
@@ -182,10 +210,22 @@ pub proof fn best_first_is_best<Category: Key + Owned>(
       not (meets(categories, limits, rival.items, covered) and is_closer(rival.items, order, index))
     }
   } by {
-    shown = categories_in(categories, rival.items)
-    if index < covered {
-      prove every limit in limits { holds_at(shown, limit, index + 1) }
-      rival_could_go_next(categories, limits, covered, windows, rival.items, index)
+    if index >= covered {
+      best_left_is_closest(rival.items, order, index, categories.size)
+    } else if is_closer(rival.items, order, index)
+        and meets(categories, limits, rival.items, covered) {
+      prove is_ready(windows, order[..index], order[index])
+      prove is_best_next(windows, rival.items[..index], order[index])
+      prove skips_none(categories, rival.items[..index])
+      meeting_rival_is_no_closer(
+        categories,
+        limits,
+        covered,
+        windows,
+        rival.items,
+        index,
+        order[index],
+      )
     }
   }
 }
@@ -226,4 +266,16 @@ pub proof fn right_reason_explains<Category: Key + Owned>(
   require carries_on(windows, covered, order)
   require order.get(index) == Int(pick.item), has_right_reason(windows, order[..index], pick)
   claim is_explained(categories, limits, covered, order[..index], pick)
+
+  if index < covered {
+    prove every item in 0..windows.size {
+      is_barred_after_better(categories, limits, item, index + 1)
+        == (windows[item].earliest > index + 1)
+    } by {
+      window_at(categories, limits, covered, windows, item, index + 1)
+    }
+  } else {
+    prove is_best_left(order[..index], pick.item)
+    prove pick.reason is none
+  }
 }

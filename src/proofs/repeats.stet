@@ -4,6 +4,7 @@ import ../conflicts { Conflict }
 import ../distinct { are_first_copies, are_first_copies_at }
 import ../feasibility { Unmet, has_right_cause }
 import ../limits { Limit }
+import ../request { Request }
 import ../rules {
   Order, are_at, are_some_of, can_hold, can_meet, categories_in, does_what_it_can,
   favors_soonest_room, has_room_sooner, has_spare_category, is_best_effort, is_best_order, meets,
@@ -108,12 +109,13 @@ proof fn cause_is_still_right<Category: Key + Owned>(
   }
 }
 
-pub proof fn same_unmet<Category: Key + Owned>(
-  categories: [Category],
-  distinct: [Limit<Category>],
-  limits: [Limit<Category>],
-) {
+pub proof fn same_unmet<Category: Key + Owned>(request: Request<Category>) {
+  spec categories = request.categories
+  spec distinct = request.distinct
+  spec limits = request.in_force()
+
   require are_first_copies(distinct, limits)
+
   claim every depth: Int {
     can_meet(categories, distinct, depth) == can_meet(categories, limits, depth)
   }
@@ -125,13 +127,14 @@ pub proof fn same_unmet<Category: Key + Owned>(
   }
 }
 
-pub proof fn same_conflict<Category: Key + Owned>(
-  categories: [Category],
-  distinct: [Limit<Category>],
-  limits: [Limit<Category>],
-  covered: Int,
-) {
+pub proof fn same_conflict<Category: Key + Owned>(request: Request<Category>) {
+  spec categories = request.categories
+  spec distinct = request.distinct
+  spec limits = request.in_force()
+  spec covered = request.covered
+
   require are_first_copies(distinct, limits)
+
   claim can_meet(categories, distinct, covered) == can_meet(categories, limits, covered)
   claim can_hold(distinct, covered) == can_hold(limits, covered)
   claim has_spare_category(distinct) == has_spare_category(limits)
@@ -143,14 +146,14 @@ pub proof fn same_conflict<Category: Key + Owned>(
   }
 }
 
-pub proof fn same_best_order<Category: Key + Owned>(
-  categories: [Category],
-  distinct: [Limit<Category>],
-  limits: [Limit<Category>],
-  order: [Int],
-  covered: Int,
-) {
+pub proof fn same_best_order<Category: Key + Owned>(request: Request<Category>, order: [Int]) {
+  spec categories = request.categories
+  spec distinct = request.distinct
+  spec limits = request.in_force()
+  spec covered = request.covered
+
   require are_same(distinct, limits), is_best_order(categories, distinct, order, covered)
+
   claim is_best_order(categories, limits, order, covered)
 }
 
@@ -165,16 +168,16 @@ proof fn same_do_what_they_can<Category: Key + Owned>(
   claim does_what_it_can(categories, limits, order, covered)
 }
 
-pub proof fn same_best_effort<Category: Key + Owned>(
-  categories: [Category],
-  distinct: [Limit<Category>],
-  limits: [Limit<Category>],
-  order: [Int],
-  covered: Int,
-) {
+pub proof fn same_best_effort<Category: Key + Owned>(request: Request<Category>, order: [Int]) {
+  spec categories = request.categories
+  spec distinct = request.distinct
+  spec limits = request.in_force()
+  spec covered = request.covered
+
   require are_same(distinct, limits), does_what_it_can(categories, distinct, order, covered)
   require favors_soonest_room(categories, distinct, order, covered)
   require is_best_effort(categories, distinct, order, covered)
+
   claim does_what_it_can(categories, limits, order, covered)
   claim favors_soonest_room(categories, limits, order, covered)
   claim is_best_effort(categories, limits, order, covered)

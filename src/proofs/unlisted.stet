@@ -11,15 +11,17 @@ import ./renaming { counts_agree, is_spare }
 pub proof fn no_category_is_overlooked<Category: Key + Owned>(
   categories: [Category],
   limits: [Limit<Category>],
-  share: Share,
+  general_cap: Share?,
   shown: [Category],
   covered: Int,
 ) {
   require every category in shown { categories.has(category) }
   claim every category: Category {
-    has_maximum(limits, category)
-      or limits_in_force(categories, limits, share).has(cap_on(category, share))
-      or holds(shown, cap_on(category, share), covered)
+    if general_cap is some(share) {
+      has_maximum(limits, category)
+        or limits_in_force(categories, limits, share).has(cap_on(category, share))
+        or holds(shown, cap_on(category, share), covered)
+    }
   } by {
     prove if not shown.has(category) {
       every depth in 0..covered + 1 { count_in(shown, category, depth) == 0 }
