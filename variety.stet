@@ -3,7 +3,7 @@
 
 pub module
 
-import ./src/arranging { arrange, arrange_best_effort, is_arrangement }
+import ./src/arranging { arrange, arrange_best_effort }
 import ./src/conflicts
 import ./src/feasibility { has_right_cause }
 import ./src/limits as shares
@@ -116,11 +116,13 @@ pub fn rerank<Item: Copy, Category: Key + Copy + Owned>(
   request = Request(items.map(item => category_of(item)), limits, through, general_cap)
   proof repeats.same_unmet(request)
   picks = arrange(request.categories, request.distinct, request.covered)
-  placements = placements_for(items, request, picks)
+  placements = placements_for(items, request.distinct, picks)
 
+  prove origins(placements) == order_of(picks)
   spec shown = categories_in(request.categories, order_of(picks))
   prove placements.map(placed => category_of(placed.item)) == shown
   proof {
+    same_promotions(request, placements)
     repeats.same_best_order(request, order_of(picks))
     unlisted.no_category_is_overlooked(request.categories, limits, general_cap, shown, covered)
   }
@@ -227,11 +229,13 @@ pub fn rerank_best_effort<Item: Copy, Category: Key + Copy + Owned>(
   picks = arrange_best_effort(request.categories, request.distinct, request.covered)
   shown = picks[..request.covered].map(pick => request.categories[pick.item])
   misses = misses_in(shown, request.in_force())
-  placements = placements_for(items, request, picks)
+  placements = placements_for(items, request.distinct, picks)
 
+  prove origins(placements) == order_of(picks)
   prove placements[..covered].map(placed => category_of(placed.item)) == shown
   prove shown == categories_in(request.categories, order_of(picks))[..covered]
   proof {
+    same_promotions(request, placements)
     repeats.same_best_effort(request, order_of(picks))
     unlisted.no_category_is_overlooked(request.categories, limits, general_cap, shown, covered)
     report.broken_is_reported(misses, shown, request.in_force())
@@ -248,34 +252,21 @@ pub fn rerank_best_effort<Item: Copy, Category: Key + Copy + Owned>(
 
 fn placements_for<Item: Copy, Category: Key + Copy + Owned>(
   items: [Item],
-  request: Request<Category>,
+  limits: [Limit<Category>],
   picks: [Pick],
 ) -> List<Placement<Item, Category>> {
-  proved require items.size == request.categories.size
-    and repeats.are_same(request.distinct, request.in_force())
-    and is_arrangement(request.categories, request.distinct, request.covered, picks)
-  claim origins(result) == order_of(picks) and has_right_items(result, items)
-  claim has_right_promotions(result, request.categories, request.in_force(), request.covered)
+  proved require every pick in picks {
+    pick.item < items.size and if pick.reason is some(reason) { reason.limit < limits.size }
+  }
 
-  placements = List.filled_by(picks.size, index => {
+  claim never panics
+
+  List.filled_by(picks.size, index => {
     pick = picks[index]
-    promotion = pick.reason.map(reason => Promotion {
-      limit: request.distinct[reason.limit],
-      depth: reason.depth,
-    })
-
+    promotion =
+      pick.reason.map(reason => Promotion { limit: limits[reason.limit], depth: reason.depth })
     Placement { item: items[pick.item], displacement: pick.item - index, promotion }
   })
-
-  prove origins(placements) == order_of(picks)
-  proof same_promotions(
-    placements,
-    request.categories,
-    request.distinct,
-    request.in_force(),
-    request.covered,
-  )
-  placements
 }
 
 spec fn has_right_items<Item: Any, Category: Owned>(
@@ -304,15 +295,12 @@ spec fn has_right_promotions<Item: Any, Category: Key + Owned>(
 }
 
 proof fn same_promotions<Item: Any, Category: Key + Owned>(
+  request: Request<Category>,
   placements: [Placement<Item, Category>],
-  ranked: [Category],
-  distinct: [Limit<Category>],
-  limits: [Limit<Category>],
-  covered: Int,
 ) {
-  require repeats.are_same(distinct, limits)
-  require has_right_promotions(placements, ranked, distinct, covered)
-  claim has_right_promotions(placements, ranked, limits, covered)
+  require repeats.are_same(request.distinct, request.in_force())
+  require has_right_promotions(placements, request.categories, request.distinct, request.covered)
+  claim has_right_promotions(placements, request.categories, request.in_force(), request.covered)
 }
 
 spec fn origins<Item: Any, Category: Owned>(placements: [Placement<Item, Category>]) -> [Int] {

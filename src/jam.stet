@@ -70,7 +70,7 @@ internal fn first_jam(windows: [Window], last_depth: Size) -> Jam? {
       open.items().has(item) == (has_opened(windows, item, depth) and not order.has(item))
     }
 
-    placed = open.pop((a, b) => windows[a].latest < windows[b].latest)
+    placed = pop_first_due(edit open, windows)
     if placed is some(item) {
       proof place_first_due(windows, order, item)
       spec order = order + [item]
@@ -94,4 +94,12 @@ internal fn first_jam(windows: [Window], last_depth: Size) -> Jam? {
 
   prove keeps_windows(windows, Order { items: order }.items, last_depth)
   none
+}
+
+// Inside `first_jam`, a program that rules out panics can't prove that these indexes are in range.
+fn pop_first_due(edit open: Heap<Size>, windows: [Window]) -> Size? {
+  proved require every item in open.items() { item < windows.size }
+  claim never panics
+
+  open.pop((a, b) => windows[a].latest < windows[b].latest)
 }

@@ -29,7 +29,7 @@ internal fn place_all(windows: [Window], covered: Size) -> List<Pick> {
   claim if can_fit(windows, covered) { keeps_windows(windows, order_of(result), covered) }
   claim every index, pick in result { has_right_reason(windows, order_of(result)[..index], pick) }
 
-  var agenda = Agenda(windows), openings = Openings(windows, covered)
+  var openings = Openings(windows, covered), agenda = Agenda(windows)
   var remaining = Remaining(windows), picks = List<Pick>()
   spec var order: List<Int> = []
   proof start_is_on_course(windows)

@@ -178,27 +178,31 @@ fn Window.hold_until(edit self, depth: i128, limit: Size, covered: Size) {
   @earliest = depth
 }
 
+// An item, and the place where its window opens.
+data Opening { item: Size, place: Size }
+
 // Hands out each item once, when its window opens, as far down as `last_place`. The next to open is
 // last in the list.
 pub type Openings {
   pub readonly windows: [Window],
   pub readonly last_place: Size,
-  unopened: List<Size>,
+  unopened: List<Opening>,
 }
-  claim every item in @unopened {
-    item < @windows.size and @windows[item].earliest <= @last_place
-  }
+  claim every opening in @unopened { opening.is_right(@windows, @last_place) }
   claim every j in 0..@unopened.size {
     every i in 0..j {
-      @unopened[i] != @unopened[j]
-        and @windows[@unopened[i]].earliest >= @windows[@unopened[j]].earliest
+      @unopened[i].item != @unopened[j].item and @unopened[i].place >= @unopened[j].place
     }
   }
+
+spec fn Opening.is_right(self, windows: [Window], last_place: Int) -> Bool {
+  @item < windows.size and @place == windows[@item].earliest and @place <= last_place
+}
 
 pub spec fn Openings.has_given(self, item: Int) -> Bool {
   0 <= item < @windows.size
     and @windows[item].earliest <= @last_place
-    and every other in @unopened { other != item }
+    and every opening in @unopened { opening.item != item }
 }
 
 pub spec fn Openings.count_left(self) -> Int { @unopened.size }
@@ -207,9 +211,24 @@ pub fn Openings.new(windows: [Window], last_place: Size) -> Openings {
   claim result.windows == windows and result.last_place == last_place
   claim every item in 0..windows.size { not result.has_given(item) }
 
-  var unopened = List.filled_by(windows.size, item => Size(item))
-  unopened.retain(item => windows[item].earliest <= last_place)
-  unopened.sort_by_int(item => -Int(windows[item].earliest))
+  var unopened = List<Opening>()
+  unopened.reserve(windows.size)
+  for item, window in windows {
+    invariant unopened.all_distinct(opening => opening.item)
+    invariant every opening in unopened {
+      opening.item < item and opening.is_right(windows, last_place)
+    }
+
+    invariant every done in 0..item {
+      windows[done].earliest > last_place or any opening in unopened { opening.item == done }
+    }
+
+    if window.earliest <= last_place {
+      unopened.push(Opening { item, place: Size(window.earliest) })
+    }
+  }
+
+  unopened.sort_by_int(opening => -opening.place)
   Openings { windows, last_place, unopened }
 }
 
@@ -228,6 +247,8 @@ pub fn Openings.next_by(edit self, place: Int) -> Size? {
     every item, window in @windows { @has_given(item) or window.earliest > place }
   }
 
-  item = try @unopened.last()
-  if @windows[item].earliest <= place { @unopened.pop() } else { none }
+  next = try @unopened.last()
+  if next.place > place { return none }
+  _ = @unopened.pop()
+  next.item
 }
