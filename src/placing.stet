@@ -69,8 +69,6 @@ fn open_windows(edit agenda: Agenda, edit openings: Openings, remaining: Remaini
   claim every item, window in windows { openings.has_given(item) == (window.earliest <= place) }
 
   while openings.next_by(place) is some(item) {
-    invariant is_in_step(windows, agenda, openings, remaining.is_placed, place)
-    invariant openings.last_place == old openings.last_place
     decreases openings.count_left()
 
     if not remaining.is_placed[item] { agenda.open(item) }

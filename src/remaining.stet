@@ -26,11 +26,7 @@ pub fn Remaining.remove(edit self, item: Size) {
   claim @windows == old @windows and @is_placed == (old @is_placed).with_item_at(item, true)
 
   @is_placed[item] = true
-  while @is_placed.get(@best) == true {
-    invariant @best <= @windows.size and every better in 0..@best { @is_placed[better] }
-
-    @best += 1
-  }
+  while @is_placed.get(@best) == true { @best += 1 }
 }
 
 // The best of the items that would have room soonest.

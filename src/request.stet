@@ -3,7 +3,7 @@
 import ./distinct { are_first_copies, without_repeats }
 import ./general_cap { with_general_cap }
 import ./limits { Limit, Share }
-import ./proofs/repeats { are_same, none_is_dropped }
+import ./proofs/repeats { are_same }
 import ./rules { covered_depth, limits_in_force }
 
 pub type Request<Category: Key + Owned> {
@@ -33,7 +33,6 @@ pub fn Request.new<Category: Key + Copy + Owned>(
   with_cap = general_cap.map(share => with_general_cap(categories, limits, share))
   in_force: [Limit<Category>] = if with_cap is some(all) { all } else { limits }
   distinct = without_repeats(in_force)
-  proof none_is_dropped(distinct, in_force)
   Request { categories, covered, distinct, given: limits, with_cap }
 }
 

@@ -19,7 +19,8 @@ pub data Window {
 
 pub spec fn Window.is_due(self, depth: Int) -> Bool { @due_by is not none and @latest <= depth }
 
-// Whether each item has just the window that the limits give it.
+// Whether each item has just the window that the limits give it. A proof's lists may be any size,
+// so this also says that `covered` fits in a Size.
 pub spec fn are_windows_for<Category: Key + Owned>(
   categories: [Category],
   limits: [Limit<Category>],
@@ -217,10 +218,6 @@ pub fn Openings.new(windows: [Window], last_place: Size) -> Openings {
     invariant unopened.all_distinct(opening => opening.item)
     invariant every opening in unopened {
       opening.item < item and opening.is_right(windows, last_place)
-    }
-
-    invariant every done in 0..item {
-      windows[done].earliest > last_place or any opening in unopened { opening.item == done }
     }
 
     if window.earliest <= last_place {

@@ -31,7 +31,6 @@ proof fn barred_is_shut<Category: Key + Owned>(
   (shown, category) = (categories_in(categories, order), categories[item])
   turns_are_places(categories, order, index, item)
   next = item_with_rank(categories, category, count_in(shown, category, index), item + 1)
-  turns_are_places(categories, order, index, next)
   window_at(categories, limits, covered, windows, next, index + 1)
   better_window_is_no_later(categories, limits, covered, windows, next, item)
 }
@@ -256,7 +255,6 @@ proof fn others_are_best<Category: Key + Owned>(
   } by {
     if index < covered {
       shown_barred_is_stuck(categories, limits, covered, windows, order, index)
-      prove rival.items[..index] == order[..index]
       rival_is_no_closer(categories, limits, covered, windows, rival.items, index, order[index])
     } else {
       best_left_is_closest(rival.items, order, index, categories.size)

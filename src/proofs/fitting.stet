@@ -3,10 +3,10 @@
 
 import ../limits { Limit }
 import ../rules {
-  Lineup, Order, can_hold, can_meet, categories_in, complies, has_room_at, holds_at, is_selection,
-  meets, rank_of, runs_short,
+  Lineup, Order, can_hold, can_meet, categories_in, complies, holds_at, is_selection, meets,
+  rank_of, runs_short,
 }
-import ../windows { Window, are_windows_for, is_room_right }
+import ../windows { Window, are_windows_for }
 import ./counting {
   count_against_best, count_at_most, count_selected, each_place_is_one_turn,
   each_place_is_one_turn_at_most, has_turn, has_turn_between, never_more_than_supply,
@@ -80,19 +80,6 @@ pub proof fn stuck_is_underbooked(windows: [Window], order: [Int]) {
   count_selected(order, windows.size)
 }
 
-proof fn barred_above_room<Category: Key + Owned>(
-  earliest: i128,
-  limits: [Limit<Category>],
-  category: Category,
-  rank: Int,
-  depth: Size,
-) {
-  require is_room_right(earliest, limits, category, rank), depth >= 1
-  claim (earliest > depth) == any limit in limits { limit.bars(category, rank, depth) }
-
-  prove has_room_at(limits, category, rank, depth) == (earliest <= depth)
-}
-
 // What a window says about one depth.
 pub proof fn window_at<Category: Key + Owned>(
   categories: [Category],
@@ -112,10 +99,6 @@ pub proof fn window_at<Category: Key + Owned>(
   claim if depth >= 1 {
     (windows[item].earliest > depth)
       == any limit in limits { limit.bars(categories[item], rank, depth) }
-  }
-
-  if depth >= 1 {
-    barred_above_room(windows[item].earliest, limits, categories[item], rank, depth)
   }
 }
 
@@ -296,7 +279,6 @@ pub proof fn windows_can_fit<Category: Key + Owned>(
   claim can_fit(windows, covered)
   claim every limit in limits { not runs_short(categories, limit, covered) }
 
-  prove every depth in 0..covered + 1 { can_meet(categories, limits, depth) }
   prove every depth in 0..covered + 1 { not is_underbooked(windows, depth) } by {
     underbooked_is_unmet(categories, limits, covered, windows, depth)
   }

@@ -120,7 +120,6 @@ proof fn rival_could_go_next<Category: Key + Owned>(
     turns_are_places(categories, rival, index, item)
   }
 
-  prove not has_turn(categories, shown, rival[index], index)
   next =
     item_with_rank(categories, shown[index], count_in(shown, shown[index], index), rival[index] + 1)
   window_at(categories, limits, covered, windows, next, index + 1)
@@ -180,8 +179,6 @@ proof fn meeting_rival_is_no_closer<Category: Key + Owned>(
     is_best_next(windows, rival[..index], item)
   claim item <= rival[index]
 
-  shown = categories_in(categories, rival)
-  prove every limit in limits { holds_at(shown, limit, index + 1) }
   rival_could_go_next(categories, limits, covered, windows, rival, index)
 }
 
@@ -211,12 +208,10 @@ pub proof fn best_first_is_best<Category: Key + Owned>(
     }
   } by {
     if index >= covered {
+      // Past the covered depths, each place has the best item that's left.
       best_left_is_closest(rival.items, order, index, categories.size)
     } else if is_closer(rival.items, order, index)
         and meets(categories, limits, rival.items, covered) {
-      prove is_ready(windows, order[..index], order[index])
-      prove is_best_next(windows, rival.items[..index], order[index])
-      prove skips_none(categories, rival.items[..index])
       meeting_rival_is_no_closer(
         categories,
         limits,
@@ -271,11 +266,6 @@ pub proof fn right_reason_explains<Category: Key + Owned>(
     prove every item in 0..windows.size {
       is_barred_after_better(categories, limits, item, index + 1)
         == (windows[item].earliest > index + 1)
-    } by {
-      window_at(categories, limits, covered, windows, item, index + 1)
     }
-  } else {
-    prove is_best_left(order[..index], pick.item)
-    prove pick.reason is none
   }
 }

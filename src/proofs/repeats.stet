@@ -19,14 +19,6 @@ pub spec fn are_same<Category: Key + Owned>(
   (every limit in limits { others.has(limit) }) and every other in others { limits.has(other) }
 }
 
-pub proof fn none_is_dropped<Category: Key + Owned>(
-  distinct: [Limit<Category>],
-  limits: [Limit<Category>],
-) {
-  require are_first_copies(distinct, limits)
-  claim are_same(distinct, limits)
-}
-
 proof fn same_are_met<Category: Key + Owned>(
   categories: [Category],
   distinct: [Limit<Category>],
